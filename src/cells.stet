@@ -1,0 +1,74 @@
+// A comment, and the cells that hold it. All cells have one size, so the array can count its room
+// in cells and move them without reading them, however long a comment is.
+import bytes { Bytes }
+
+// A comment's permanent link. Comments are numbered in the order that they're posted.
+pub type Id = u32 where it >= 1
+
+pub data Comment { id: Id, depth: u32, body: Body }
+
+// A comment with no parent opens a discussion.
+pub data Body { parent: Id?, author: Text, text: Text }
+Body is Bytes { is_saved = true }
+
+pub const cell_size = 64
+
+// The first byte has two flags and the size of the payload that follows it. Together, a comment's
+// payloads spell its id, its depth and then its body.
+pub data Cell { bytes: [u8; cell_size] }
+
+const first_flag: u8 = 0x80
+const last_flag: u8 = 0x40
+const size_mask: u8 = 0x3f
+const max_payload = cell_size - 1
+const head_size = 8
+
+// What a comment's first cell says about it.
+pub data Head { id: u32, depth: u32 }
+
+// Returns none unless this is a comment's first cell.
+pub fn Cell.head(self) -> Head? {
+  if (@bytes[0] & first_flag) == 0 { return none }
+  Head { id: @bytes.load_le32(1), depth: @bytes.load_le32(5) }
+}
+
+pub fn Cell.is_last(self) -> Bool { (@bytes[0] & last_flag) != 0 }
+
+fn Cell.payload(self) -> [u8] { @bytes[1..1 + Int(@bytes[0] & size_mask)] }
+
+pub fn cut(comment: Comment) -> List<Cell> {
+  var spelled = List<u8>()
+  spelled.put_le32(comment.id)
+  spelled.put_le32(comment.depth)
+  bytes.encode_to(comment.body, edit spelled)
+
+  var cells = List<Cell>()
+  for start in 0..spelled.size by max_payload {
+    payload = spelled[start..].first_items(max_payload)
+    var cell = Cell { bytes: [0; cell_size] }
+    cell.bytes[0] = u8(payload.size)
+    if start == 0 { cell.bytes[0] |= first_flag }
+    if start + payload.size == spelled.size { cell.bytes[0] |= last_flag }
+    cell.bytes[1..1 + payload.size].copy_from(payload)
+    cells.push(cell)
+  }
+
+  cells
+}
+
+// Returns none unless the cells are exactly one comment.
+pub fn join(cells: [Cell]) -> Comment? {
+  var spelled = List<u8>()
+  for at, cell in cells {
+    if (cell.head() is not none) != (at == 0) { return none }
+    if cell.is_last() != (at == cells.size - 1) { return none }
+    spelled.extend(cell.payload())
+  }
+
+  if spelled.size < head_size { return none }
+  Comment {
+    id: try Id.of(spelled.load_le32(0)),
+    depth: spelled.load_le32(4),
+    body: try bytes.try_decode<Body>(spelled[head_size..]),
+  }
+}
