@@ -1,0 +1,110 @@
+// Windows of the array, and their density limits. The array has 2^height pages, and a window at
+// some level is an aligned run of 2^level of them.
+import ./cells { Cell }
+
+pub const page_capacity = 63  // cells
+
+// Once there's more than one page, each has at least this many cells. That bounds the pages that a
+// reader has to load.
+pub const min_fill = 16
+
+// A link holds its page's number in 32 bits.
+pub const max_height = 32
+
+pub type Height = Int where 0 <= it <= max_height
+
+pub data ArrayIsFull {}
+
+// The most cells that a window may hold and still be chosen. One page may be full, the whole array
+// may be three quarters full, and the limit falls evenly in between. So spreading out a window
+// leaves every smaller window inside it some room.
+pub fn density_limit(level: Height, height: Height) -> Size {
+  require level <= height
+  claim 3 * capacity(level) / 4 <= result <= capacity(level)
+  claim if level == 0 { result == page_capacity }
+  claim if level == height and height > 0 { result == 3 * capacity(level) / 4 }
+
+  if height == 0 { return page_capacity }
+  capacity(level) * (4 * height - level) / (4 * height)
+}
+
+pub fn page_count(level: Height) -> Size { 1 << level }
+
+pub fn capacity(level: Height) -> Size { page_capacity * page_count(level) }
+
+// The cells of a window in reading order, with the ones that are being inserted. It starts as the
+// page that they land in, and can only be widened while it's over its limit. So the first window
+// that meets its limit is also the smallest.
+pub type Window {
+  pub readonly height: Height,
+  pub readonly level: Height,
+  pub readonly spot_page: Size,
+  pub readonly cells: List<Cell>,
+}
+  claim @level <= @height
+  claim @level == 0 or @cells.size >= min_fill * page_count(@level)
+
+// Starts from the page numbered `spot_page`, and puts `added` after the first `at` of its cells.
+pub fn Window.new(
+  height: Height,
+  spot_page: Size,
+  page: [Cell],
+  at: Size,
+  added: [Cell],
+) -> Window {
+  require at <= page.size
+  claim result.cells == page[..at] + added + page[at..]
+  claim result.level == 0 and result.height == height and result.spot_page == spot_page
+
+  var cells = copy page[..at]
+  cells.extend(added)
+  cells.extend(page[at..])
+  Window { height, level: 0, spot_page, cells }
+}
+
+pub fn Window.first_page(self) -> Size {
+  claim result <= @spot_page < result + page_count(@level)
+
+  @spot_page - @spot_page % page_count(@level)
+}
+
+pub fn Window.meets_limit(self) -> Bool { @cells.size <= density_limit(@level, @height) }
+
+fn Window.is_second_half(self) -> Bool { @spot_page / page_count(@level) % 2 == 1 }
+
+// The first page of the other half of the next wider window, or none if this is the whole array.
+pub fn Window.neighbor(self) -> Int? {
+  if @level == @height { return none }
+  pages = page_count(@level)
+  if @is_second_half() { @first_page() - pages } else { @first_page() + pages }
+}
+
+// Takes in the cells of the neighbor's pages.
+pub fn Window.widen(edit self, take neighbor_cells: List<Cell>) {
+  proved require not @meets_limit()
+  require @level < @height
+  claim @level == old @level + 1 and @height == old @height and @spot_page == old @spot_page
+  claim if (old self).neighbor() is some(neighbor) {
+    if neighbor < (old self).first_page() {
+      @cells == old neighbor_cells + old @cells and @first_page() == neighbor
+    } else {
+      @cells == old @cells + old neighbor_cells and @first_page() == (old self).first_page()
+    }
+  }
+
+  if @is_second_half() { swap(edit @cells, edit neighbor_cells) }
+  @cells.append(neighbor_cells)
+  @level += 1
+}
+
+// Adds as many empty pages to the end of the array as it has already, and takes them in.
+pub fn Window.double_array(edit self) {
+  proved require not @meets_limit()
+  require @level == @height
+  claim @cells == old @cells and @spot_page == old @spot_page
+  claim if succeeds { @height == old @height + 1 and @level == @height }
+
+  if @height == max_height { fail ArrayIsFull {} }
+  @height += 1
+  @level += 1
+}
