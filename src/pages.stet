@@ -1,0 +1,52 @@
+// Pages as they are on disk: a checksum, and then a body that other modules give a meaning.
+import crc
+import io
+
+pub const page_size = 4096
+const checksum_size = 4
+pub const body_size = page_size - checksum_size
+
+// The store's two files of pages.
+pub type Region = index | array
+
+pub data PageId { region: Region, number: u32 }
+
+pub fn PageId.offset(self) -> Size { Int(@number) * page_size }
+
+// The files don't hold what the engine wrote.
+pub data Damaged { what: Text }
+
+pub fn PageId.damaged(self, problem: Str) -> Damaged {
+  Damaged { what: "page {@number} of the {@region} {problem}" }
+}
+
+// This covers the page's id too, so that a good page in the wrong place doesn't pass.
+fn checksum(id: PageId, body: [u8]) -> u32 {
+  of_region = crc.crc32c(0, id.region.name)
+  crc.crc32c(crc.crc32c(of_region, id.number.le_bytes()), body)
+}
+
+// Pads the contents with zeros, and puts the checksum in front.
+pub fn seal(id: PageId, contents: [u8]) -> List<u8> {
+  require contents.size <= body_size
+  claim result.size == page_size
+
+  var page = List.filled(checksum_size, u8(0))
+  page.extend(contents)
+  page.grow_to(page_size, 0)
+  page.store_le32(0, checksum(id, page[checksum_size..]))
+  page
+}
+
+// Reads a whole page from this offset of the file, and checks it.
+pub fn read_sealed(file: io.File, offset: Int, id: PageId) -> List<u8> {
+  page = file.read_exact(offset, page_size) else fail id.damaged("is missing")
+  if page.load_le32(0) != checksum(id, body_of(page)) { fail id.damaged("fails its checksum") }
+  page
+}
+
+pub fn body_of(page: [u8]) -> [u8] {
+  require page.size == page_size
+
+  page[checksum_size..]
+}
