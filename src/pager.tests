@@ -17,6 +17,13 @@ fn write_version(edit pager: Pager, version: u8) {
 fn make_store() {
   var pager = create("db")
   write_version(edit pager, 1)
+  pager.apply_journal()
+}
+
+// Commits, and stops there as a killed writer would.
+fn leave_journal(version: u8) {
+  var pager = open("db", :writing)
+  write_version(edit pager, version)
 }
 
 fn read_page(id: PageId) -> List<u8> {
@@ -50,4 +57,71 @@ test "a page that's in the wrong place or cut short is noticed" {
   Fs.files["db/array"].remove_range(0, page_size)
   expect read_page(ids[1]) fails Damaged { what: "page 0 of the array fails its checksum" }
   expect read_page(ids[2]) fails Damaged { what: "page 1 of the array is missing" }
+}
+
+fn versions() -> List<u8> { ids.map(id => read_page(id)[0]) }
+
+test "a reader sees a commit that's only in the journal, and the next writer applies it" {
+  make_store()
+  leave_journal(2)
+  files = copy Fs.files
+  expect versions() == [2, 2, 2]
+  expect Fs.files == files
+
+  _ = open("db", :writing)
+  expect not Fs.files.has("db/journal")
+  expect versions() == [2, 2, 2]
+}
+
+test "a power cut leaves all of a commit or none of it" {
+  make_store()
+  Disk.power_loss_after = each(0..16)
+  var is_committed = false
+  {
+    var pager = open("db", :writing)
+    write_version(edit pager, 2)
+    is_committed = true
+    pager.apply_journal()
+  } catch _ {}
+
+  Disk.restart(each(0..10))
+
+  seen = versions()
+  expect seen == [2, 2, 2] or (seen == [1, 1, 1] and not is_committed)
+  _ = open("db", :writing)
+  expect versions() == seen
+}
+
+test "a damaged journal is reported, and is never dropped" (at: u16, is_cut: Bool) {
+  make_store()
+  leave_journal(2)
+  edit saved = Fs.files["db/journal"]
+  position = Int(at) % saved.size
+  if is_cut { saved.truncate(position) } else { saved[position] ^= 1 }
+  expect open("db", :writing) fails Damaged { .. }
+  expect Fs.files.has("db/journal")
+}
+
+test "a failed commit changes nothing, unless it says that it may have" {
+  make_store()
+  Fs.failing_changes = [each(0..8)]
+  var may_be_saved = true
+  leave_journal(2) catch e { may_be_saved = e is MaybeSaved(_) }
+  Fs.failing_changes = []
+  expect versions() == if may_be_saved { [2, 2, 2] } else { [1, 1, 1] }
+}
+
+test "pages that a failed sync lost at the end of a file are durable after recovery" {
+  {
+    var pager = create("db")
+    write_version(edit pager, 1)
+    Fs.syncs_before_failure = each(0, 1)
+    expect pager.apply_journal() fails io.Error { .. }
+  }
+
+  Fs.syncs_before_failure = none
+  _ = open("db", :writing)
+  io.sync("db")
+  Disk.restart(each(0..4))
+  expect versions() == [1, 1, 1]
 }

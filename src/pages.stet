@@ -16,6 +16,10 @@ pub fn PageId.offset(self) -> Size { Int(@number) * page_size }
 // The files don't hold what the engine wrote.
 pub data Damaged { what: Text }
 
+pub Damaged is Shown {
+  fn text(self) -> Text { "the store is damaged: {@what}" }
+}
+
 pub fn PageId.damaged(self, problem: Str) -> Damaged {
   Damaged { what: "page {@number} of the {@region} {problem}" }
 }
@@ -40,6 +44,8 @@ pub fn seal(id: PageId, contents: [u8]) -> List<u8> {
 
 // Reads a whole page from this offset of the file, and checks it.
 pub fn read_sealed(file: io.File, offset: Int, id: PageId) -> List<u8> {
+  claim if succeeds { result.size == page_size }
+
   page = file.read_exact(offset, page_size) else fail id.damaged("is missing")
   if page.load_le32(0) != checksum(id, body_of(page)) { fail id.damaged("fails its checksum") }
   page

@@ -1,0 +1,54 @@
+// The journal holds the new version of every page that one commit changes. It's saved under a
+// temporary name and then renamed, so if it exists it's complete, and the commit has happened.
+//
+// The file has the directory's size and checksum, the directory, which lists the pages' ids, and
+// then the sealed pages in that order.
+import bytes { Bytes }
+import crc
+import io
+import ./pages { Damaged, PageId, page_size }
+
+// The files' sizes before the commit. Every page beyond them is in the journal.
+pub data OldSizes { index: Size, array: Size }
+
+data Directory { old_sizes: OldSizes, ids: List<PageId> }
+Directory is Bytes { is_saved = true }
+
+const prefix_size = 12
+
+pub type Journal { file: io.File, pub readonly old_sizes: OldSizes, offsets: Map<PageId, Int> }
+
+pub fn save(path: Path, old_sizes: OldSizes, ids: [PageId], contents_of: fn(PageId) -> List<u8>) {
+  directory = bytes.encode(Directory { old_sizes, ids })
+  io.save_with(path, add => {
+    add(u64(directory.size).le_bytes())
+    add(crc.crc32c(0, directory).le_bytes())
+    add(directory)
+    for id in ids { add(pages.seal(id, contents_of(id))) }
+  })
+}
+
+// Returns none if there's no journal.
+pub fn open(path: Path) -> Journal? {
+  file = io.open(path) catch io.Error { reason: :missing, .. } { return none }
+  damaged = Damaged { what: "the journal's list of pages can't be read" }
+  prefix = file.read_exact(0, prefix_size) else fail damaged
+  size = Size.of(prefix.load_le64(0)) else fail damaged
+  if size > file.size() { fail damaged }
+  encoded = file.read_exact(prefix_size, size) else fail damaged
+  if crc.crc32c(0, encoded) != prefix.load_le32(8) { fail damaged }
+  directory = bytes.try_decode<Directory>(encoded) else fail damaged
+
+  var offsets = Map<PageId, Int>()
+  for at, id in directory.ids { offsets[id] = prefix_size + size + at * page_size }
+  Journal { file, old_sizes: directory.old_sizes, offsets }
+}
+
+// Returns the sealed page, or none if the commit didn't change it.
+pub fn Journal.page(self, id: PageId) -> List<u8>? {
+  pages.read_sealed(@file, try @offsets.get(id), id)
+}
+
+pub fn Journal.each_page<E>(self, visit: fn(PageId, [u8]) fails E) {
+  for id, offset in @offsets { visit(id, pages.read_sealed(@file, offset, id)) }
+}
