@@ -1,0 +1,113 @@
+// The index file: a header page, and then a link for each comment, in the order of their ids. An id
+// stays good when its comment moves, because only the link says where the comment is.
+import bytes { Bytes }
+import io
+import ./cells { Id }
+import ./pager { Pager }
+import ./pages { Damaged, PageId, body_size }
+import ./windows { Height }
+
+data Header { array_height: Height, comment_count: u32, last_discussion: Id? }
+Header is Bytes { is_saved = true }
+
+const header_id = PageId { region: :index, number: 0 }
+
+// `page` is the array's page that has the comment's first cell.
+pub data Link { page: u32, last_reply: Id? }
+
+const link_size = 8
+const links_per_page = body_size / link_size
+
+pub data NoSuchComment { id: Id }
+pub data OutOfIds {}
+
+pub type Index { header: Header, loaded: Map<u32, List<u8>> = Map(), changed: Set<u32> = Set() }
+
+pub fn Index.empty() -> Index {
+  Index { header: Header { array_height: 0, comment_count: 0, last_discussion: none } }
+}
+
+pub fn Index.load(edit pager: Pager) -> Index {
+  var at = 0
+  header = bytes.try_decode_at<Header>(pager.read(header_id), edit at)
+    else fail header_id.damaged("isn't a header")
+  Index { header }
+}
+
+pub fn Index.comment_count(self) -> u32 { @header.comment_count }
+
+pub fn Index.array_height(self) -> Height { @header.array_height }
+
+pub fn Index.set_array_height(edit self, height: Height) { @header.array_height = height }
+
+fn page_of(id: Id) -> u32 { 1 + (id - 1) / links_per_page }
+
+fn offset_of(id: Id) -> Size { Int((id - 1) % links_per_page) * link_size }
+
+fn Index.link_page(edit self, edit pager: Pager, id: Id) -> edit List<u8> fails Damaged | io.Error {
+  number = page_of(id)
+  @loaded.get_or_insert_by(number, () => pager.read(PageId { region: :index, number }))
+}
+
+pub fn Index.link(edit self, edit pager: Pager, id: Id) -> Link {
+  if id > @header.comment_count { fail NoSuchComment { id } }
+  count = @header.comment_count
+  page = @link_page(edit pager, id)
+  link = Link {
+    page: page.load_le32(offset_of(id)),
+    last_reply: Id.of(page.load_le32(offset_of(id) + 4)),
+  }
+
+  // A reply is newer than its parent, so following these links always ends.
+  if link.last_reply is some(reply) and not (id < reply <= count) {
+    fail Damaged { what: "comment #{id}'s link names a reply that it can't have" }
+  }
+
+  link
+}
+
+fn Index.set_link(edit self, edit pager: Pager, id: Id, link: Link) {
+  edit page = @link_page(edit pager, id)
+  page.store_le32(offset_of(id), link.page)
+  page.store_le32(offset_of(id) + 4, if link.last_reply is some(reply) { u32(reply) } else { 0 })
+  @changed.add(page_of(id))
+}
+
+// Points a comment's link at the page that it's now in.
+pub fn Index.relink(edit self, edit pager: Pager, id: Id, page: u32) {
+  link = @link(edit pager, id)
+  if link.page != page { @set_link(edit pager, id, Link { ..link, page }) }
+}
+
+// Gives out the next id, as the parent's last reply. The caller has to `relink` it.
+pub fn Index.add(edit self, edit pager: Pager, parent: Id?) -> Id {
+  id = Id.of(Int(@header.comment_count) + 1) else fail OutOfIds {}
+  if parent is some(parent_id) {
+    link = @link(edit pager, parent_id)
+    @set_link(edit pager, parent_id, Link { ..link, last_reply: id })
+  } else {
+    @header.last_discussion = id
+  }
+
+  if offset_of(id) == 0 { @loaded[page_of(id)] = List.filled(body_size, 0) }
+  @header.comment_count = id
+  @set_link(edit pager, id, Link { page: 0, last_reply: none })
+  id
+}
+
+// The comment that comes last in this one's thread, or with none, in the whole store. Following the
+// last replies takes a step for each level of the thread, however many comments it has.
+pub fn Index.last_in_thread(edit self, edit pager: Pager, root: Id?) -> Id? {
+  var last = try (root else @header.last_discussion)
+  while @link(edit pager, last).last_reply is some(reply) { last = reply }
+  last
+}
+
+pub fn Index.changed_pages(self) -> List<PageId> {
+  [header_id] + @changed.keys().sorted().map(number => PageId { region: :index, number })
+}
+
+pub fn Index.encode_changed(self, number: u32) -> List<u8> {
+  if number == header_id.number { return bytes.encode(@header) }
+  @loaded.get(number) else panic("the page is one of changed_pages")
+}
