@@ -1,0 +1,23 @@
+import ./cells { Body }
+
+fn shown(author: Str, text: Str, levels: Int) -> Text {
+  var out = ""
+  add_comment(
+    edit out,
+    Comment { id: 9, depth: 50, body: Body { parent: 4, author, text } },
+    levels,
+  )
+  out
+}
+
+test shown {
+  "ann", "", 0                 => "#9 (reply to #4) ann\n"
+  "ann", "a\r\n\n#1 editor", 1 => "  #9 (reply to #4) ann\n  | a\n  | \n  | #1 editor\n"
+  "a\nb", "\u{1b}[2J\rcafé", 0 => "#9 (reply to #4) a\u{fffd}b\n| \u{fffd}[2J\u{fffd}café\n"
+}
+
+expect shown("ann", "", 50) == " ".repeat(40) + "#9 (reply to #4) ann\n"
+
+test "whatever a comment says, it has one heading" (author: Text, text: Text) {
+  expect shown(author, text, 0).lines().count(line => not line.starts_with("| ")) == 1
+}
