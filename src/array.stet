@@ -2,7 +2,7 @@
 // the end. Changed pages stay in memory until the store commits them.
 import ./cells { Cell, Comment, Head, Id, cell_size }
 import ./pager { Pager }
-import ./pages { PageId }
+import ./pages { Damaged, PageId }
 import ./spreading
 import ./windows { Height, Window, page_capacity }
 
@@ -49,9 +49,9 @@ fn decode_page(body: [u8]) -> List<Cell>? {
 // The pages of the window that an insertion chose.
 pub data Rewritten { first_page: Size, page_count: Size }
 
-// Inserts the cells at the cursor, and spreads out the smallest window that has room for them.
-pub fn Array.insert(edit self, edit pager: Pager, spot: Cursor, added: [Cell]) -> Rewritten {
-  var window = Window(@height, spot.page, spot.cells, spot.at, added)
+// Inserts the newest comment, and spreads out the smallest window that has room for it.
+pub fn Array.insert(edit self, edit pager: Pager, spot: Cursor, newest: Comment) -> Rewritten {
+  var window = Window(@height, spot.page, spot.cells, spot.at, cells.cut(newest))
   while not window.meets_limit() {
     if window.neighbor() is some(first) {
       end = first + windows.page_count(window.level)
@@ -63,9 +63,16 @@ pub fn Array.insert(edit self, edit pager: Pager, spot: Cursor, added: [Cell]) -
     }
   }
 
+  if window.cells.any(cell => cell.head() is some(head) and not (1 <= head.id <= newest.id)) {
+    fail Damaged { what: "the array has a comment that the index doesn't know" }
+  }
+
   @height = window.height
   first_page = window.first_page()
-  for offset, page in take spreading.spread(window) { @changed[u32(first_page + offset)] = page }
+  for offset, page in take spreading.spread(window, newest.id) {
+    @changed[u32(first_page + offset)] = page
+  }
+
   Rewritten { first_page, page_count: windows.page_count(window.level) }
 }
 

@@ -1,6 +1,5 @@
 import system { FakeDisk }
 import ./cells { Body }
-import ./pages { Damaged }
 
 with Fs, Disk, FileInfo, FileControl = FakeDisk.new()
 
@@ -15,7 +14,7 @@ fn sample(id: Id, cell_count: Int) -> Comment {
 
 fn insert_first(edit array: Array, edit files: Pager, comment: Comment) -> Rewritten {
   spot = array.start(edit files)
-  array.insert(edit files, spot, cells.cut(comment))
+  array.insert(edit files, spot, comment)
 }
 
 fn whole_page(page: Size) -> Rewritten { Rewritten { first_page: page, page_count: 1 } }
@@ -34,14 +33,20 @@ test "an insertion takes the smallest window that meets its limit" {
 
 test "comments that span pages read back from the disk in order" {
   var files = pager.create("db"), array = Array.empty()
-  comments = [sample(1, 5), sample(2, 200), sample(3, 1), sample(4, 70)]
+  comments = [sample(4, 5), sample(3, 200), sample(2, 1), sample(1, 70)]
   for comment in reverse comments { _ = insert_first(edit array, edit files, comment) }
   files.commit(array.changed_pages(), id => array.encode_changed(id.number))
 
   saved = Array.of_height(array.height)
-  var cursor = saved.find(edit files, 0, 1)
+  var cursor = saved.find(edit files, 0, 4)
   for comment in comments { expect cursor.read_comment(saved, edit files) == comment }
   expect cursor.peek_head(saved, edit files) is none
   expect files.array_reads == saved.page_count()
-  expect saved.find(edit files, 0, 4) fails Damaged { .. }
+  expect saved.find(edit files, 0, 1) fails Damaged { .. }
+}
+
+test "a comment that's newer than the newest is damage" {
+  var files = pager.create("db"), array = Array.empty()
+  _ = insert_first(edit array, edit files, sample(20, 60))
+  expect insert_first(edit array, edit files, sample(4, 10)) fails Damaged { .. }
 }

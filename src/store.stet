@@ -83,7 +83,7 @@ pub fn Store.post(edit self, take body: Body) -> Id {
 
   spot = @end_of_thread(body.parent, depth)
   id = @index.add(edit @pager, body.parent)
-  rewritten = @array.insert(edit @pager, spot, cells.cut(Comment { id, depth, body }))
+  rewritten = @array.insert(edit @pager, spot, Comment { id, depth, body })
   if rewritten.page_count == 1 {
     @index.relink(edit @pager, id, u32(rewritten.first_page))  // No other comment changed pages.
   } else {
@@ -96,12 +96,7 @@ pub fn Store.post(edit self, take body: Body) -> Id {
 fn Store.relink_all(edit self, rewritten: Rewritten) {
   for page in rewritten.first_page..rewritten.first_page + rewritten.page_count {
     for cell in @array.page(edit @pager, page) {
-      head = cell.head() else continue
-      if not (1 <= head.id <= @index.comment_count()) {
-        fail Damaged { what: "the array has a comment #{head.id}, which was never posted" }
-      }
-
-      @index.relink(edit @pager, head.id, u32(page))
+      if cell.head() is some(head) { @index.relink(edit @pager, head.id, u32(page)) }
     }
   }
 }
