@@ -1,6 +1,6 @@
 // How comments look when they're printed.
 import printf { replace_control_chars }
-import ./cells { Comment }
+import ./cells { Comment, Id }
 
 // Deeper replies are indented no further, or a long argument would be mostly spaces. Their headings
 // still say whom they answer.
@@ -19,4 +19,12 @@ pub fn footer(comments: Int, array_reads: Int, index_reads: Int) -> Text {
   shown = comments.with_noun("comment", "comments")
   pages = (array_reads + index_reads).with_noun("page", "pages")
   "{shown}, {pages} read ({array_reads} of the array, {index_reads} of the index)\n"
+}
+
+pub fn batch_receipt(ids: [Id]) -> Text {
+  match ids {
+    [] => "posted nothing"
+    [only] => "posted #{only}"
+    else => "posted #{ids[0]} to #{ids[ids.size - 1]}"
+  }
 }

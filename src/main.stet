@@ -2,6 +2,7 @@
 import cli
 import io
 import system
+import ./batches { BadLine }
 import ./cells { Body, Id }
 import ./display
 import ./index { NoSuchComment, OutOfIds }
@@ -19,6 +20,7 @@ type Command =
   | init  // make an empty store in the folder STORE
   | post(author: cli.AnyText, text: cli.AnyText)  // open a discussion, and print its id
   | reply(id: Id, author: cli.AnyText, text: cli.AnyText)  // answer a comment, and print the new id
+  | load(file: cli.FileOrDash)  // post a file of JSON lines, all of it or none
   | show(id: Id?)  // print a comment's thread, or every discussion
 
 table Exit    | code: u8 {
@@ -47,6 +49,15 @@ fn post(folder: Path, parent: Id?, author: cli.AnyText, text: cli.AnyText) {
   print_receipt(receipt)
 }
 
+fn load(folder: Path, file: Path?) {
+  batch = io.reader_or_stdin(file).read_all()  // A slow pipe mustn't hold the lock.
+  var ids = List<Id>()
+  warn_if_unapplied(
+    store.change(folder, (edit comments) => ids = batches.post_all(edit comments, batch))
+  )
+  print_receipt(display.batch_receipt(ids))
+}
+
 // This returns the text instead of printing it, so that a slow reader doesn't hold the lock.
 fn thread_text(folder: Path, root: Id?) -> Text {
   var comments = store.open_to_read(folder), out = "", count = 0, root_depth = 0
@@ -64,6 +75,7 @@ fn run(folder: Path, command: Command) {
     :init => warn_if_unapplied(store.create(folder))
     :post(author, text) => post(folder, none, author, text)
     :reply(parent, author, text) => post(folder, parent, author, text)
+    :load(file) => load(folder, file.path())
     :show(root) => print(thread_text(folder, root))
   }
 }
@@ -82,6 +94,7 @@ fn main() -> u8 {
       FolderError(:not_a_store) => report(:refused, "{name} isn't a store; `init` makes one")
       FolderError(:already_a_store) => report(:refused, "{name} already has a store's files")
       NoSuchComment(e) => report(:refused, "there's no comment #{e.id}")
+      BadLine(e) => report(:refused, "line {e.number}: {e.problem}")
       OutOfIds(_) | ArrayIsFull(_) => report(:refused, "the store is full")
       Damaged(e) => report(:file_error, "{e}")
       io.Error(e) => report(:file_error, "{e}")

@@ -86,3 +86,53 @@ test "a reader that goes away ends show with 141, but a lost id is reported" wit
     expect reader.wait_for_exit(1m) == 141
   })
 }
+
+test "a batch can answer the store's comments and its own" with scenarios {
+  with_store(() => {
+    _ = output_of("db post desk Budget")
+    write_file(
+      "batch",
+      [
+        `{"author": "desk", "text": "Football"}`,
+        "",
+        `{"author": "ann", "text": "one\ntwo", "reply_to": 1}`,
+        `{"author": "bo", "text": "three", "reply_to_line": 3}`,
+      ].join("\r\n"),
+    )
+    expect output_of("db load batch") == "posted #2 to #4\n"
+    expect output_of("db show") == """
+      #1 desk
+      | Budget
+        #3 (reply to #1) ann
+        | one
+        | two
+          #4 (reply to #3) bo
+          | three
+      #2 desk
+      | Football
+      4 comments, 2 pages read (1 of the array, 1 of the index)
+
+      """
+    expect output_of("db load -") == "posted nothing\n"
+    expect run_command("db load -", input: `{"author": "", "text": ""}`).stdout == "posted #5\n"
+  })
+}
+
+table BadEnding | fields: Str                         | problem: Str {
+  misspelled    | `"replyto": 1`                      | "replyto isn't allowed here. Did you mean reply_to?"
+  missing       | `"reply_to": 2`                     | "there's no comment #2"
+  itself        | `"reply_to_line": 3`                | "line 3 isn't an earlier comment"
+  blank         | `"reply_to_line": 2`                | "line 2 isn't an earlier comment"
+  zero          | `"reply_to_line": 0`                | "line 0 isn't an earlier comment"
+  both          | `"reply_to": 1, "reply_to_line": 1` | "it has two parents"
+}
+
+test "one bad line refuses the whole batch" with scenarios {
+  bad = each(BadEnding.all)
+  with_store(() => {
+    start = `{"author": "ann", "text": "hi"`
+    result = run_command("db load -", input: start + "}\n\n" + start + ", " + bad.fields + "}\n")
+    expect result == failure(1, "line 3: {bad.problem}")
+    expect output_of("db show").starts_with("0 comments")
+  })
+}

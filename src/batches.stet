@@ -1,0 +1,50 @@
+// Many comments at once, as JSON with one comment on each line.
+import json { Json }
+import ./cells { Body, Id }
+import ./index { NoSuchComment }
+import ./store { Store }
+
+// A reply names either a comment that's in the store, or an earlier line of the batch.
+data Line { author: Text, text: Text, reply_to: Id?, reply_to_line: Int? }
+Line is Json
+
+pub data BadLine { number: Int, problem: Text }
+
+// `earlier` has the id that each earlier line was given, or none if it was blank.
+fn parse(encoded: [u8], earlier: [Id?]) -> Body {
+  number = earlier.size + 1
+  line = json.decode_strict<Line>(encoded) catch e {
+    // The decoder sees one line at a time, so it calls each of them line 1.
+    fail BadLine { number, problem: "{e}".trim_prefix("line 1: ").trim_prefix("line 1, ") }
+  }
+
+  var parent = line.reply_to
+  if line.reply_to_line is some(target) {
+    if parent is not none { fail BadLine { number, problem: "it has two parents" } }
+    parent = if 1 <= target < number { earlier[target - 1] } else { none }
+    if parent is none {
+      fail BadLine { number, problem: "line {target} isn't an earlier comment" }
+    }
+  }
+
+  Body { parent, author: line.author, text: line.text }
+}
+
+// Posts each line's comment in turn, and returns their ids, which are consecutive.
+pub fn post_all(edit comments: Store, batch: [u8]) -> List<Id> {
+  var ids = List<Id?>()
+  for encoded in batch.split('\n') {
+    if encoded.trim().is_empty() {
+      ids.push(none)
+      continue
+    }
+
+    id = comments.post(parse(encoded, ids)) catch NoSuchComment(e) {
+      fail BadLine { number: ids.size + 1, problem: "there's no comment #{e.id}" }
+    }
+
+    ids.push(id)
+  }
+
+  ids.filter_map(id => id)
+}
