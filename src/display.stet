@@ -28,3 +28,7 @@ pub fn batch_receipt(ids: [Id]) -> Text {
     else => "posted #{ids[0]} to #{ids[ids.size - 1]}"
   }
 }
+
+pub fn clean_bill(comments: Int) -> Text {
+  "ok: {comments.with_noun("comment", "comments")} in reading order, and every link is good\n"
+}

@@ -6,6 +6,7 @@ import ./batches { BadLine }
 import ./cells { Body, Id }
 import ./display
 import ./index { NoSuchComment, OutOfIds }
+import ./inspection
 import ./pager { FolderError, MaybeSaved }
 import ./pages { Damaged }
 import ./store { Saved }
@@ -22,6 +23,7 @@ type Command =
   | reply(id: Id, author: cli.AnyText, text: cli.AnyText)  // answer a comment, and print the new id
   | load(file: cli.FileOrDash)  // post a file of JSON lines, all of it or none
   | show(id: Id?)  // print a comment's thread, or every discussion
+  | check  // read every page, and check the order and the links
 
 table Exit    | code: u8 {
   refused     | 1
@@ -77,6 +79,7 @@ fn run(folder: Path, command: Command) {
     :reply(parent, author, text) => post(folder, parent, author, text)
     :load(file) => load(folder, file.path())
     :show(root) => print(thread_text(folder, root))
+    :check => print(display.clean_bill(inspection.check(folder)))
   }
 }
 

@@ -27,6 +27,7 @@ test "replies land in reading order" with scenarios {
     expect output_of("db reply 1 ann 'Too high'") == "3\n"
     expect output_of("db reply 1 bo 'Too low'") == "4\n"
     expect output_of("db reply 3 cy -1") == "5\n"
+    expect output_of("db check") == "ok: 5 comments in reading order, and every link is good\n"
     expect output_of("db show") == """
       #1 desk
       | Budget
@@ -71,6 +72,7 @@ test "a damaged page is reported instead of shown" with scenarios {
     write_file("db/array", saved.replace("hello", "jello"))
     damaged = failure(3, "the store is damaged: page 0 of the array fails its checksum")
     expect run_command("db show") == damaged
+    expect run_command("db check") == damaged
     expect run_command("db reply 1 bo hi") == damaged
   })
 }

@@ -1,6 +1,7 @@
 import random
 import system { FakeDisk }
 import ./index { NoSuchComment }
+import ./inspection
 
 with Fs, Disk, FileInfo, FileControl = FakeDisk.new()
 
@@ -25,6 +26,7 @@ fn thread_of(edit store: Store, root: Id?) -> List<Comment> {
 }
 
 fn expect_same_as_model(posts: [Body]) {
+  expect inspection.check("db") == posts.size
   var store = open_to_read("db")
   everything = model_thread(posts, none)
   expect thread_of(edit store, none) == everything
