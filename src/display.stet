@@ -1,6 +1,7 @@
-// How comments look when they're printed.
+// What the command prints.
 import printf { replace_control_chars }
 import ./cells { Comment, Id }
+import ./windows { page_capacity }
 
 // Deeper replies are indented no further, or a long argument would be mostly spaces. Their headings
 // still say whom they answer.
@@ -31,4 +32,23 @@ pub fn batch_receipt(ids: [Id]) -> Text {
 
 pub fn clean_bill(comments: Int) -> Text {
   "ok: {comments.with_noun("comment", "comments")} in reading order, and every link is good\n"
+}
+
+const bars: List<Text> = ["▁", "▂", "▃", "▄", "▅", "▆", "▇", "█"]
+const pages_per_row = 64
+
+// Draws a bar for each page, from the number of cells in each.
+pub fn page_map(fills: [Size]) -> Text {
+  var out = ""
+  for first in 0..fills.size by pages_per_row {
+    out.add("{first}".pad_start(7) + " ")
+    for fill in fills[first..].first_items(pages_per_row) {
+      out.add(bars[fill * bars.size / (page_capacity + 1)])
+    }
+
+    out.add("\n")
+  }
+
+  pages = fills.size.with_noun("page", "pages")
+  out + "{pages}, {100 * fills.sum() / (fills.size * page_capacity)}% full\n"
 }

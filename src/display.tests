@@ -21,3 +21,6 @@ expect shown("ann", "", 50) == " ".repeat(40) + "#9 (reply to #4) ann\n"
 test "whatever a comment says, it has one heading" (author: Text, text: Text) {
   expect shown(author, text, 0).lines().count(line => not line.starts_with("| ")) == 1
 }
+
+expect page_map([0, 16, 47, 63]) == "      0 ▁▃▆█\n4 pages, 50% full\n"
+expect page_map(List.filled(65, 63)).ends_with("█\n     64 █\n65 pages, 100% full\n")

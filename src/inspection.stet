@@ -1,10 +1,17 @@
-// Looking over a whole store: whether it keeps the rules.
+// Looking over a whole store: whether it keeps the rules, and where its gaps are.
 import ./array { Array }
 import ./cells { Comment, Id }
 import ./index { Index, NoSuchComment }
 import ./pager { Pager }
 import ./pages { Damaged }
 import ./windows { min_fill }
+
+// The number of cells in each page of the array.
+pub fn page_fills(folder: Path) -> List<Size> {
+  var files = pager.open(folder, :reading)
+  array = Array.of_height(Index.load(edit files).array_height())
+  fills_of(array, edit files)
+}
 
 fn fills_of(array: Array, edit files: Pager) -> List<Size> {
   var fills = List<Size>()

@@ -24,6 +24,7 @@ type Command =
   | load(file: cli.FileOrDash)  // post a file of JSON lines, all of it or none
   | show(id: Id?)  // print a comment's thread, or every discussion
   | check  // read every page, and check the order and the links
+  | map  // draw how full each page of the array is
 
 table Exit    | code: u8 {
   refused     | 1
@@ -80,6 +81,7 @@ fn run(folder: Path, command: Command) {
     :load(file) => load(folder, file.path())
     :show(root) => print(thread_text(folder, root))
     :check => print(display.clean_bill(inspection.check(folder)))
+    :map => print(display.page_map(inspection.page_fills(folder)))
   }
 }
 

@@ -138,3 +138,21 @@ test "one bad line refuses the whole batch" with scenarios {
     expect output_of("db show").starts_with("0 comments")
   })
 }
+
+// A batch of comments that each take four cells.
+fn batch_of(count: Int, parent: Id?) -> Text {
+  field = if parent is some(id) { ", \"reply_to\": {id}" } else { "" }
+  "\{\"author\": \"ann\", \"text\": \"{"x".repeat(200)}\"{field}}\n".repeat(count)
+}
+
+test "the gaps gather at the busy end of the array, and then at a busy thread" with scenarios {
+  with_store(() => {
+    write_file("discussions", batch_of(200, none))
+    _ = output_of("db load discussions")
+    expect output_of("db map") == "      0 ▆▅▆▅▅▅▅▅▅▅▅▄▄▄▄▄▃▃▃▃▃▃▃▃▃▃▃▃▃▃▃▄\n32 pages, 39% full\n"
+
+    write_file("replies", batch_of(100, 20))
+    _ = output_of("db load replies")
+    expect output_of("db map") == "      0 ▇▆▅▄▅▄▄▃▃▃▃▃▆▅▅▇▇▇▇▆▆▆▆▆▆▆▆▅▆▅▅▅\n32 pages, 59% full\n"
+  })
+}
