@@ -1,5 +1,8 @@
 // These tests run the real main on a simulated machine.
-import server/scenarios { CommandResult, read_file_bytes, run_command, start_command, write_file }
+import server/scenarios {
+  CommandResult, check_all_or_nothing, check_concurrent, read_file_bytes, run_command,
+  start_command, write_file,
+}
 
 fn output_of(command: Str) -> Text {
   result = run_command(command)
@@ -155,4 +158,73 @@ test "the gaps gather at the busy end of the array, and then at a busy thread" w
     _ = output_of("db load replies")
     expect output_of("db map") == "      0 ▇▆▅▄▅▄▄▃▃▃▃▃▆▅▅▇▇▇▇▆▆▆▆▆▆▆▆▅▆▅▅▅\n32 pages, 59% full\n"
   })
+}
+
+// A store of four pages, where a short reply to #1 fits in its page and a long one doesn't.
+fn with_crowded_store(scene: fn()) {
+  with_store(() => {
+    write_file("batch", batch_of(32, none))
+    _ = output_of("db load batch")
+    scene()
+  })
+}
+
+// `check` follows every link, and these threads are read through theirs.
+const reads: List<Text> = ["db show", "db show 1", "db show 9", "db show 32", "db check", "db map"]
+
+table Insertion | text_size: Int | pages_changed: Int | pages_after: Int {
+  in_place      | 10             | 1                  | 4
+  spreading     | 2000           | 2                  | 4
+  doubling      | 6000           | 8                  | 8
+}
+
+fn Insertion.command(self) -> Text { "db reply 1 bo {"y".repeat(@text_size)}" }
+
+fn array_pages() -> List<List<u8>> {
+  saved = read_file_bytes("db/array") else panic("init makes it")
+  saved.chunks(4096).map(page => copy page)
+}
+
+test "the insertions that are put through crashes move what they're meant to" with scenarios {
+  insertion = each(Insertion.all)
+  with_crowded_store(() => {
+    before = array_pages()
+    _ = output_of(insertion.command())
+    after = array_pages()
+    expect after.size == insertion.pages_after
+    expect after.count(page => not before.has(page)) == insertion.pages_changed
+  })
+}
+
+test "whatever fails, a reply and its moves are all made or not at all" with scenarios {
+  insertion = each(Insertion.all)
+  with_crowded_store(() => check_all_or_nothing(insertion.command(), reads: reads))
+}
+
+test "whatever fails, a batch is all posted or not at all" with scenarios {
+  with_crowded_store(() => check_all_or_nothing("db load batch", reads: reads))
+}
+
+test "whatever fails, a new store is whole or can be made again" with scenarios {
+  scenarios.run(main, autostart: false, () => check_all_or_nothing("db init", reads: ["db check"]))
+}
+
+table Concurrent | command: Str {
+  post           | "db post cy hello"
+  reply          | "db reply 1 di hello"
+  load           | "db load batch"
+  show           | "db show 32"
+  check          | "db check"
+}
+
+test "two commands at once act as if one ran after the other" with scenarios {
+  (first, second) = (each(Concurrent.all), each(Concurrent.all))
+  with_crowded_store(() => check_concurrent(first.command, second.command, reads: reads))
+}
+
+test "of two inits at once, one makes the store, and a post can't slip in between" with scenarios {
+  other = each("db init", "db post ann hello")
+  scenarios.run(main, autostart: false, () => check_concurrent("db init", other, reads: [
+    "db show",
+  ]))
 }
