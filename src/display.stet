@@ -19,7 +19,7 @@ pub fn add_comment(edit out: Text, comment: Comment, levels_below_root: Int) {
 pub fn footer(comments: Int, array_reads: Int, index_reads: Int) -> Text {
   shown = comments.with_noun("comment", "comments")
   pages = (array_reads + index_reads).with_noun("page", "pages")
-  "{shown}, {pages} read ({array_reads} of the array, {index_reads} of the index)\n"
+  "{shown}, {pages} read ({array_reads.with_commas()} of the array, {index_reads} of the index)\n"
 }
 
 pub fn batch_receipt(ids: [Id]) -> Text {

@@ -1,0 +1,62 @@
+#!/usr/bin/env python3
+"""Has several copies of the built program, $PROGRAM, post and read at once, and kills some of them.
+
+It runs in an empty folder.
+"""
+import os
+import random
+import re
+import subprocess
+import time
+from concurrent.futures import ThreadPoolExecutor
+
+COMMAND = [os.environ["PROGRAM"], "db"]
+
+
+def run(*arguments):
+    return subprocess.run([*COMMAND, *arguments], stdout=subprocess.PIPE, check=True, text=True).stdout
+
+
+def write(writer):
+    """Returns the parent and the text of each reply whose id was printed, by that id."""
+    rng, receipts, lifetime = random.Random(writer), {}, 0.01
+    for number in range(100):
+        parent = rng.choice([1, *receipts])
+        text = f"{writer}-{number} " + "x" * rng.choice([10, 500, 5000])
+        began = time.monotonic()
+        child = subprocess.Popen([*COMMAND, "reply", str(parent), "ann", text], stdout=subprocess.PIPE)
+        is_killed = number % 2 == 1
+        if is_killed:
+            time.sleep(rng.random() * lifetime)
+            child.kill()
+        printed = child.communicate()[0]
+        assert child.returncode == 0 or (is_killed and child.returncode == -9)
+        if not is_killed:
+            lifetime = time.monotonic() - began
+        if printed:
+            receipts[int(printed)] = (parent, text)
+    return receipts
+
+
+def read_while(writers):
+    """Whatever has been shown once is shown again, and in the same order."""
+    before = []
+    while not all(writer.done() for writer in writers):
+        now = re.findall(r"^ *#(\d+)", run("show"), re.MULTILINE)
+        known = set(before)
+        assert [id for id in now if id in known] == before
+        before = now
+        run("check")
+
+
+run("init")
+run("post", "desk", "Budget")
+with ThreadPoolExecutor(5) as pool:
+    writers = [pool.submit(write, writer) for writer in range(3)]
+    for reader in [pool.submit(read_while, writers) for _ in range(2)]:
+        reader.result()
+
+run("check")
+for writer in writers:
+    for id, (parent, text) in writer.result().items():
+        assert run("show", str(id)).startswith(f"#{id} (reply to #{parent}) ann\n| {text}\n")
