@@ -1,4 +1,6 @@
 // These tests run the real main on a simulated machine.
+import system { FakeDisk }
+import ./pages { PageId, Region }
 import server/scenarios {
   CommandResult, check_all_or_nothing, check_concurrent, read_file_bytes, run_command,
   start_command, write_file,
@@ -227,4 +229,41 @@ test "of two inits at once, one makes the store, and a post can't slip in betwee
   scenarios.run(main, autostart: false, () => check_concurrent("db init", other, reads: [
     "db show",
   ]))
+}
+
+// Changes one byte of a page's body, and gives the page a good checksum again.
+fn forge(id: PageId, at: Int, flipped_bits: u8) {
+  file = io.open_to_write("db/{id.region.name}")
+  var body = copy pages.body_of(pages.read_sealed(file, id.offset(), id))
+  body[at] ^= flipped_bits
+  file.write_at(id.offset(), pages.seal(id, body))
+}
+
+fn reply_with(size: Int, parent: Id?) {
+  _ = store.change("db", (edit comments) => {
+    _ = comments.post(Body { parent, author: "ann", text: "x".repeat(size) })
+  })
+}
+
+test "nonsense under a good checksum causes no panic"
+    with Fs, Disk, FileInfo, FileControl = FakeDisk.new() {
+  _ = store.create("db")
+  reply_with(0, none)
+  reply_with(0, 1)
+  reply_with(5000, 2)
+  reply_with(0, none)
+
+  // These bytes have the header, the links, a page's size and the start of each comment in it.
+  id = PageId { region: each(Region.all), number: each(0, 1) }
+  forge(
+    id,
+    each(0..32) + if id.region == :array { each(0, 64, 128) } else { 0 },
+    each(1, 0x40, 0xff),
+  )
+
+  is_sound = { inspection.check("db") == 4 } catch _ { false }
+  for root in [Id.of(0), Id.of(1), Id.of(3)] {
+    _ = thread_text("db", root) catch _ { expect not is_sound }
+    reply_with(3000, root) catch _ { expect not is_sound }
+  }
 }
