@@ -7,10 +7,23 @@ import ./cells { Body, Id }
 import ./display
 import ./index { NoSuchComment, OutOfIds }
 import ./inspection
+import ./journal
 import ./pager { FolderError, MaybeSaved }
 import ./pages { Damaged }
 import ./store { Saved }
 import ./windows { ArrayIsFull }
+
+// No id is printed until its comment has been saved.
+claim before print_receipt(_) { journal.save returned _ }
+
+// Nothing but the pager and its journal changes a file.
+claim never uses files except [
+  files.read,
+  pager.create,
+  pager.open,
+  pager.Pager.apply_journal,
+  journal.save,
+]
 
 // Keeps threaded comments on disk in the order that they're read.
 data Options { folder: cli.File, command: Command }

@@ -104,6 +104,17 @@ pub fn Pager.commit(edit self, ids: [PageId], contents_of: fn(PageId) -> List<u8
 // Copies the journal's pages to their places. It's safe to do that any number of times, so this is
 // also all that recovery takes.
 pub fn Pager.apply_journal(edit self) {
+  // The journal is only given up once both files have been synced, and no write comes after a sync.
+  claim before io.remove(_, _) {
+    any io.File.sync(file) returned _ { file.name == old @index.name }
+  }
+
+  claim before io.remove(_, _) {
+    any io.File.sync(file) returned _ { file.name == old @array.name }
+  }
+
+  claim before io.File.write_at(_, _, _) { not io.File.sync called }
+
   if @unapplied is not some(unapplied) { return }
 
   // If an earlier try's sync failed, the blocks that it added may never reach the disk, even when

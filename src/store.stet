@@ -3,6 +3,7 @@ import io
 import ./array { Array, Cursor, Rewritten }
 import ./cells { Body, Comment, Head, Id }
 import ./index { Index }
+import ./journal
 import ./pager { Access, Pager }
 import ./pages { Damaged }
 
@@ -33,6 +34,9 @@ pub fn change<E>(folder: Path, work: fn(edit Store) fails E) -> Saved {
 }
 
 fn commit(take store: Store) -> Saved {
+  claim if succeeds { journal.save returned _ }
+  claim before io.File.write_at(_, _, _) { journal.save returned _ }
+
   store.index.set_array_height(store.array.height)
   store.pager.commit(
     store.index.changed_pages() + store.array.changed_pages(),

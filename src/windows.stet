@@ -68,7 +68,17 @@ pub fn Window.first_page(self) -> Size {
   @spot_page - @spot_page % page_count(@level)
 }
 
-pub fn Window.meets_limit(self) -> Bool { @cells.size <= density_limit(@level, @height) }
+pub fn Window.meets_limit(self) -> Bool {
+  // In fractions, the window is no fuller than 1 - level / (4 * height).
+  claim result
+    == if @level == 0 {
+      @cells.size <= 63
+    } else {
+      @cells.size * 4 * @height <= 63 * (1 << @level) * (4 * @height - @level)
+    }
+
+  @cells.size <= density_limit(@level, @height)
+}
 
 fn Window.is_second_half(self) -> Bool { @spot_page / page_count(@level) % 2 == 1 }
 
@@ -102,6 +112,7 @@ pub fn Window.double_array(edit self) {
   proved require not @meets_limit()
   require @level == @height
   claim @cells == old @cells and @spot_page == old @spot_page
+  claim fails == (old @height == max_height)
   claim if succeeds { @height == old @height + 1 and @level == @height }
 
   if @height == max_height { fail ArrayIsFull {} }
