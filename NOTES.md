@@ -18,3 +18,17 @@
 5. A window is chosen only if it meets its density limit, and it's the smallest one that does.
 6. A thread is read from neighboring pages, and gaps never make those pages mostly empty.
 7. A damaged page is reported, and is never shown as comments.
+
+## Other rules that a user would notice
+- Ids count from 1 in the order of posting, and discussions and siblings are shown oldest first.
+- An author or a text may be empty, and neither has a limit on its length.
+- The format has room for 4,294,967,295 comments and 2^32 pages. A post beyond that is refused.
+- The array doubles when even the whole of it is over its limit, and never shrinks.
+- `show` indents at most 20 levels, and prints control characters, including tabs, as U+FFFD.
+- "Pages read" counts the header, the link's page, and a page that's only read to see that the thread
+  has ended. A page counts the same if it comes from the journal.
+- `load` skips blank lines, though they count for `reply_to_line`, and refuses unknown fields.
+- `init` refuses a folder that already has a store's files with anything in them.
+- Writers take turns and wait for readers, with no time limit. Readers never change a file.
+- If a post is in the journal but can't be copied into place, as on a full disk, it succeeds with a
+  warning. Readers see it, and later posts fail until it can be copied.
