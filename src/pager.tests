@@ -125,3 +125,16 @@ test "pages that a failed sync lost at the end of a file are durable after recov
   Disk.restart(each(0..4))
   expect versions() == [1, 1, 1]
 }
+
+test "what a reader has seen in a killed writer's journal survives a power cut" {
+  make_store()
+  leave_journal(2)
+
+  // This is how things stand if the writer is killed just after the rename.
+  io.rename("db/journal", "db/unfinished")
+  io.rename("db/unfinished", "db/journal", durable: false)
+
+  expect versions() == [2, 2, 2]
+  Disk.restart(each(0..4))
+  expect versions() == [2, 2, 2]
+}
