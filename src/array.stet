@@ -6,7 +6,7 @@ import ./pages { Damaged, PageId }
 import ./spreading
 import ./windows { Height, Window, page_capacity }
 
-pub type Array { pub readonly height: Height, changed: Map<u32, List<Cell>> = Map() }
+pub type Array { pub readonly height: Height, changed: Map<Size, List<Cell>> = Map() }
 
 pub fn Array.of_height(height: Height) -> Array { Array { height } }
 
@@ -15,10 +15,10 @@ pub fn Array.empty() -> Array { Array { height: 0, changed: Map.of_pairs([(0, []
 
 pub fn Array.page_count(self) -> Size { windows.page_count(@height) }
 
-fn page_id(number: Size) -> PageId { PageId { region: :array, number: u32(number) } }
+fn page_id(number: Size) -> PageId { PageId { region: :array, number } }
 
 pub fn Array.page(self, edit pager: Pager, number: Size) -> List<Cell> {
-  if @changed.get(u32(number)) is some(page) { return page }
+  if @changed.get(number) is some(page) { return page }
   id = page_id(number)
   if number >= @page_count() { fail id.damaged("is past its end") }
   decode_page(pager.read(id)) else fail id.damaged("has too many cells")
@@ -29,7 +29,7 @@ pub fn Array.changed_pages(self) -> List<PageId> {
 }
 
 // A page has the number of its cells, and then the cells.
-pub fn Array.encode_changed(self, number: u32) -> List<u8> {
+pub fn Array.encode_changed(self, number: Size) -> List<u8> {
   page = @changed.get(number) else panic("the page is one of changed_pages")
   var contents: List<u8> = [u8(page.size)]
   for cell in page { contents.extend(cell.bytes) }
@@ -70,7 +70,7 @@ pub fn Array.insert(edit self, edit pager: Pager, spot: Cursor, newest: Comment)
   @height = window.height
   first_page = window.first_page()
   for offset, page in take spreading.spread(window, newest.id) {
-    @changed[u32(first_page + offset)] = page
+    @changed[first_page + offset] = page
   }
 
   Rewritten { first_page, page_count: windows.page_count(window.level) }

@@ -4,13 +4,11 @@ import bytes { Bytes }
 import io
 import ./cells { Id }
 import ./pager { Pager }
-import ./pages { Damaged, PageId, body_size }
+import ./pages { Damaged, PageId, body_size, header_id }
 import ./windows { Height }
 
 data Header { array_height: Height, comment_count: u32, last_discussion: Id? }
 Header is Bytes { is_saved = true }
-
-const header_id = PageId { region: :index, number: 0 }
 
 // `page` is the array's page that has the comment's first cell.
 pub data Link { page: u32, last_reply: Id? }
@@ -21,7 +19,7 @@ const links_per_page = body_size / link_size
 pub data NoSuchComment { id: Id }
 pub data OutOfIds {}
 
-pub type Index { header: Header, loaded: Map<u32, List<u8>> = Map(), changed: Set<u32> = Set() }
+pub type Index { header: Header, loaded: Map<Size, List<u8>> = Map(), changed: Set<Size> = Set() }
 
 pub fn Index.empty() -> Index {
   Index { header: Header { array_height: 0, comment_count: 0, last_discussion: none } }
@@ -40,7 +38,7 @@ pub fn Index.array_height(self) -> Height { @header.array_height }
 
 pub fn Index.set_array_height(edit self, height: Height) { @header.array_height = height }
 
-fn page_of(id: Id) -> u32 { 1 + (id - 1) / links_per_page }
+fn page_of(id: Id) -> Size { 1 + Int(id - 1) / links_per_page }
 
 fn offset_of(id: Id) -> Size { Int((id - 1) % links_per_page) * link_size }
 
@@ -107,7 +105,7 @@ pub fn Index.changed_pages(self) -> List<PageId> {
   [header_id] + @changed.keys().sorted().map(number => PageId { region: :index, number })
 }
 
-pub fn Index.encode_changed(self, number: u32) -> List<u8> {
+pub fn Index.encode_changed(self, number: Size) -> List<u8> {
   if number == header_id.number { return bytes.encode(@header) }
   @loaded.get(number) else panic("the page is one of changed_pages")
 }

@@ -9,9 +9,14 @@ pub const body_size = page_size - checksum_size
 // The store's two files of pages.
 pub type Region = index | array
 
-pub data PageId { region: Region, number: u32 }
+// The array has up to 2^32 pages, and the ledger's sheets come after those.
+pub type PageNumber = Int where 0 <= it < 1 << 33
 
-pub fn PageId.offset(self) -> Size { Int(@number) * page_size }
+pub data PageId { region: Region, number: PageNumber }
+
+pub const header_id = PageId { region: :index, number: 0 }
+
+pub fn PageId.offset(self) -> Size { @number * page_size }
 
 // The files don't hold what the engine wrote.
 pub data Damaged { what: Text }
@@ -27,7 +32,7 @@ pub fn PageId.damaged(self, problem: Str) -> Damaged {
 // This covers the page's id too, so that a good page in the wrong place doesn't pass.
 fn checksum(id: PageId, body: [u8]) -> u32 {
   of_region = crc.crc32c(0, id.region.name)
-  crc.crc32c(crc.crc32c(of_region, id.number.le_bytes()), body)
+  crc.crc32c(crc.crc32c(of_region, u32.wrap(id.number).le_bytes()), body)
 }
 
 // Pads the contents with zeros, and puts the checksum in front.

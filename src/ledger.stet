@@ -1,0 +1,161 @@
+// The ledger has the checksum of each page's latest version. An old copy of a page passes its own
+// checksum, so this is what gives it away.
+//
+// It's a tree of sheets, each with the checksums of some pages and of the sheets below it. Sheet 0
+// is in the header's page, so a small store has no more pages to read. The others follow the array
+// in its file.
+import ./pages { PageId, body_size, header_id }
+
+const array_slots = 512
+const index_slots = 240
+const sheet_slots = 240
+const slot_count = array_slots + index_slots + sheet_slots
+const sheet_size = 4 * slot_count
+const extent_size = 16
+
+// The header's page has this many bytes for the header itself, then the extent, and then sheet 0.
+pub const header_room = body_size - extent_size - sheet_size
+
+type Sheet = List<u32> where it.size == slot_count
+
+fn blank_sheet() -> Sheet { List.filled(slot_count, u32(0)) }
+
+fn encode_sheet(sheet: Sheet) -> List<u8> {
+  var encoded = List<u8>()
+  for checksum in sheet { encoded.put_le32(checksum) }
+  encoded
+}
+
+fn decode_sheet(encoded: [u8]) -> Sheet {
+  List.filled_by(slot_count, at => encoded.load_le32(4 * at))
+}
+
+pub type PageCount = Int where 0 <= it <= 1 << 32
+
+// How many pages each file has, apart from the sheets.
+pub data Extent { index: PageCount = 0, array: PageCount = 0 }
+
+// The smallest extent that has these pages too.
+pub fn Extent.covering(self, ids: [PageId]) -> Extent {
+  var grown = self
+  for id in ids {
+    match id.region {
+      :index => grown.index = max(grown.index, id.number + 1)
+      :array => grown.array = max(grown.array, id.number + 1)
+    }
+  }
+
+  grown
+}
+
+fn Extent.sheet_count(self) -> Size {
+  max(@array.ceil_div(array_slots), @index.ceil_div(index_slots))
+}
+
+fn Extent.page_of(self, sheet: Size) -> PageId {
+  if sheet == 0 { header_id } else { PageId { region: :array, number: @array + sheet - 1 } }
+}
+
+// Which sheet this page is, if it's one of those that follow the array.
+pub fn Extent.sheet_in(self, id: PageId) -> Size? {
+  if id.region == :array and id.number >= @array { id.number - @array + 1 } else { none }
+}
+
+// The pages that follow the array.
+pub fn Extent.sheet_pages(self) -> List<PageId> {
+  var ids = List<PageId>()
+  for sheet in 1..@sheet_count() { ids.push(@page_of(sheet)) }
+  ids
+}
+
+// Where a page's checksum is kept.
+data Slot { sheet: Size, at: Size }
+
+fn Extent.slot_of(self, id: PageId) -> Slot {
+  claim result.at < slot_count
+  claim if @sheet_in(id) is some(sheet) { result.sheet < sheet }
+
+  if @sheet_in(id) is some(sheet) {
+    return Slot {
+      sheet: (sheet - 1) / sheet_slots,
+      at: array_slots + index_slots + (sheet - 1) % sheet_slots,
+    }
+  }
+
+  match id.region {
+    :array => Slot { sheet: id.number / array_slots, at: id.number % array_slots }
+    :index => Slot { sheet: id.number / index_slots, at: array_slots + id.number % index_slots }
+  }
+}
+
+// `sheets` has those that are new or have been read, along with every sheet above them.
+pub type Ledger { pub readonly extent: Extent, sheets: Map<Size, Sheet> }
+
+pub fn Ledger.blank() -> Ledger {
+  Ledger { extent: Extent {}, sheets: Map.of_pairs([(0, blank_sheet())]) }
+}
+
+// A store from before there were ledgers has zeros after its header, which read as a blank one.
+pub fn Ledger.is_blank(self) -> Bool { @extent == Extent {} }
+
+pub fn Ledger.in_header(body: [u8]) -> Ledger? {
+  extent = Extent {
+    index: try PageCount.of(body.load_le64(header_room)),
+    array: try PageCount.of(body.load_le64(header_room + 8)),
+  }
+
+  Ledger { extent, sheets: Map.of_pairs([(0, decode_sheet(body[header_room + extent_size..]))]) }
+}
+
+// The checksum of the page's latest version, or none if its sheet hasn't been read.
+pub fn Ledger.checksum(self, id: PageId) -> u32? {
+  slot = @extent.slot_of(id)
+  (try @sheets.get(slot.sheet))[slot.at]
+}
+
+// The page that has this one's checksum.
+pub fn Ledger.page_above(self, id: PageId) -> PageId { @extent.page_of(@extent.slot_of(id).sheet) }
+
+// Takes in a sheet that has been read, and checked against the one above it.
+pub fn Ledger.add_sheet(edit self, id: PageId, body: [u8]) {
+  sheet = @extent.sheet_in(id) else panic("the page is a sheet")
+  @sheets[sheet] = decode_sheet(body)
+}
+
+// If the array grows, the sheets move, so they all have to have been read.
+pub fn Ledger.grow_to(edit self, grown: Extent) {
+  for sheet in max(@extent.sheet_count(), 1)..grown.sheet_count() { @sheets[sheet] = blank_sheet() }
+  @extent = grown
+}
+
+pub fn Ledger.record(edit self, id: PageId, checksum: u32) {
+  // No two pages share a slot.
+  claim @checksum(id) == checksum and @extent == old @extent
+  claim every other: PageId {
+    other == id or @checksum(other) == (old self).checksum(other)
+  }
+
+  slot = @extent.slot_of(id)
+  edit sheet = @sheets.get(slot.sheet) else panic("the page's sheet has been read")
+  sheet[slot.at] = checksum
+}
+
+// The pages that a commit saves for the ledger. Each comes before the one that has its checksum, so
+// the header is last.
+pub fn Ledger.pages_to_save(self) -> List<PageId> {
+  @sheets.keys().sorted().reversed().map(sheet => @extent.page_of(sheet))
+}
+
+pub fn Ledger.sheet_contents(self, sheet: Size) -> List<u8> {
+  encode_sheet(@sheets.get(sheet) else panic("the sheet has been read"))
+}
+
+// The contents of the header's page.
+pub fn Ledger.after_header(self, take header: List<u8>) -> List<u8> {
+  require header.size <= header_room
+
+  header.grow_to(header_room, 0)
+  header.put_le64(u64(@extent.index))
+  header.put_le64(u64(@extent.array))
+  header + @sheet_contents(0)
+}
