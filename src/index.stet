@@ -38,6 +38,8 @@ pub fn Index.array_height(self) -> Height { @header.array_height }
 
 pub fn Index.set_array_height(edit self, height: Height) { @header.array_height = height }
 
+pub fn Index.page_count(self) -> Size { 1 + Int(@header.comment_count).ceil_div(links_per_page) }
+
 fn page_of(id: Id) -> Size { 1 + Int(id - 1) / links_per_page }
 
 fn offset_of(id: Id) -> Size { Int((id - 1) % links_per_page) * link_size }
@@ -48,8 +50,13 @@ fn Index.link_page(edit self, edit pager: Pager, id: Id) -> edit List<u8> fails 
 }
 
 pub fn Index.link(edit self, edit pager: Pager, id: Id) -> Link {
-  if id > @header.comment_count { fail NoSuchComment { id } }
   count = @header.comment_count
+  if id > count {
+    // An old copy of the header would say this too, but then the last link's page has changed.
+    if Id.of(count) is some(last) { _ = @link_page(edit pager, last) }
+    fail NoSuchComment { id }
+  }
+
   page = @link_page(edit pager, id)
   link = Link {
     page: page.load_le32(offset_of(id)),
@@ -101,11 +108,12 @@ pub fn Index.last_in_thread(edit self, edit pager: Pager, root: Id?) -> Id? {
   last
 }
 
+pub fn Index.encode_header(self) -> List<u8> { bytes.encode(@header) }
+
 pub fn Index.changed_pages(self) -> List<PageId> {
-  [header_id] + @changed.keys().sorted().map(number => PageId { region: :index, number })
+  @changed.keys().sorted().map(number => PageId { region: :index, number })
 }
 
 pub fn Index.encode_changed(self, number: Size) -> List<u8> {
-  if number == header_id.number { return bytes.encode(@header) }
   @loaded.get(number) else panic("the page is one of changed_pages")
 }

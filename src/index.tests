@@ -3,7 +3,7 @@ import system { FakeDisk }
 with Fs, Disk, FileInfo, FileControl = FakeDisk.new()
 
 fn save_and_load(index: Index, edit files: Pager) -> Index {
-  files.commit(index.changed_pages(), id => index.encode_changed(id.number))
+  files.commit(index.encode_header(), index.changed_pages(), id => index.encode_changed(id.number))
   files.apply_journal()
   Index.load(edit files)
 }
@@ -22,7 +22,7 @@ test "links read back on both sides of a page's edge, and only changed pages are
 
   index.relink(edit files, 1, 0)
   index.relink(edit files, 512, 9)
-  expect index.changed_pages().map(id => id.number) == [0, 2]
+  expect index.changed_pages().map(id => id.number) == [2]
   expect index.link(edit files, 1024) fails NoSuchComment { id: 1024 }
 }
 

@@ -49,6 +49,10 @@ fn broken(id: Id, problem: Str) -> Damaged { Damaged { what: "comment #{id} {pro
 // Returns the number of comments.
 pub fn check(folder: Path) -> Int {
   var files = pager.open(folder, :reading)
+  check_files(edit files)
+}
+
+pub fn check_files(edit files: Pager) -> Int {
   var index = Index.load(edit files)
   array = Array.of_height(index.array_height())
 

@@ -1,6 +1,7 @@
 import system { FakeDisk }
 import ./cells { Body }
 import ./store
+import ./tampering
 
 with Fs, Disk, FileInfo, FileControl = FakeDisk.new()
 
@@ -30,7 +31,8 @@ fn post(parent: Id?, size: Int) {
   _ = store.change("db", (edit comments) => _ = comments.post(body))
 }
 
-// Gives the store a third comment, and then puts back one of the files from before that.
+// Gives the store a third comment, and then puts back one of the files from before that. Without
+// its ledger, only the order and the links show it.
 fn verdict_on_stale(file: Str) -> Text {
   _ = store.create("db")
   post(none, 100)
@@ -39,6 +41,7 @@ fn verdict_on_stale(file: Str) -> Text {
   post(1, 100)
   expect check("db") == 3
   Fs.files[file] = stale
+  tampering.drop_ledger()
   _ = check("db") catch Damaged(e) { return e.what }
   "ok"
 }
@@ -53,7 +56,11 @@ test "a link to the wrong page is found" {
     var files = pager.open("db", :writing)
     var index = Index.load(edit files)
     index.relink(edit files, 1, 1)
-    files.commit(index.changed_pages(), id => index.encode_changed(id.number))
+    files.commit(
+      index.encode_header(),
+      index.changed_pages(),
+      id => index.encode_changed(id.number),
+    )
   }
 
   expect check("db") fails Damaged { what: "comment #1 isn't where its link leads" }

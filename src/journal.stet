@@ -18,13 +18,13 @@ const prefix_size = 12
 
 pub type Journal { file: io.File, pub readonly old_sizes: OldSizes, offsets: Map<PageId, Int> }
 
-pub fn save(path: Path, old_sizes: OldSizes, ids: [PageId], contents_of: fn(PageId) -> List<u8>) {
+pub fn save(path: Path, old_sizes: OldSizes, ids: [PageId], sealed: fn(PageId) -> List<u8>) {
   directory = bytes.encode(Directory { old_sizes, ids })
   io.save_with(path, add => {
     add(u64(directory.size).le_bytes())
     add(crc.crc32c(0, directory).le_bytes())
     add(directory)
-    for id in ids { add(pages.seal(id, contents_of(id))) }
+    for id in ids { add(sealed(id)) }
   })
 }
 

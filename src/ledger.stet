@@ -4,7 +4,7 @@
 // It's a tree of sheets, each with the checksums of some pages and of the sheets below it. Sheet 0
 // is in the header's page, so a small store has no more pages to read. The others follow the array
 // in its file.
-import ./pages { PageId, body_size, header_id }
+import ./pages { PageId, Region, body_size, header_id, page_size }
 
 const array_slots = 512
 const index_slots = 240
@@ -56,16 +56,13 @@ fn Extent.page_of(self, sheet: Size) -> PageId {
   if sheet == 0 { header_id } else { PageId { region: :array, number: @array + sheet - 1 } }
 }
 
+pub fn Extent.file_size(self, region: Region) -> Int {
+  page_size * if region == :index { @index } else { @array + @sheet_count() - 1 }
+}
+
 // Which sheet this page is, if it's one of those that follow the array.
 pub fn Extent.sheet_in(self, id: PageId) -> Size? {
   if id.region == :array and id.number >= @array { id.number - @array + 1 } else { none }
-}
-
-// The pages that follow the array.
-pub fn Extent.sheet_pages(self) -> List<PageId> {
-  var ids = List<PageId>()
-  for sheet in 1..@sheet_count() { ids.push(@page_of(sheet)) }
-  ids
 }
 
 // Where a page's checksum is kept.
@@ -116,6 +113,15 @@ pub fn Ledger.checksum(self, id: PageId) -> u32? {
 // The page that has this one's checksum.
 pub fn Ledger.page_above(self, id: PageId) -> PageId { @extent.page_of(@extent.slot_of(id).sheet) }
 
+pub fn Ledger.unread_sheets(self) -> List<PageId> {
+  var ids = List<PageId>()
+  for sheet in 1..@extent.sheet_count() {
+    if not @sheets.has(sheet) { ids.push(@extent.page_of(sheet)) }
+  }
+
+  ids
+}
+
 // Takes in a sheet that has been read, and checked against the one above it.
 pub fn Ledger.add_sheet(edit self, id: PageId, body: [u8]) {
   sheet = @extent.sheet_in(id) else panic("the page is a sheet")
@@ -146,16 +152,29 @@ pub fn Ledger.pages_to_save(self) -> List<PageId> {
   @sheets.keys().sorted().reversed().map(sheet => @extent.page_of(sheet))
 }
 
-pub fn Ledger.sheet_contents(self, sheet: Size) -> List<u8> {
+// Seals a page, and takes it to be the latest version.
+pub fn Ledger.seal(edit self, id: PageId, contents: [u8]) -> List<u8> {
+  page = pages.seal(id, contents)
+  if id != header_id { @record(id, pages.checksum_in(page)) }
+  page
+}
+
+// Returns none unless the page is a sheet or the header's.
+pub fn Ledger.own_contents(self, id: PageId, header: [u8]) -> List<u8>? {
+  if id == header_id { return @after_header(header) }
+  @sheet_contents(try @extent.sheet_in(id))
+}
+
+fn Ledger.sheet_contents(self, sheet: Size) -> List<u8> {
   encode_sheet(@sheets.get(sheet) else panic("the sheet has been read"))
 }
 
-// The contents of the header's page.
-pub fn Ledger.after_header(self, take header: List<u8>) -> List<u8> {
+fn Ledger.after_header(self, header: [u8]) -> List<u8> {
   require header.size <= header_room
 
-  header.grow_to(header_room, 0)
-  header.put_le64(u64(@extent.index))
-  header.put_le64(u64(@extent.array))
-  header + @sheet_contents(0)
+  var contents = copy header
+  contents.grow_to(header_room, 0)
+  contents.put_le64(u64(@extent.index))
+  contents.put_le64(u64(@extent.array))
+  contents + @sheet_contents(0)
 }

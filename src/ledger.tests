@@ -30,7 +30,7 @@ test sheets_above {
 test "each sheet is saved before the one that has its checksum" {
   ledger = ledger_of(Extent { index: 2000, array: 131_072 })
   saved = ledger.pages_to_save()
-  expect saved.reversed() == [header_id] + ledger.extent.sheet_pages() and saved.size == 256
+  expect saved.reversed() == [header_id] + List.filled_by(255, at => array_page(131_072 + at))
   for at, id in saved[..255] { expect saved[at + 1..].has(ledger.page_above(id)) }
 }
 
@@ -44,6 +44,7 @@ test "checksums read back from the header and from a sheet" (near: u32, far: u32
   var loaded = Ledger.in_header(header) else panic("it was just written")
   expect loaded.extent == ledger.extent
   expect loaded.checksum(array_page(511)) == near and loaded.checksum(array_page(512)) is none
+  expect loaded.unread_sheets() == [array_page(1024)]
   loaded.add_sheet(array_page(1024), ledger.sheet_contents(1))
   expect loaded.checksum(array_page(512)) == far
 }

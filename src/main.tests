@@ -1,5 +1,6 @@
 // These tests run the real main on a simulated machine.
 import system { FakeDisk }
+import ./ledger
 import ./pages { PageId, Region }
 import server/scenarios {
   CommandResult, check_all_or_nothing, check_concurrent, read_file_bytes, run_command,
@@ -150,6 +151,26 @@ fn batch_of(count: Int, parent: Id?) -> Text {
   "\{\"author\": \"ann\", \"text\": \"{"x".repeat(200)}\"{field}}\n".repeat(count)
 }
 
+test "an old copy of a page is reported instead of shown" with scenarios {
+  with_store(() => {
+    _ = run_command("db load -", input: batch_of(1, none) + batch_of(299, 1))
+    before = array_pages()
+    expect run_command("db load -", input: batch_of(40, 100)).stdout == "posted #301 to #340\n"
+    after = array_pages()
+    expect after.size == before.size and after != before
+
+    for number, stale in before {
+      if stale == after[number] { continue }
+      write_file(
+        "db/array",
+        (after[..number] + [stale] + after[number + 1..]).flat_map(page => page),
+      )
+      problem = "page {number} of the array isn't the version that the header expects"
+      expect run_command("db show 1") == failure(3, "the store is damaged: {problem}")
+    }
+  })
+}
+
 test "the gaps gather at the busy end of the array, and then at a busy thread" with scenarios {
   with_store(() => {
     write_file("discussions", batch_of(200, none))
@@ -231,12 +252,18 @@ test "of two inits at once, one makes the store, and a post can't slip in betwee
   ]))
 }
 
-// Changes one byte of a page's body, and gives the page a good checksum again.
+// Changes one byte of a page's body, and gives the page a good checksum again, in the ledger too.
 fn forge(id: PageId, at: Int, flipped_bits: u8) {
-  file = io.open_to_write("db/{id.region.name}")
-  var body = copy pages.body_of(pages.read_sealed(file, id.offset(), id))
+  var files = pager.open("db", :writing)
+  var body = files.read(id)
   body[at] ^= flipped_bits
-  file.write_at(id.offset(), pages.seal(id, body))
+  header = if id == pages.header_id { copy body } else { files.read(pages.header_id) }
+  files.commit(
+    header[..ledger.header_room],
+    [id].filter(each => each != pages.header_id),
+    _ => body,
+  )
+  files.apply_journal()
 }
 
 fn reply_with(size: Int, parent: Id?) {

@@ -1,7 +1,8 @@
 // A store's folder: its files of pages, their journal, and the locks that let many runs share them.
 import io
 import ./journal { Journal, OldSizes }
-import ./pages { PageId, Region }
+import ./ledger { Extent, Ledger }
+import ./pages { PageId, Region, header_id }
 
 pub type FolderError = not_a_store | already_a_store
 
@@ -14,6 +15,7 @@ pub type Pager {
   index: io.File,
   array: io.File,
   unapplied: Journal? = none,  // A commit that may not have reached the two files yet.
+  pub readonly ledger: Ledger = Ledger.blank(),
   _turn: io.Lock?,
   pub readonly index_reads: Int = 0,
   pub readonly array_reads: Int = 0,
@@ -51,6 +53,7 @@ pub fn open(folder: Path, access: Access) -> Pager {
 
   array = open_file("{folder}/array", access)
   var pager = Pager { folder, index, array, unapplied, _turn: if is_reader { none } else { turn } }
+  pager.load_ledger()
 
   // A reader looks in the journal instead, so it works on a full disk or without leave to write.
   if not is_reader { pager.apply_journal() }
@@ -71,28 +74,101 @@ fn Pager.file(self, region: Region) -> read io.File {
   }
 }
 
-// Returns a page's body. Nothing is cached here, so the counts are of real reads.
+fn Pager.read_sealed(self, id: PageId) -> List<u8> {
+  @unapplied?.page(id) else pages.read_sealed(@file(id.region), id.offset(), id)
+}
+
+fn Pager.load_ledger(edit self) {
+  @ledger = Ledger.in_header(pages.body_of(@read_sealed(header_id)))
+    else fail header_id.damaged("isn't a header")
+
+  // Nothing has the header's checksum, but files never shrink.
+  for region in Region.all {
+    if not @ledger.is_blank() and @file(region).size() > @ledger.extent.file_size(region) {
+      fail header_id.damaged("is older than the rest of the store")
+    }
+  }
+}
+
+// Gives a ledger to a store that has none, taking every page as it is. The next commit saves it,
+// and reads are counted from here.
+pub fn Pager.start_ledger(edit self, extent: Extent) {
+  var started = Ledger.blank()
+  started.grow_to(extent)
+  for (region, count) in [(Region.index, extent.index), (Region.array, extent.array)] {
+    for number in 0..count {
+      id = PageId { region, number }
+      started.record(id, pages.checksum_in(@read_sealed(id)))
+    }
+  }
+
+  (@ledger, @index_reads, @array_reads) = (started, 0, 0)
+}
+
+// Returns the body of a page's latest version. Only the ledger's sheets are cached here, so the
+// counts are of real reads.
 pub fn Pager.read(edit self, id: PageId) -> List<u8> {
   claim if succeeds { result.size == pages.body_size }
 
+  if id == header_id or @ledger.is_blank() { return copy pages.body_of(@read_counted(id)) }
+  @read_latest(id)
+}
+
+fn Pager.read_counted(edit self, id: PageId) -> List<u8> {
   match id.region {
     :index => @index_reads += 1
     :array => @array_reads += 1
   }
 
-  page = @unapplied?.page(id) else pages.read_sealed(@file(id.region), id.offset(), id)
+  @read_sealed(id)
+}
+
+fn Pager.read_latest(edit self, id: PageId) -> List<u8> {
+  claim if succeeds { result.size == pages.body_size }
+
+  @load_sheet_for(id)
+  page = @read_counted(id)
+  if @ledger.checksum(id) != pages.checksum_in(page) {
+    fail id.damaged("isn't the version that the header expects")
+  }
+
   copy pages.body_of(page)
 }
 
-// Changes all of these pages or none, asking for each one's contents in turn. The change is durable
-// when this returns, though it's only in the journal until `apply_journal`.
-pub fn Pager.commit(edit self, ids: [PageId], contents_of: fn(PageId) -> List<u8>) {
+fn Pager.load_sheet_for(edit self, id: PageId) {
+  if @ledger.checksum(id) is none { @load_sheet(@ledger.page_above(id)) }
+}
+
+fn Pager.load_sheet(edit self, id: PageId) {
+  body = @read_latest(id)
+  @ledger.add_sheet(id, body)
+}
+
+// Has the ledger read or add the sheets that these pages' checksums go in.
+fn Pager.make_room_for(edit self, ids: [PageId]) {
+  extent = @ledger.extent
+  grown = extent.covering([header_id] + ids)
+  if grown.array > extent.array {
+    for id in @ledger.unread_sheets() { @load_sheet(id) }
+  }
+
+  @ledger.grow_to(grown)
+  for id in ids { @load_sheet_for(id) }
+}
+
+// Changes the header and all of these pages, or nothing, asking for each one's contents in turn.
+// The change is durable when this returns, though it's only in the journal until `apply_journal`.
+pub fn Pager.commit(edit self, header: [u8], ids: [PageId], contents_of: fn(PageId) -> List<u8>) {
   require @unapplied is none
 
+  @make_room_for(ids)
   path: Path = "{@folder}/journal"
   old_sizes = OldSizes { index: @index.size(), array: @array.size() }
   {
-    journal.save(path, old_sizes, ids, contents_of)
+    journal.save(path, old_sizes, ids + @ledger.pages_to_save(), id => {
+      @ledger.seal(id, @ledger.own_contents(id, header) else contents_of(id))
+    })
+
     @unapplied = journal.open(path) else fail io.error(path, :missing)
   } catch cause {
     may_exist = io.exists(path) catch _ { true }

@@ -11,7 +11,7 @@ const ids: List<PageId> = [
 
 // Each page says which it is, and which commit wrote it.
 fn write_version(edit pager: Pager, version: u8) {
-  pager.commit(ids, id => [version, u8(Int(id.region)), u8(id.number)])
+  pager.commit([version], ids[1..], id => [version, u8(Int(id.region)), u8(id.number)])
 }
 
 fn make_store() {

@@ -52,9 +52,11 @@ pub fn read_sealed(file: io.File, offset: Int, id: PageId) -> List<u8> {
   claim if succeeds { result.size == page_size }
 
   page = file.read_exact(offset, page_size) else fail id.damaged("is missing")
-  if page.load_le32(0) != checksum(id, body_of(page)) { fail id.damaged("fails its checksum") }
+  if checksum_in(page) != checksum(id, body_of(page)) { fail id.damaged("fails its checksum") }
   page
 }
+
+pub fn checksum_in(page: [u8]) -> u32 { page.load_le32(0) }
 
 pub fn body_of(page: [u8]) -> [u8] {
   require page.size == page_size

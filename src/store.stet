@@ -3,7 +3,9 @@ import io
 import ./array { Array, Cursor, Rewritten }
 import ./cells { Body, Comment, Head, Id }
 import ./index { Index }
+import ./inspection
 import ./journal
+import ./ledger { Extent }
 import ./pager { Access, Pager }
 import ./pages { Damaged }
 
@@ -12,9 +14,19 @@ pub type Store { pub readonly pager: Pager, index: Index, array: Array }
 
 fn open(folder: Path, access: Access) -> Store {
   var files = pager.open(folder, access)
+  if files.ledger.is_blank() { adopt(edit files) }
   index = Index.load(edit files)
   array = Array.of_height(index.array_height())
   Store { pager: files, index, array }
+}
+
+// A store from before there were ledgers may have an old copy of a page, which only a check of the
+// whole store can find.
+fn adopt(edit files: Pager) {
+  _ = inspection.check_files(edit files)
+  index = Index.load(edit files)
+  array = Array.of_height(index.array_height())
+  files.start_ledger(Extent { index: index.page_count(), array: array.page_count() })
 }
 
 pub fn open_to_read(folder: Path) -> Store { open(folder, :reading) }
@@ -39,6 +51,7 @@ fn commit(take store: Store) -> Saved {
 
   store.index.set_array_height(store.array.height)
   store.pager.commit(
+    store.index.encode_header(),
     store.index.changed_pages() + store.array.changed_pages(),
     id => match id.region {
       :index => store.index.encode_changed(id.number)

@@ -1,7 +1,8 @@
 import random
 import system { FakeDisk }
 import ./index { NoSuchComment }
-import ./inspection
+import ./pages { PageId }
+import ./tampering
 
 with Fs, Disk, FileInfo, FileControl = FakeDisk.new()
 
@@ -120,4 +121,120 @@ test "a reply is refused if the links and the array disagree about where it goes
   post_all([reply_to(1)])
   Fs.files["db/index"] = stale_links
   expect change("db", (edit store) => _ = store.post(reply_to(1))) fails Damaged { .. }
+}
+
+test "a reply is refused if the links are wrong, though every page is the latest" {
+  _ = create("db")
+  var store = open("db", :writing)
+  _ = store.post(reply_to(none))
+  stale_links = copy store.index
+  _ = store.post(reply_to(1))
+  store.index = stale_links
+  expect store.post(reply_to(1)) fails Damaged {
+    what: "the links say that a thread ends at #1, but it goes on",
+  }
+}
+
+// Returns none if the store is reported as damaged.
+fn thread_unless_damaged(root: Id?) -> List<Comment>? {
+  {
+    var store = open_to_read("db")
+    thread_of(edit store, root)
+  } catch Damaged(_) {
+    return none
+  }
+}
+
+type ShortScript = List<Post> where it.size <= 6
+
+test "with an old copy of any page, a thread is right or is refused, and no id is given twice" (
+  earlier: ShortScript,
+  later: ShortScript,
+) {
+  _ = create("db")
+  var posts = List<Body>()
+  for post in earlier + later { posts.push(post.body(posts.size)) }
+  post_all(posts[..earlier.size])
+  stale_pages = tampering.all_pages()
+  post_all(posts[earlier.size..])
+  latest_pages = tampering.all_pages()
+
+  for id, stale in stale_pages {
+    if stale == latest_pages[id] { continue }
+    tampering.put_page(id, stale)
+    expect inspection.check("db") fails Damaged { .. }
+    for comment in model_thread(posts, none) {
+      thread = thread_unless_damaged(comment.id)
+      expect thread is none or thread == model_thread(posts, comment.id, comment.depth)
+    }
+
+    {
+      var store = open("db", :writing)
+      given = store.post(reply_to(none))
+      expect given == posts.size + 1
+    } catch Damaged(_) {}
+
+    tampering.put_page(id, latest_pages[id])
+  }
+}
+
+test "an old header is noticed when the new links all went in a new page" {
+  _ = create("db")
+  post_all(List.filled(511, reply_to(none)))
+  stale = tampering.all_pages()[pages.header_id]
+  post_all([reply_to(none)])
+  tampering.put_page(pages.header_id, stale)
+  expect open("db", each(Access.all)) fails Damaged {
+    what: "page 0 of the index is older than the rest of the store",
+  }
+}
+
+test "old copies are noticed in a store whose ledger has outgrown the header, and has moved" {
+  set_time_limit(120s)
+  _ = create("db")
+  long = Body { parent: none, author: "", text: "x".repeat(1_600_000) }
+  post_all([long])
+  if each(false, true) { tampering.drop_ledger() }
+  post_all([long, reply_to(none)])
+  stale_pages = tampering.all_pages()
+  post_all([reply_to(3)])
+  expect inspection.check("db") == 4
+
+  var changed = List<Text>()
+  for id, latest in tampering.all_pages() {
+    if latest == stale_pages[id] { continue }
+    changed.push("{id.region} {id.number}")
+    tampering.put_page(id, stale_pages[id])
+    expect thread_unless_damaged(3) is none
+    tampering.put_page(id, latest)
+  }
+
+  // The array has 2,048 pages, and the reply cost one sheet to save and one to read.
+  expect changed == ["index 0", "index 1", "array 2047", "array 2050"]
+  var store = open_to_read("db")
+  expect thread_of(edit store, 3).size == 2 and store.pager.array_reads == 2
+}
+
+test "a store with no ledger can be read, and gets one with its next post" {
+  _ = create("db")
+  posts: List<Body> = [reply_to(none), reply_to(1), reply_to(1)]
+  post_all(posts[..2])
+  tampering.drop_ledger()
+  files = copy Fs.files
+  expect_same_as_model(posts[..2])
+  expect Fs.files == files
+
+  post_all(posts[2..])
+  expect not pager.open("db", :reading).ledger.is_blank()
+  expect_same_as_model(posts)
+}
+
+test "an old copy of a page is noticed in a store with no ledger" {
+  _ = create("db")
+  post_all([reply_to(none)])
+  stale = copy Fs.files["db/array"]
+  post_all([reply_to(1)])
+  tampering.drop_ledger()
+  Fs.files["db/array"] = stale
+  expect open("db", each(Access.all)) fails Damaged { what: "comment #2 is missing" }
 }

@@ -1,0 +1,28 @@
+// Ways for tests to change the files of the store in db, behind the engine's back.
+import io
+import ./ledger { Ledger, header_room }
+import ./pages { PageId, Region, header_id, page_size }
+
+pub fn all_pages() -> Map<PageId, List<u8>> {
+  var found = Map<PageId, List<u8>>()
+  for region in Region.all {
+    saved = io.read("db/{region.name}")
+    for number in 0..saved.size / page_size {
+      found[PageId { region, number }] = copy saved[number * page_size..][..page_size]
+    }
+  }
+
+  found
+}
+
+pub fn put_page(id: PageId, page: [u8]) {
+  io.open_to_write("db/{id.region.name}").write_at(id.offset(), page)
+}
+
+// Makes it a store from before there were ledgers.
+pub fn drop_ledger() {
+  body = copy pages.body_of(io.read("db/index")[..page_size])
+  extent = (Ledger.in_header(body) else panic("the header is good")).extent
+  io.open_to_write("db/array").resize(extent.array * page_size)
+  put_page(header_id, pages.seal(header_id, body[..header_room]))
+}
