@@ -36,21 +36,68 @@ pub fn Cell.is_last(self) -> Bool { (@bytes[0] & last_flag) != 0 }
 
 fn Cell.payload(self) -> [u8] { @bytes[1..1 + Int(@bytes[0] & size_mask)] }
 
+// The first cell is marked as the first, the last as the last, and no others are.
+pub spec fn is_one_comment(cells: [Cell]) -> Bool {
+  cells.size > 0 and every at, cell in cells {
+    (cell.head() is not none) == (at == 0) and cell.is_last() == (at == cells.size - 1)
+  }
+}
+
+spec fn payloads(cells: [Cell]) -> [u8] { cells.flat_map(cell => cell.payload()) }
+
+pub spec fn spells(cells: [Cell], comment: Comment) -> Bool {
+  opaque
+
+  spelled = payloads(cells)
+  is_one_comment(cells)
+    and spelled.size >= head_size
+    and little_endian(spelled[..4]) == comment.id
+    and little_endian(spelled[4..head_size]) == comment.depth
+    and bytes.spells(spelled[head_size..], comment.body)
+}
+
+// Any comment reads back from its cells.
+pub proof fn comment_reads_back(comment: Comment) { claim join(cut(comment)) == comment }
+
+fn Cell.of(payload: [u8], is_first: Bool, is_last: Bool) -> Cell {
+  require payload.size <= max_payload
+  claim result.payload() == payload
+  claim (result.head() is not none) == is_first and result.is_last() == is_last
+  claim if is_first and payload.size >= head_size {
+    result.head() == Head { id: payload.load_le32(0), depth: payload.load_le32(4) }
+  }
+
+  var cell = Cell { bytes: [0; cell_size] }
+  cell.bytes[0] = u8(payload.size)
+  if is_first { cell.bytes[0] |= first_flag }
+  if is_last { cell.bytes[0] |= last_flag }
+  cell.bytes[1..1 + payload.size].copy_from(payload)
+  cell
+}
+
 pub fn cut(comment: Comment) -> List<Cell> {
+  claim is_one_comment(result)
+  claim result[0].head() == Head { id: comment.id, depth: comment.depth }
+  claim spells(result, comment)
+
   var spelled = List<u8>()
   spelled.put_le32(comment.id)
   spelled.put_le32(comment.depth)
   bytes.encode_to(comment.body, edit spelled)
 
-  var cells = List<Cell>()
-  for start in 0..spelled.size by max_payload {
-    payload = spelled[start..].first_items(max_payload)
-    var cell = Cell { bytes: [0; cell_size] }
-    cell.bytes[0] = u8(payload.size)
-    if start == 0 { cell.bytes[0] |= first_flag }
-    if start + payload.size == spelled.size { cell.bytes[0] |= last_flag }
-    cell.bytes[1..1 + payload.size].copy_from(payload)
-    cells.push(cell)
+  var cells = List<Cell>(), start = 0
+  while start < spelled.size {
+    invariant 0 <= start <= spelled.size and (start == 0) == cells.is_empty()
+    invariant payloads(cells) == spelled[..start]
+    invariant cells.is_empty() or cells[0].head() == Head { id: comment.id, depth: comment.depth }
+    invariant every at, cell in cells {
+      (cell.head() is not none) == (at == 0)
+        and cell.is_last() == (at == cells.size - 1 and start == spelled.size)
+    }
+
+    end = min(start + max_payload, spelled.size)
+    cells.push(Cell.of(spelled[start..end], start == 0, end == spelled.size))
+    start = end
   }
 
   cells
@@ -58,8 +105,15 @@ pub fn cut(comment: Comment) -> List<Cell> {
 
 // Returns none unless the cells are exactly one comment.
 pub fn join(cells: [Cell]) -> Comment? {
+  claim if result is not none { is_one_comment(cells) }
+  claim every comment: Comment {
+    if spells(cells, comment) { result == comment }
+  }
+
   var spelled = List<u8>()
   for at, cell in cells {
+    invariant spelled == payloads(cells[..at])
+
     if (cell.head() is not none) != (at == 0) { return none }
     if cell.is_last() != (at == cells.size - 1) { return none }
     spelled.extend(cell.payload())
