@@ -28,15 +28,41 @@ pub fn Array.changed_pages(self) -> List<PageId> {
   @changed.keys().sorted().map(number => page_id(number))
 }
 
-// A page has the number of its cells, and then the cells.
 pub fn Array.encode_changed(self, number: Size) -> List<u8> {
-  page = @changed.get(number) else panic("the page is one of changed_pages")
+  encode_page(@changed.get(number) else panic("the page is one of changed_pages"))
+}
+
+// A page has the number of its cells, and then the cells.
+pub spec fn spells(body: [u8], page: [Cell]) -> Bool {
+  page.size <= page_capacity
+    and body.size >= 1 + page.size * cell_size
+    and body[0] == page.size
+    and every at, cell in page { body[1 + at * cell_size..][..cell_size] == cell.bytes }
+}
+
+// Any page of cells reads back from its bytes.
+pub proof fn page_reads_back(id: PageId, page: [Cell]) {
+  require page.size <= page_capacity
+  claim decode_page(pages.body_of(pages.seal(id, encode_page(page)))) == page
+}
+
+fn encode_page(page: [Cell]) -> List<u8> {
+  require page.size <= page_capacity
+  claim result.size == 1 + page.size * cell_size and spells(result, page)
+
   var contents: List<u8> = [u8(page.size)]
   for cell in page { contents.extend(cell.bytes) }
   contents
 }
 
 fn decode_page(body: [u8]) -> List<Cell>? {
+  require body.size == pages.body_size
+  claim never panics
+  claim if result is some(page) { spells(body, page) }
+  claim every page: List<Cell> {
+    if spells(body, page) { result == page }
+  }
+
   count = Int(body[0])
   if count > page_capacity { return none }
   List.filled_by(count, at => {

@@ -21,13 +21,22 @@ type Sheet = List<u32> where it.size == slot_count
 fn blank_sheet() -> Sheet { List.filled(slot_count, u32(0)) }
 
 fn encode_sheet(sheet: Sheet) -> List<u8> {
+  claim result.size == sheet_size
+  claim every at, checksum in sheet { result.load_le32(4 * at) == checksum }
+
   var encoded = List<u8>()
   for checksum in sheet { encoded.put_le32(checksum) }
   encoded
 }
 
 fn decode_sheet(encoded: [u8]) -> Sheet {
+  require encoded.size >= sheet_size
+
   List.filled_by(slot_count, at => encoded.load_le32(4 * at))
+}
+
+pub proof fn sheet_reads_back(sheet: Sheet) {
+  claim decode_sheet(pages.padded(encode_sheet(sheet))) == sheet
 }
 
 pub type PageCount = Int where 0 <= it <= 1 << 32
@@ -96,6 +105,8 @@ pub fn Ledger.blank() -> Ledger {
 pub fn Ledger.is_blank(self) -> Bool { @extent == Extent {} }
 
 pub fn Ledger.in_header(body: [u8]) -> Ledger? {
+  require body.size == body_size
+
   extent = Extent {
     index: try PageCount.of(body.load_le64(header_room)),
     array: try PageCount.of(body.load_le64(header_room + 8)),
@@ -171,6 +182,10 @@ fn Ledger.sheet_contents(self, sheet: Size) -> List<u8> {
 
 fn Ledger.after_header(self, header: [u8]) -> List<u8> {
   require header.size <= header_room
+  claim result.size == body_size and header.is_prefix_of(result)
+  claim Ledger.in_header(result) is some(found)
+    and found.extent == @extent
+    and found.sheets.get(0) == @sheets.get(0)
 
   var contents = copy header
   contents.grow_to(header_room, 0)

@@ -1,4 +1,5 @@
 // These tests run the real main on a simulated machine.
+import codec
 import system { FakeDisk }
 import ./ledger
 import ./pages { PageId, Region }
@@ -80,6 +81,46 @@ test "a damaged page is reported instead of shown" with scenarios {
     expect run_command("db show") == damaged
     expect run_command("db check") == damaged
     expect run_command("db reply 1 bo hi") == damaged
+  })
+}
+
+// Each part is an offset and the bytes there, in hex. The rest is zeros.
+fn file_of(page_count: Int, parts: [(Int, Str)]) -> List<u8> {
+  var file = List<u8>()
+  for (offset, hex) in parts {
+    file.grow_to(offset, 0)
+    file.extend(codec.from_hex(hex) else panic("it's hex"))
+  }
+
+  file.grow_to(page_count * 4096, 0)
+  file
+}
+
+// A round trip would still pass if the writer and the reader changed together.
+test "a store from the first release can be read, and the format stays as it is" with scenarios {
+  array = file_of(1, [
+    (0, "6a4b63f602dc0100000000000000833016d8f32cf5e046427564676574446465736b"),
+    (69, "dd0200000001000000833016d8f32cf50148546f6f206869676843616e6e"),
+  ])
+  links = (4096, "c9d45a6c0000000002")
+  first_index = file_of(2, [(0, "62448b2483f95e37e859fa000201"), links])
+  index = file_of(2, [
+    (0, "fe478d9a83f95e37e859fa000201"),
+    (112, "020000000000000001000000000000006a4b63f6"),
+    (2180, "c9d45a6c"),
+    links,
+  ])
+
+  with_store(() => {
+    _ = output_of("db post desk Budget")
+    _ = output_of("db reply 1 ann 'Too high'")
+    shown = output_of("db show 1")
+    expect read_file_bytes("db/array") == array and read_file_bytes("db/index") == index
+
+    write_file("db/index", first_index)
+    expect output_of("db show 1") == shown
+    expect output_of("db load -") == "posted nothing\n"
+    expect read_file_bytes("db/index") == index
   })
 }
 

@@ -98,7 +98,7 @@ pub fn Pager.start_ledger(edit self, extent: Extent) {
   for (region, count) in [(Region.index, extent.index), (Region.array, extent.array)] {
     for number in 0..count {
       id = PageId { region, number }
-      started.record(id, pages.checksum_in(@read_sealed(id)))
+      if id != header_id { started.record(id, pages.checksum_in(@read_sealed(id))) }
     }
   }
 
@@ -109,6 +109,9 @@ pub fn Pager.start_ledger(edit self, extent: Extent) {
 // counts are of real reads.
 pub fn Pager.read(edit self, id: PageId) -> List<u8> {
   claim if succeeds { result.size == pages.body_size }
+  claim if succeeds and id != header_id and not (old @ledger).is_blank() {
+    @ledger.checksum(id) == pages.checksum(id, result)
+  }
 
   if id == header_id or @ledger.is_blank() { return copy pages.body_of(@read_counted(id)) }
   @read_latest(id)
@@ -125,6 +128,7 @@ fn Pager.read_counted(edit self, id: PageId) -> List<u8> {
 
 fn Pager.read_latest(edit self, id: PageId) -> List<u8> {
   claim if succeeds { result.size == pages.body_size }
+  claim if succeeds { @ledger.checksum(id) == pages.checksum(id, result) }
 
   @load_sheet_for(id)
   page = @read_counted(id)

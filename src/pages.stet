@@ -30,15 +30,24 @@ pub fn PageId.damaged(self, problem: Str) -> Damaged {
 }
 
 // This covers the page's id too, so that a good page in the wrong place doesn't pass.
-fn checksum(id: PageId, body: [u8]) -> u32 {
+pub fn checksum(id: PageId, body: [u8]) -> u32 {
   of_region = crc.crc32c(0, id.region.name)
   crc.crc32c(crc.crc32c(of_region, u32.wrap(id.number).le_bytes()), body)
+}
+
+pub spec fn padded(contents: [u8]) -> [u8] {
+  contents + repeated_byte(0, max(body_size - contents.size, 0))
+}
+
+pub spec fn is_sealed(id: PageId, page: [u8]) -> Bool {
+  page.size == page_size and checksum_in(page) == checksum(id, body_of(page))
 }
 
 // Pads the contents with zeros, and puts the checksum in front.
 pub fn seal(id: PageId, contents: [u8]) -> List<u8> {
   require contents.size <= body_size
   claim result.size == page_size
+  claim is_sealed(id, result) and body_of(result) == padded(contents)
 
   var page = List.filled(checksum_size, u8(0))
   page.extend(contents)
@@ -50,6 +59,16 @@ pub fn seal(id: PageId, contents: [u8]) -> List<u8> {
 // Reads a whole page from this offset of the file, and checks it.
 pub fn read_sealed(file: io.File, offset: Int, id: PageId) -> List<u8> {
   claim if succeeds { result.size == page_size }
+
+  // It accepts whatever `seal` made, and nothing with a wrong checksum.
+  claim if succeeds { is_sealed(id, result) }
+  claim before io.File.read_exact(from, at, size) {
+    from.name == file.name and at == offset and size == page_size
+  }
+
+  claim every io.File.read_exact returned found {
+    if found is some(page) and is_sealed(id, page) { succeeds and result == page } else { fails }
+  }
 
   page = file.read_exact(offset, page_size) else fail id.damaged("is missing")
   if checksum_in(page) != checksum(id, body_of(page)) { fail id.damaged("fails its checksum") }
