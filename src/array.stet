@@ -1,12 +1,19 @@
 // The packed memory array: every comment's cells in reading order, in pages that each have a gap at
 // the end. Changed pages stay in memory until the store commits them.
 import ./cells { Cell, Comment, Head, Id, cell_size }
-import ./pager { Pager }
-import ./pages { Damaged, PageId }
+import ./layouts {
+  cells_between, crowded, differs_only_in, head_at, in_order, inserted, is_comment_at, is_filled,
+  joins_neighbor, start_of,
+}
+import ./pager { Pager, holds }
+import ./pages { Damaged, Image, PageId }
 import ./spreading
-import ./windows { Height, Window, page_capacity }
+import ./windows { Height, Window, min_fill, page_capacity }
 
 pub type Array { pub readonly height: Height, changed: Map<Size, List<Cell>> = Map() }
+  claim every number, page in @changed {
+    number < windows.page_count(@height) and page.size <= page_capacity
+  }
 
 pub fn Array.of_height(height: Height) -> Array { Array { height } }
 
@@ -17,7 +24,27 @@ pub fn Array.page_count(self) -> Size { windows.page_count(@height) }
 
 fn page_id(number: Size) -> PageId { PageId { region: :array, number } }
 
+spec fn Array.page_in(self, image: Image, number: Int) -> [Cell] {
+  if not (0 <= number < @page_count()) { return [] }
+  @changed.get(number) else decode_page(image.body(page_id(number))) else []
+}
+
+// Every page's cells, if the files hold this image.
+pub spec fn Array.layout(self, image: Image) -> [List<Cell>] {
+  opaque
+
+  claim result.size == @page_count()
+  claim every number, page in result { page == @page_in(image, number) }
+
+  range_list(0, @page_count()).map(number => @page_in(image, number))
+}
+
 pub fn Array.page(self, edit pager: Pager, number: Size) -> List<Cell> {
+  claim if succeeds { number < @page_count() }
+  claim every image: Image {
+    if succeeds and holds(image) { result == @layout(image)[number] }
+  }
+
   if @changed.get(number) is some(page) { return page }
   id = page_id(number)
   if number >= @page_count() { fail id.damaged("is past its end") }
@@ -75,42 +102,232 @@ fn decode_page(body: [u8]) -> List<Cell>? {
 // The pages of the window that an insertion chose.
 pub data Rewritten { first_page: Size, page_count: Size }
 
+pub fn Rewritten.end(self) -> Int { @first_page + @page_count }
+
 // Inserts the newest comment, and spreads out the smallest window that has room for it.
 pub fn Array.insert(edit self, edit pager: Pager, spot: Cursor, newest: Comment) -> Rewritten {
-  var window = Window(@height, spot.page, spot.cells, spot.at, cells.cut(newest))
+  claim if succeeds { result.first_page <= spot.page < result.end() }
+
+  // The whole array reads as it did, but for the comment at the spot, and only the window changes.
+  claim every image: Image {
+    (before, after) = ((old self).layout(image), @layout(image))
+    if succeeds and holds(image) and spot.is_in(before) {
+      in_order(after) == inserted(in_order(before), spot.position(before), cells.cut(newest))
+        and differs_only_in(before, after, result.first_page, result.end())
+    }
+  }
+
+  // That window meets its limit, and no smaller one around the spot does.
+  claim every image: Image {
+    if succeeds and holds(image) and spot.is_in((old self).layout(image)) {
+      any level: Height {
+        result.page_count == windows.page_count(level)
+          and result.first_page == spot.page - spot.page % result.page_count
+          and (old self).is_first_with_room(image, spot, cells.cut(newest), level)
+      }
+    }
+  }
+
+  // No page is left nearly empty.
+  claim every image: Image {
+    (before, after) = ((old self).layout(image), @layout(image))
+    if succeeds and holds(image) and spot.is_in(before) and is_filled(before) { is_filled(after) }
+  }
+
+  added = cells.cut(newest)
+  window = @smallest_window(edit pager, spot, added)
+  if window.cells.any(cell => cell.head() is some(head) and not (1 <= head.id <= newest.id)) {
+    fail Damaged { what: "the array has a comment that the index doesn't know" }
+  }
+
+  spread = spreading.spread(window, newest.id)
+  rewritten = Rewritten { first_page: window.first_page(), page_count: spread.size }
+  spec dealt = spread
+  @replace_pages(window.height, rewritten.first_page, spread)
+  prove every image: Image {
+    (before, after) = ((old self).layout(image), @layout(image))
+    if holds(image) and spot.is_in(before) {
+      in_order(after) == inserted(in_order(before), spot.position(before), added)
+        and differs_only_in(before, after, rewritten.first_page, rewritten.end())
+    }
+  } by {
+    (before, after) = ((old self).layout(image), @layout(image))
+    prove after[rewritten.first_page..rewritten.end()] == dealt
+    layouts.crowding_inserts(before, spot.page, spot.at, added)
+    layouts.spreading_keeps_order(
+      crowded(before, spot.page, spot.at, added),
+      after,
+      rewritten.first_page,
+      rewritten.end(),
+    )
+  }
+
+  rewritten
+}
+
+// The window has just the cells of its pages, and the added ones at the spot.
+spec fn is_window_on(window: Window, layout: [List<Cell>], spot: Cursor, added: [Cell]) -> Bool {
+  require spot.is_in(layout)
+
+  window.cells == cells_between(
+    crowded(layout, spot.page, spot.at, added),
+    window.first_page(),
+    window.first_page() + windows.page_count(window.level),
+  )
+}
+
+// Whether the window of this level around the spot would meet its limit, with the added cells.
+spec fn Array.has_room(self, image: Image, spot: Cursor, added: [Cell], level: Height) -> Bool {
+  require spot.is_in(@layout(image))
+
+  count = windows.page_count(level)
+  first = spot.page - spot.page % count
+  cells_between(crowded(@layout(image), spot.page, spot.at, added), first, first + count).size
+    <= windows.density_limit(level, max(@height, level))
+}
+
+spec fn Array.is_first_with_room(
+  self,
+  image: Image,
+  spot: Cursor,
+  added: [Cell],
+  level: Height,
+) -> Bool {
+  require spot.is_in(@layout(image))
+
+  @has_room(image, spot, added, level)
+    and every smaller in 0..level { not @has_room(image, spot, added, smaller) }
+}
+
+fn Array.smallest_window(self, edit pager: Pager, spot: Cursor, added: [Cell]) -> Window {
+  claim if succeeds { result.meets_limit() and result.spot_page == spot.page }
+  claim if succeeds { result.height == max(@height, result.level) }
+  claim every image: Image {
+    if succeeds and holds(image) and spot.is_in(@layout(image)) {
+      is_window_on(result, @layout(image), spot, added)
+        and @is_first_with_room(image, spot, added, result.level)
+    }
+  }
+
+  var window = Window(@height, spot.page, spot.cells, spot.at, added)
   while not window.meets_limit() {
+    invariant window.spot_page == spot.page and window.height == max(@height, window.level)
+    invariant every image: Image {
+      if holds(image) and spot.is_in(@layout(image)) {
+        is_window_on(window, @layout(image), spot, added)
+      }
+    }
+
+    invariant every image: Image {
+      if holds(image) and spot.is_in(@layout(image)) {
+        every level in 0..window.level { not @has_room(image, spot, added, level) }
+      }
+    }
+
     if window.neighbor() is some(first) {
-      end = first + windows.page_count(window.level)
-      var neighbor_cells = List<Cell>()
-      for number in first..end { neighbor_cells.append(@page(edit pager, number)) }
-      window.widen(neighbor_cells)
+      count = windows.page_count(window.level)
+      spec own = window.first_page()
+      prove every image: Image {
+        layout = @layout(image)
+        if spot.is_in(layout) {
+          joins_neighbor(layout, crowded(layout, spot.page, spot.at, added), own, first, count)
+        }
+      } by {
+        layouts.widening_joins(@layout(image), spot.page, spot.at, added, own, first, count)
+      }
+
+      window.widen(@read_pages(edit pager, first, first + count))
     } else {
       window.double_array()
     }
   }
 
-  if window.cells.any(cell => cell.head() is some(head) and not (1 <= head.id <= newest.id)) {
-    fail Damaged { what: "the array has a comment that the index doesn't know" }
+  window
+}
+
+fn Array.read_pages(self, edit pager: Pager, first: Size, end: Size) -> List<Cell> {
+  require first <= end <= @page_count()
+  claim every image: Image {
+    if succeeds and holds(image) { result == in_order(@layout(image)[first..end]) }
   }
 
-  @height = window.height
-  first_page = window.first_page()
-  for offset, page in take spreading.spread(window, newest.id) {
-    @changed[first_page + offset] = page
+  var found = List<Cell>()
+  for number in first..end {
+    invariant every image: Image {
+      if holds(image) { found == in_order(@layout(image)[first..number]) }
+    }
+
+    found.append(@page(edit pager, number))
   }
 
-  Rewritten { first_page, page_count: windows.page_count(window.level) }
+  found
+}
+
+fn Array.replace_pages(
+  edit self,
+  height: Height,
+  first: Size,
+  take replacements: List<List<Cell>>,
+) {
+  proved require height >= @height, first + replacements.size <= windows.page_count(height)
+  proved require every page in replacements { page.size <= page_capacity }
+  claim @height == height
+  claim every number: Size {
+    @changed.get(number) == (replacements.get(number - first) else (old @changed).get(number))
+  }
+
+  @height = height
+  for offset, page in take replacements {
+    invariant every number: Size {
+      @changed.get(number)
+        == ((old replacements)[..offset].get(number - first) else (old @changed).get(number))
+    }
+
+    @changed[first + offset] = page
+  }
 }
 
 // A place between two cells, with the page that it's in. An insertion makes it out of date.
 pub type Cursor { pub readonly page: Size, cells: List<Cell>, at: Size } where at <= cells.size
 
+pub spec fn Cursor.is_in(self, layout: [List<Cell>]) -> Bool {
+  @page < layout.size and @cells == layout[@page]
+}
+
+// The number of cells before it in the whole array.
+pub spec fn Cursor.position(self, layout: [List<Cell>]) -> Int {
+  require @is_in(layout)
+  claim 0 <= result <= in_order(layout).size by { layouts.splits_around(layout, @page) }
+  claim if @at < @cells.size { in_order(layout).get(result) == @cells[@at] } by {
+    layouts.splits_around(layout, @page)
+  }
+
+  start_of(layout, @page) + @at
+}
+
+pub spec fn Cursor.is_at(self, layout: [List<Cell>], position: Int) -> Bool {
+  @is_in(layout) and @position(layout) == position
+}
+
 pub fn Array.start(self, edit pager: Pager) -> Cursor {
+  claim every image: Image {
+    if succeeds and holds(image) { result.is_at(@layout(image), 0) }
+  }
+
   Cursor { page: 0, cells: @page(edit pager, 0), at: 0 }
 }
 
 // Returns the place before a comment, given the page that its link names.
 pub fn Array.find(self, edit pager: Pager, page: Size, id: Id) -> Cursor {
+  claim every image: Image {
+    layout = @layout(image)
+    if succeeds and holds(image) {
+      result.is_in(layout)
+        and head_at(in_order(layout), result.position(layout)) is some(head)
+        and head.id == id
+    }
+  }
+
   page_cells = @page(edit pager, page)
   at = page_cells.find_where(cell => cell.head()?.id == u32(id))
     else fail page_id(page).damaged("doesn't have comment #{id}, whose link leads there")
@@ -119,7 +336,28 @@ pub fn Array.find(self, edit pager: Pager, page: Size, id: Id) -> Cursor {
 
 // Returns the next cell, after crossing any gap before it, or none at the end of the array.
 fn Cursor.peek(edit self, array: Array, edit pager: Pager) -> Cell? {
+  claim if succeeds and result is not none { @at < @cells.size }
+  claim every image: Image {
+    layout = array.layout(image)
+    if succeeds and holds(image) and (old self).is_in(layout) {
+      @is_at(layout, (old self).position(layout))
+        and result == in_order(layout).get(@position(layout))
+    }
+  }
+
   while @at == @cells.size {
+    invariant every image: Image {
+      layout = array.layout(image)
+      if holds(image) and (old self).is_in(layout) { @is_at(layout, (old self).position(layout)) }
+    }
+
+    prove every image: Image {
+      layout = array.layout(image)
+      if @is_in(layout) { @position(layout) == start_of(layout, @page + 1) }
+    } by {
+      layouts.splits_around(array.layout(image), @page)
+    }
+
     next = @page + 1
     if next == array.page_count() { return none }
     self = Cursor { page: next, cells: array.page(edit pager, next), at: 0 }
@@ -130,14 +368,40 @@ fn Cursor.peek(edit self, array: Array, edit pager: Pager) -> Cell? {
 
 // Says which comment comes next, without reading the rest of it.
 pub fn Cursor.peek_head(edit self, array: Array, edit pager: Pager) -> Head? {
+  claim every image: Image {
+    layout = array.layout(image)
+    if succeeds and holds(image) and (old self).is_in(layout) {
+      position = (old self).position(layout)
+      @is_at(layout, position)
+        and result == head_at(in_order(layout), position)
+        and (result is none) == (position == in_order(layout).size)
+    }
+  }
+
   cell = try @peek(array, edit pager)
   cell.head() else fail page_id(@page).damaged("has a cell that's in no comment")
 }
 
 // Reads the next comment, and stops just after it, in the page that has its last cell.
 pub fn Cursor.read_comment(edit self, array: Array, edit pager: Pager) -> Comment {
+  claim every image: Image {
+    layout = array.layout(image)
+    if succeeds and holds(image) and (old self).is_in(layout) {
+      @is_in(layout)
+        and is_comment_at(in_order(layout), (old self).position(layout), @position(layout), result)
+    }
+  }
+
   var parts = List<Cell>()
   while @peek(array, edit pager) is some(cell) {
+    invariant every image: Image {
+      layout = array.layout(image)
+      if holds(image) and (old self).is_in(layout) {
+        start = (old self).position(layout)
+        @is_at(layout, start + parts.size) and parts == in_order(layout)[start..start + parts.size]
+      }
+    }
+
     parts.push(cell)
     @at += 1
     if cell.is_last() { break }

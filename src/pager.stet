@@ -2,7 +2,7 @@
 import io
 import ./journal { Journal, OldSizes }
 import ./ledger { Extent, Ledger }
-import ./pages { PageId, Region, header_id }
+import ./pages { Image, PageId, Region, header_id }
 
 pub type FolderError = not_a_store | already_a_store
 
@@ -103,6 +103,12 @@ pub fn Pager.start_ledger(edit self, extent: Extent) {
   }
 
   (@ledger, @index_reads, @array_reads) = (started, 0, 0)
+}
+
+// Every page that has been read agrees with the image. A claim that's made for every such image is
+// about whatever the files hold, including the pages that weren't read.
+pub spec fn holds(image: Image) -> Bool {
+  every Pager.read(_, id) returned body { body == image.body(id) }
 }
 
 // Returns the body of a page's latest version. Only the ledger's sheets are cached here, so the

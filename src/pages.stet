@@ -18,6 +18,17 @@ pub const header_id = PageId { region: :index, number: 0 }
 
 pub fn PageId.offset(self) -> Size { @number * page_size }
 
+// What a store's files hold, for claims.
+pub spec data Image { bodies: SpecMap<PageId, List<u8>> }
+
+pub spec fn Image.body(self, id: PageId) -> [u8] {
+  opaque
+
+  claim result.size == body_size
+
+  padded(@bodies.get(id) else [])[..body_size]
+}
+
 // The files don't hold what the engine wrote.
 pub data Damaged { what: Text }
 

@@ -41,7 +41,7 @@ pub type Window {
   pub readonly spot_page: Size,
   pub readonly cells: List<Cell>,
 }
-  claim @level <= @height
+  claim @level <= @height and @spot_page < page_count(@height)
   claim @level == 0 or @cells.size >= min_fill * page_count(@level)
 
 // Starts from the page numbered `spot_page`, and puts `added` after the first `at` of its cells.
@@ -52,7 +52,7 @@ pub fn Window.new(
   at: Size,
   added: [Cell],
 ) -> Window {
-  require at <= page.size
+  require at <= page.size, spot_page < page_count(height)
   claim result.cells == page[..at] + added + page[at..]
   claim result.level == 0 and result.height == height and result.spot_page == spot_page
 
@@ -64,6 +64,7 @@ pub fn Window.new(
 
 pub fn Window.first_page(self) -> Size {
   claim result <= @spot_page < result + page_count(@level)
+  claim result + page_count(@level) <= page_count(@height)
 
   @spot_page - @spot_page % page_count(@level)
 }
@@ -84,6 +85,12 @@ fn Window.is_second_half(self) -> Bool { @spot_page / page_count(@level) % 2 == 
 
 // The first page of the other half of the next wider window, or none if this is the whole array.
 pub fn Window.neighbor(self) -> Int? {
+  claim (result is none) == (@level == @height)
+  claim if result is some(first) {
+    (first == @first_page() - page_count(@level) or first == @first_page() + page_count(@level))
+      and 0 <= first <= page_count(@height) - page_count(@level)
+  }
+
   if @level == @height { return none }
   pages = page_count(@level)
   if @is_second_half() { @first_page() - pages } else { @first_page() + pages }

@@ -1,0 +1,149 @@
+// Terms for claims about the array as a whole. A layout is the list of all its pages' cells.
+import ./cells { Cell, Comment, Head, is_one_comment, join }
+import ./windows { min_fill }
+
+// The cells in reading order, without the gaps.
+pub spec fn in_order(layout: [List<Cell>]) -> [Cell] { layout.flat_map(page => page) }
+
+pub spec fn inserted(cells: [Cell], position: Int, added: [Cell]) -> [Cell] {
+  require 0 <= position <= cells.size
+
+  cells[..position] + added + cells[position..]
+}
+
+// The comment that starts at this position, if one does.
+pub spec fn head_at(cells: [Cell], position: Int) -> Head? { (try cells.get(position)).head() }
+
+// The cells from `start` to `end` are this comment.
+pub spec fn is_comment_at(cells: [Cell], start: Int, end: Int, comment: Comment) -> Bool {
+  0 <= start < end <= cells.size
+    and end - start <= 1 << 48
+    and is_one_comment(cells[start..end])
+    and join(cells[start..end]) == comment
+}
+
+// Where a page's cells start in the reading order.
+pub spec fn start_of(layout: [List<Cell>], page: Int) -> Int {
+  require 0 <= page <= layout.size
+  claim 0 <= result <= in_order(layout).size by { splits(layout, 0, page, layout.size) }
+
+  in_order(layout[..page]).size
+}
+
+pub proof fn splits(layout: [List<Cell>], from: Int, middle: Int, to: Int) {
+  require 0 <= from <= middle <= to <= layout.size
+  claim in_order(layout[from..to]) == in_order(layout[from..middle]) + in_order(layout[middle..to])
+
+  prove layout[from..to] == layout[from..middle] + layout[middle..to]
+
+  flat_map_join(layout[from..middle], layout[middle..to], page => page)
+}
+
+pub proof fn splits_around(layout: [List<Cell>], page: Int) {
+  require 0 <= page < layout.size
+  claim in_order(layout) == in_order(layout[..page]) + layout[page] + in_order(layout[page + 1..])
+  claim start_of(layout, page + 1) == start_of(layout, page) + layout[page].size
+
+  splits(layout, 0, page, page + 1)
+  splits(layout, 0, page + 1, layout.size)
+}
+
+// The layout if the added cells all went in one page, however full that made it.
+pub spec fn crowded(layout: [List<Cell>], page: Int, at: Int, added: [Cell]) -> [List<Cell>] {
+  require 0 <= page < layout.size, 0 <= at <= layout[page].size
+
+  layout.with_item_at(page, inserted(layout[page], at, added))
+}
+
+pub proof fn crowding_inserts(layout: [List<Cell>], page: Int, at: Int, added: [Cell]) {
+  require 0 <= page < layout.size, 0 <= at <= layout[page].size
+  claim start_of(layout, page) + at <= in_order(layout).size
+    and in_order(crowded(layout, page, at, added))
+      == inserted(in_order(layout), start_of(layout, page) + at, added)
+
+  after = crowded(layout, page, at, added)
+  splits_around(layout, page)
+  splits_around(after, page)
+  prove after[..page] == layout[..page] and after[page + 1..] == layout[page + 1..]
+}
+
+// The cells of a run of pages. Any pages beyond the end are empty.
+pub spec fn cells_between(layout: [List<Cell>], first: Int, end: Int) -> [Cell] {
+  if 0 <= first <= min(end, layout.size) {
+    in_order(layout[first..min(end, layout.size)])
+  } else {
+    []
+  }
+}
+
+// Once there's more than one page, none is nearly empty.
+pub spec fn is_filled(layout: [List<Cell>]) -> Bool {
+  layout.size == 1 or every page in layout { page.size >= min_fill }
+}
+
+// Two neighboring runs of `count` pages have the cells of one, and then those of the other. Only
+// the run at `own` differs from the layout.
+pub spec fn joins_neighbor(
+  layout: [List<Cell>],
+  wanted: [List<Cell>],
+  own: Int,
+  neighbor: Int,
+  count: Int,
+) -> Bool {
+  require 0 <= neighbor <= neighbor + count <= layout.size
+
+  (ours, theirs) =
+    (cells_between(wanted, own, own + count), in_order(layout[neighbor..neighbor + count]))
+  first = min(own, neighbor)
+  cells_between(wanted, first, first + 2 * count)
+    == if neighbor < own { theirs + ours } else { ours + theirs }
+}
+
+pub proof fn widening_joins(
+  layout: [List<Cell>],
+  page: Int,
+  at: Int,
+  added: [Cell],
+  own: Int,
+  neighbor: Int,
+  count: Int,
+) {
+  require 0 <= own <= page < own + count <= layout.size, 0 <= at <= layout[page].size
+  require 0 <= neighbor <= layout.size - count, neighbor == own - count or neighbor == own + count
+  claim joins_neighbor(layout, crowded(layout, page, at, added), own, neighbor, count)
+
+  wanted = crowded(layout, page, at, added)
+  first = min(own, neighbor)
+  splits(wanted, first, first + count, first + 2 * count)
+  prove wanted[neighbor..neighbor + count] == layout[neighbor..neighbor + count]
+}
+
+// No page is dropped, and only those in this run are changed or added.
+pub spec fn differs_only_in(
+  before: [List<Cell>],
+  after: [List<Cell>],
+  first: Int,
+  end: Int,
+) -> Bool {
+  0 <= first < min(end, before.size)
+    and after.size == max(before.size, end)
+    and every number, page in before { first <= number < end or after[number] == page }
+}
+
+pub proof fn spreading_keeps_order(
+  before: [List<Cell>],
+  after: [List<Cell>],
+  first: Int,
+  end: Int,
+) {
+  require differs_only_in(before, after, first, end)
+  require in_order(after[first..end]) == cells_between(before, first, end)
+  claim in_order(after) == in_order(before)
+
+  old_end = min(end, before.size)
+  splits(before, 0, first, old_end)
+  splits(before, 0, old_end, before.size)
+  splits(after, 0, first, end)
+  splits(after, 0, end, after.size)
+  prove after[..first] == before[..first] and after[end..] == before[old_end..]
+}
