@@ -3,8 +3,8 @@
 import bytes { Bytes }
 import io
 import ./cells { Id }
-import ./pager { Pager }
-import ./pages { Damaged, PageId, body_size, header_id }
+import ./pager { Pager, holds }
+import ./pages { Damaged, Image, PageId, body_size, header_id }
 import ./windows { Height }
 
 data Header { array_height: Height, comment_count: u32, last_discussion: Id? }
@@ -20,6 +20,8 @@ pub data NoSuchComment { id: Id }
 pub data OutOfIds {}
 
 pub type Index { header: Header, loaded: Map<Size, List<u8>> = Map(), changed: Set<Size> = Set() }
+  claim every _, page in @loaded { page.size == body_size }
+  claim every number in @changed { @loaded.has(number) and 1 <= number <= 1 << 32 }
 
 pub fn Index.empty() -> Index {
   Index { header: Header { array_height: 0, comment_count: 0, last_discussion: none } }
@@ -44,12 +46,42 @@ fn page_of(id: Id) -> Size { 1 + Int(id - 1) / links_per_page }
 
 fn offset_of(id: Id) -> Size { Int((id - 1) % links_per_page) * link_size }
 
+fn decode_link(page: [u8], id: Id) -> Link {
+  require page.size == body_size
+
+  Link { page: page.load_le32(offset_of(id)), last_reply: Id.of(page.load_le32(offset_of(id) + 4)) }
+}
+
+spec fn Index.page_for(self, image: Image, id: Id) -> [u8] {
+  @loaded.get(page_of(id)) else image.body(PageId { region: :index, number: page_of(id) })
+}
+
+// Every comment's link, if the files hold this image. The first is that of #1.
+pub spec fn Index.links(self, image: Image) -> [Link] {
+  opaque
+
+  claim result.size == @comment_count()
+  claim every at, link in result {
+    link == decode_link(@page_for(image, Id(at + 1)), Id(at + 1))
+  }
+
+  range_list(0, @comment_count()).map(at => decode_link(@page_for(image, Id(at + 1)), Id(at + 1)))
+}
+
 fn Index.link_page(edit self, edit pager: Pager, id: Id) -> edit List<u8> fails Damaged | io.Error {
   number = page_of(id)
   @loaded.get_or_insert_by(number, () => pager.read(PageId { region: :index, number }))
 }
 
 pub fn Index.link(edit self, edit pager: Pager, id: Id) -> Link {
+  claim @header == old @header
+  claim if succeeds and result.last_reply is some(reply) { id < reply <= @comment_count() }
+  claim every image: Image {
+    if succeeds and holds(image) {
+      @links(image) == (old self).links(image) and result == @links(image).get(id - 1)
+    }
+  }
+
   count = @header.comment_count
   if id > count {
     // An old copy of the header would say this too, but then the last link's page has changed.
@@ -57,11 +89,7 @@ pub fn Index.link(edit self, edit pager: Pager, id: Id) -> Link {
     fail NoSuchComment { id }
   }
 
-  page = @link_page(edit pager, id)
-  link = Link {
-    page: page.load_le32(offset_of(id)),
-    last_reply: Id.of(page.load_le32(offset_of(id) + 4)),
-  }
+  link = decode_link(@link_page(edit pager, id), id)
 
   // A reply is newer than its parent, so following these links always ends.
   if link.last_reply is some(reply) and not (id < reply <= count) {
@@ -71,21 +99,73 @@ pub fn Index.link(edit self, edit pager: Pager, id: Id) -> Link {
   link
 }
 
-fn Index.set_link(edit self, edit pager: Pager, id: Id, link: Link) {
-  edit page = @link_page(edit pager, id)
+fn encode_link(edit page: List<u8>, id: Id, link: Link) {
+  require page.size == body_size
+  claim page.size == body_size and decode_link(page, id) == link
+  claim every other: Id {
+    offset_of(other) == offset_of(id) or decode_link(page, other) == decode_link(old page, other)
+  }
+
   page.store_le32(offset_of(id), link.page)
   page.store_le32(offset_of(id) + 4, if link.last_reply is some(reply) { u32(reply) } else { 0 })
+}
+
+fn Index.set_link(edit self, edit pager: Pager, id: Id, link: Link) {
+  proved require id <= @comment_count()
+  claim @header == old @header
+  claim every image: Image {
+    if succeeds and holds(image) {
+      @links(image) == (old self).links(image).with_item_at(id - 1, link)
+    }
+  }
+
+  encode_link(edit @link_page(edit pager, id), id, link)
   @changed.add(page_of(id))
 }
 
 // Points a comment's link at the page that it's now in.
 pub fn Index.relink(edit self, edit pager: Pager, id: Id, page: u32) {
+  claim @header == old @header
+  claim every image: Image {
+    before = (old self).links(image)
+    if succeeds and holds(image) {
+      id <= before.size
+        and @links(image) == before.with_item_at(id - 1, Link { ..before[id - 1], page })
+    }
+  }
+
   link = @link(edit pager, id)
   if link.page != page { @set_link(edit pager, id, Link { ..link, page }) }
 }
 
+// There's one more link, and the only other change is that it's the parent's last reply.
+pub spec fn is_added(before: [Link], after: [Link], parent: Id?) -> Bool {
+  after.size == before.size + 1
+    and after[before.size].last_reply is none
+    and every at, link in before {
+      after[at].page == link.page
+        and if parent is some(id) and id == at + 1 {
+          after[at].last_reply is some(reply) and reply == after.size
+        } else {
+          after[at].last_reply == link.last_reply
+        }
+    }
+}
+
 // Gives out the next id, as the parent's last reply. The caller has to `relink` it.
 pub fn Index.add(edit self, edit pager: Pager, parent: Id?) -> Id {
+  claim if succeeds {
+    result == (old self).comment_count() + 1 and @comment_count() == result
+  }
+
+  claim if succeeds {
+    @has_discussion() == ((old self).has_discussion() or parent is none)
+  }
+
+  claim every image: Image {
+    if succeeds and holds(image) { is_added((old self).links(image), @links(image), parent) }
+  }
+
   id = Id.of(Int(@header.comment_count) + 1) else fail OutOfIds {}
   if parent is some(parent_id) {
     link = @link(edit pager, parent_id)
@@ -100,13 +180,47 @@ pub fn Index.add(edit self, edit pager: Pager, parent: Id?) -> Id {
   id
 }
 
+// The end of the chain of last replies that starts at this comment.
+pub spec fn last_descendant(links: [Link], id: Id) -> Id {
+  decreases max(links.size - id, 0)
+
+  if links.get(id - 1)?.last_reply is some(reply) and id < reply <= links.size {
+    last_descendant(links, reply)
+  } else {
+    id
+  }
+}
+
 // The comment that comes last in this one's thread, or with none, in the whole store. Following the
 // last replies takes a step for each level of the thread, however many comments it has.
 pub fn Index.last_in_thread(edit self, edit pager: Pager, root: Id?) -> Id? {
+  claim @header == old @header
+  claim if succeeds { (result is none) == (root is none and not @has_discussion()) }
+  claim every image: Image {
+    if succeeds and holds(image) {
+      @links(image) == (old self).links(image)
+        and if root is some(id) { result == last_descendant(@links(image), id) }
+    }
+  }
+
   var last = try (root else @header.last_discussion)
-  while @link(edit pager, last).last_reply is some(reply) { last = reply }
+  while @link(edit pager, last).last_reply is some(reply) {
+    invariant @header == old @header
+    invariant every image: Image {
+      links = (old self).links(image)
+      if holds(image) {
+        @links(image) == links
+          and if root is some(id) { last_descendant(links, last) == last_descendant(links, id) }
+      }
+    }
+
+    last = reply
+  }
+
   last
 }
+
+pub spec fn Index.has_discussion(self) -> Bool { @header.last_discussion is not none }
 
 pub fn Index.encode_header(self) -> List<u8> { bytes.encode(@header) }
 
