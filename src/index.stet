@@ -180,6 +180,12 @@ pub fn Index.add(edit self, edit pager: Pager, parent: Id?) -> Id {
   id
 }
 
+pub spec fn replies_are_newer(links: [Link]) -> Bool {
+  every at, link in links {
+    if link.last_reply is some(reply) { at + 1 < reply <= links.size }
+  }
+}
+
 // The end of the chain of last replies that starts at this comment.
 pub spec fn last_descendant(links: [Link], id: Id) -> Id {
   decreases max(links.size - id, 0)
