@@ -2,11 +2,12 @@
 // the end. Changed pages stay in memory until the store commits them.
 import ./cells { Cell, Comment, Head, Id, cell_size }
 import ./layouts {
-  cells_between, crowded, differs_only_in, head_at, in_order, inserted, is_comment_at, is_filled,
+  cells_between, crowded, head_at, in_order, inserted, is_comment_at, is_filled, is_respread,
   joins_neighbor, start_of,
 }
 import ./pager { Pager, holds }
 import ./pages { Damaged, Image, PageId }
+import ./permalinks { page_has }
 import ./spreading
 import ./windows { Height, Window, min_fill, page_capacity }
 
@@ -104,16 +105,27 @@ pub data Rewritten { first_page: Size, page_count: Size }
 
 pub fn Rewritten.end(self) -> Int { @first_page + @page_count }
 
-// Inserts the newest comment, and spreads out the smallest window that has room for it.
-pub fn Array.insert(edit self, edit pager: Pager, spot: Cursor, newest: Comment) -> Rewritten {
+// Inserts the newest comment's cells, and spreads out the smallest window that has room for it.
+pub fn Array.insert(
+  edit self,
+  edit pager: Pager,
+  spot: Cursor,
+  added: [Cell],
+  newest: Id,
+) -> Rewritten {
   claim if succeeds { result.first_page <= spot.page < result.end() }
 
-  // The whole array reads as it did, but for the comment at the spot, and only the window changes.
+  // The whole array reads as it did, but for the cells at the spot, and only the window changes.
   claim every image: Image {
     (before, after) = ((old self).layout(image), @layout(image))
     if succeeds and holds(image) and spot.is_in(before) {
-      in_order(after) == inserted(in_order(before), spot.position(before), cells.cut(newest))
-        and differs_only_in(before, after, result.first_page, result.end())
+      in_order(after) == inserted(in_order(before), spot.position(before), added)
+        and is_respread(
+          crowded(before, spot.page, spot.at, added),
+          after,
+          result.first_page,
+          result.end(),
+        )
     }
   }
 
@@ -123,7 +135,7 @@ pub fn Array.insert(edit self, edit pager: Pager, spot: Cursor, newest: Comment)
       any level: Height {
         result.page_count == windows.page_count(level)
           and result.first_page == spot.page - spot.page % result.page_count
-          and (old self).is_first_with_room(image, spot, cells.cut(newest), level)
+          and (old self).is_first_with_room(image, spot, added, level)
       }
     }
   }
@@ -134,13 +146,12 @@ pub fn Array.insert(edit self, edit pager: Pager, spot: Cursor, newest: Comment)
     if succeeds and holds(image) and spot.is_in(before) and is_filled(before) { is_filled(after) }
   }
 
-  added = cells.cut(newest)
   window = @smallest_window(edit pager, spot, added)
-  if window.cells.any(cell => cell.head() is some(head) and not (1 <= head.id <= newest.id)) {
+  if window.cells.any(cell => cell.head() is some(head) and not (1 <= head.id <= newest)) {
     fail Damaged { what: "the array has a comment that the index doesn't know" }
   }
 
-  spread = spreading.spread(window, newest.id)
+  spread = spreading.spread(window, newest)
   rewritten = Rewritten { first_page: window.first_page(), page_count: spread.size }
   spec dealt = spread
   @replace_pages(window.height, rewritten.first_page, spread)
@@ -148,7 +159,12 @@ pub fn Array.insert(edit self, edit pager: Pager, spot: Cursor, newest: Comment)
     (before, after) = ((old self).layout(image), @layout(image))
     if holds(image) and spot.is_in(before) {
       in_order(after) == inserted(in_order(before), spot.position(before), added)
-        and differs_only_in(before, after, rewritten.first_page, rewritten.end())
+        and is_respread(
+          crowded(before, spot.page, spot.at, added),
+          after,
+          rewritten.first_page,
+          rewritten.end(),
+        )
     }
   } by {
     (before, after) = ((old self).layout(image), @layout(image))
@@ -288,7 +304,8 @@ fn Array.replace_pages(
 }
 
 // A place between two cells, with the page that it's in. An insertion makes it out of date.
-pub type Cursor { pub readonly page: Size, cells: List<Cell>, at: Size } where at <= cells.size
+pub type Cursor { pub readonly page: Size, cells: List<Cell>, pub readonly at: Size }
+  where at <= cells.size
 
 pub spec fn Cursor.is_in(self, layout: [List<Cell>]) -> Bool {
   @page < layout.size and @cells == layout[@page]
@@ -319,6 +336,10 @@ pub fn Array.start(self, edit pager: Pager) -> Cursor {
 
 // Returns the place before a comment, given the page that its link names.
 pub fn Array.find(self, edit pager: Pager, page: Size, id: Id) -> Cursor {
+  claim every image: Image {
+    if holds(image) and Pager.read never failed and page_has(@layout(image), page, id) { succeeds }
+  }
+
   claim every image: Image {
     layout = @layout(image)
     if succeeds and holds(image) {

@@ -14,7 +14,7 @@ fn sample(id: Id, cell_count: Int) -> Comment {
 
 fn insert_first(edit array: Array, edit files: Pager, comment: Comment) -> Rewritten {
   spot = array.start(edit files)
-  array.insert(edit files, spot, comment)
+  array.insert(edit files, spot, cells.cut(comment), comment.id)
 }
 
 fn whole_page(page: Size) -> Rewritten { Rewritten { first_page: page, page_count: 1 } }

@@ -138,17 +138,16 @@ pub fn Index.relink(edit self, edit pager: Pager, id: Id, page: u32) {
   if link.page != page { @set_link(edit pager, id, Link { ..link, page }) }
 }
 
-// There's one more link, and the only other change is that it's the parent's last reply.
+// There's one more link, and it's the parent's last reply. No other link's last reply is changed.
 pub spec fn is_added(before: [Link], after: [Link], parent: Id?) -> Bool {
   after.size == before.size + 1
     and after[before.size].last_reply is none
     and every at, link in before {
-      after[at].page == link.page
-        and if parent is some(id) and id == at + 1 {
-          after[at].last_reply is some(reply) and reply == after.size
-        } else {
-          after[at].last_reply == link.last_reply
-        }
+      if parent is some(id) and id == at + 1 {
+        after[at].last_reply is some(reply) and reply == after.size
+      } else {
+        after[at].last_reply == link.last_reply
+      }
     }
 }
 
@@ -163,7 +162,10 @@ pub fn Index.add(edit self, edit pager: Pager, parent: Id?) -> Id {
   }
 
   claim every image: Image {
-    if succeeds and holds(image) { is_added((old self).links(image), @links(image), parent) }
+    (before, after) = ((old self).links(image), @links(image))
+    if succeeds and holds(image) {
+      is_added(before, after, parent) and every at, link in before { after[at].page == link.page }
+    }
   }
 
   id = Id.of(Int(@header.comment_count) + 1) else fail OutOfIds {}
@@ -184,6 +186,10 @@ pub spec fn replies_are_newer(links: [Link]) -> Bool {
   every at, link in links {
     if link.last_reply is some(reply) { at + 1 < reply <= links.size }
   }
+}
+
+pub spec fn have_same_replies(before: [Link], after: [Link]) -> Bool {
+  after.size == before.size and every at, link in after { link.last_reply == before[at].last_reply }
 }
 
 // The end of the chain of last replies that starts at this comment.

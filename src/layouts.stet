@@ -119,15 +119,16 @@ pub proof fn widening_joins(
 }
 
 // No page is dropped, and only those in this run are changed or added.
-pub spec fn differs_only_in(
-  before: [List<Cell>],
-  after: [List<Cell>],
-  first: Int,
-  end: Int,
-) -> Bool {
+spec fn differs_only_in(before: [List<Cell>], after: [List<Cell>], first: Int, end: Int) -> Bool {
   0 <= first < min(end, before.size)
     and after.size == max(before.size, end)
     and every number, page in before { first <= number < end or after[number] == page }
+}
+
+// This run of pages has the cells that it had, in the same order, and no other page is changed.
+pub spec fn is_respread(before: [List<Cell>], after: [List<Cell>], first: Int, end: Int) -> Bool {
+  differs_only_in(before, after, first, end)
+    and in_order(after[first..end]) == cells_between(before, first, end)
 }
 
 pub proof fn spreading_keeps_order(
@@ -136,8 +137,7 @@ pub proof fn spreading_keeps_order(
   first: Int,
   end: Int,
 ) {
-  require differs_only_in(before, after, first, end)
-  require in_order(after[first..end]) == cells_between(before, first, end)
+  require is_respread(before, after, first, end)
   claim in_order(after) == in_order(before)
 
   old_end = min(end, before.size)

@@ -1,16 +1,33 @@
 // The engine's face: posting comments, and reading threads.
 import io
 import ./array { Array, Cursor, Rewritten }
-import ./cells { Body, Comment, Head, Id }
-import ./index { Index }
+import ./cells { Body, Cell, Comment, Head, Id }
+import ./index { Index, have_same_replies, is_added, replies_are_newer }
 import ./inspection
 import ./journal
+import ./layouts { head_at, in_order, inserted, is_filled }
 import ./ledger { Extent }
-import ./pager { Access, Pager }
-import ./pages { Damaged }
+import ./pager { Access, Pager, holds }
+import ./pages { Damaged, Image }
+import ./permalinks { all_lead_home, is_relinked, lead_home_outside, page_has, some_page_has }
+import ./threads { has_each_once, is_depth_for, is_place_for, replies_are_in_threads, starts_at }
 
 // It holds the store's lock until it's dropped.
 pub type Store { pub readonly pager: Pager, index: Index, array: Array }
+
+// The whole array in reading order, if the files hold this image.
+pub spec fn Store.cells(self, image: Image) -> [Cell] { in_order(@array.layout(image)) }
+
+// The rules that a new store meets, and that every post keeps.
+pub spec fn Store.is_sound(self, image: Image) -> Bool {
+  (layout, links) = (@array.layout(image), @index.links(image))
+  all_lead_home(layout, links)
+    and has_each_once(@cells(image), links.size)
+    and is_filled(layout)
+    and replies_are_newer(links)
+    and replies_are_in_threads(@cells(image), links)
+    and (@index.has_discussion() or @cells(image).is_empty())
+}
 
 fn open(folder: Path, access: Access) -> Store {
   var files = pager.open(folder, access)
@@ -34,8 +51,12 @@ pub fn open_to_read(folder: Path) -> Store { open(folder, :reading) }
 // Either way, the change is durable. The next writer applies a journal that was left behind.
 pub type Saved = in_place | in_journal(io.Error)
 
-pub fn create(folder: Path) -> Saved {
-  commit(Store { pager: pager.create(folder), index: Index.empty(), array: Array.empty() })
+pub fn create(folder: Path) -> Saved { commit(Store.empty(pager.create(folder))) }
+
+fn Store.empty(take files: Pager) -> Store {
+  claim every image: Image { result.is_sound(image) and result.cells(image).is_empty() }
+
+  Store { pager: files, index: Index.empty(), array: Array.empty() }
 }
 
 // Saves all that `work` posts, or if it fails, nothing.
@@ -65,6 +86,24 @@ fn commit(take store: Store) -> Saved {
 
 // Returns the place before a comment, and what its first cell says.
 fn Store.find(edit self, id: Id) -> (Cursor, Head) {
+  claim identical(@array, old @array) and @index.has_discussion() == (old @index).has_discussion()
+  claim every image: Image {
+    layout = @array.layout(image)
+    if succeeds and holds(image) {
+      @index.links(image) == (old @index).links(image)
+        and result.0.is_in(layout)
+        and result.1.id == id
+        and head_at(@cells(image), result.0.position(layout)) == result.1
+    }
+  }
+
+  // Every id that has been given out is found, unless a page can't be read.
+  claim every image: Image {
+    if holds(image) and (old self).is_sound(image) and Pager.read never failed {
+      succeeds == (id <= (old @index).comment_count())
+    }
+  }
+
   link = @index.link(edit @pager, id)
   var cursor = @array.find(edit @pager, link.page, id)
   head = cursor.peek_head(@array, edit @pager) else panic("find stops at a first cell")
@@ -73,8 +112,22 @@ fn Store.find(edit self, id: Id) -> (Cursor, Head) {
 
 // Returns the place for a new reply at this depth, which is after all of its parent's thread.
 fn Store.end_of_thread(edit self, parent: Id?, depth: u32) -> Cursor {
+  claim identical(@array, old @array) and @index.has_discussion() == (old @index).has_discussion()
+  claim every image: Image {
+    layout = @array.layout(image)
+    if succeeds
+        and holds(image)
+        and (old self).is_sound(image)
+        and is_depth_for(@cells(image), parent, depth) {
+      @index.links(image) == (old @index).links(image)
+        and result.is_in(layout)
+        and is_place_for(@cells(image), parent, result.position(layout), depth)
+    }
+  }
+
   last = @index.last_in_thread(edit @pager, parent) else return @array.start(edit @pager)
   var spot = @find(last).0
+  spec before_last = spot
   _ = spot.read_comment(@array, edit @pager)
 
   // The links proposed this place. If the array disagrees, a reply would adopt another's replies.
@@ -83,11 +136,44 @@ fn Store.end_of_thread(edit self, parent: Id?, depth: u32) -> Cursor {
     fail Damaged { what: "the links say that a thread ends at #{last}, but it goes on" }
   }
 
+  prove every image: Image {
+    if holds(image) and (old self).is_sound(image) and is_depth_for(@cells(image), parent, depth) {
+      is_place_for(@cells(image), parent, spot.position(@array.layout(image)), depth)
+    }
+  } by {
+    (layout, links) = (@array.layout(image), (old @index).links(image))
+    if parent is some(id) {
+      threads.place_is_after_last_descendant(
+        @cells(image),
+        links,
+        id,
+        before_last.position(layout),
+        spot.position(layout),
+        depth,
+      )
+    }
+  }
+
   spot
 }
 
 // Adds a comment, and returns its permanent link.
 pub fn Store.post(edit self, take body: Body) -> Id {
+  // The comment goes after all of its parent's thread, nothing else in the reading order changes,
+  // and every link still leads to its comment.
+  claim every image: Image {
+    before = (old self).cells(image)
+    if succeeds and holds(image) and (old self).is_sound(image) {
+      @is_sound(image) and any depth: u32 {
+        any position in 0..=before.size {
+          is_place_for(before, body.parent, position, depth)
+            and @cells(image)
+              == inserted(before, position, cells.cut(Comment { id: result, depth, body }))
+        }
+      }
+    }
+  }
+
   var depth: u32 = 0
   if body.parent is some(parent) {
     parent_depth = @find(parent).1.depth
@@ -99,22 +185,125 @@ pub fn Store.post(edit self, take body: Body) -> Id {
   }
 
   spot = @end_of_thread(body.parent, depth)
-  id = @index.add(edit @pager, body.parent)
-  rewritten = @array.insert(edit @pager, spot, Comment { id, depth, body })
+  @add_at(spot, depth, body)
+}
+
+spec fn Store.is_ready_for(self, image: Image, spot: Cursor, parent: Id?, depth: Int) -> Bool {
+  layout = @array.layout(image)
+  @is_sound(image)
+    and spot.is_in(layout)
+    and is_place_for(@cells(image), parent, spot.position(layout), depth)
+}
+
+fn Store.add_at(edit self, spot: Cursor, depth: u32, take body: Body) -> Id {
+  claim every image: Image {
+    if succeeds and holds(image) and (old self).is_ready_for(image, spot, body.parent, depth) {
+      @is_sound(image)
+        and @cells(image) == inserted(
+          (old self).cells(image),
+          spot.position((old @array).layout(image)),
+          cells.cut(Comment { id: result, depth, body }),
+        )
+    }
+  }
+
+  parent = body.parent
+  id = @index.add(edit @pager, parent)
+  added = cells.cut(Comment { id, depth, body })
+  rewritten = @array.insert(edit @pager, spot, added, id)
+  spec (first, end) = (rewritten.first_page, rewritten.end())
+  prove every image: Image {
+    (layout, links) = (@array.layout(image), (old @index).links(image))
+    if holds(image) and (old self).is_ready_for(image, spot, parent, depth) {
+      lead_home_outside(layout, @index.links(image), first, end)
+        and if end == first + 1 { all_lead_home(layout, links) and page_has(layout, first, id) }
+    }
+  } by {
+    permalinks.insertion_only_strands_its_window(
+      (old @array).layout(image),
+      @array.layout(image),
+      (old @index).links(image),
+      spot.page,
+      spot.at,
+      added,
+      first,
+      end,
+    )
+  }
+
   if rewritten.page_count == 1 {
     @index.relink(edit @pager, id, u32(rewritten.first_page))  // No other comment changed pages.
   } else {
     @relink_all(rewritten)
   }
 
+  prove every image: Image {
+    if holds(image) and (old self).is_ready_for(image, spot, parent, depth) {
+      has_each_once(@cells(image), id)
+        and replies_are_in_threads(@cells(image), @index.links(image))
+    }
+  } by {
+    (before, links) = ((old self).cells(image), (old @index).links(image))
+    position = spot.position((old @array).layout(image))
+    threads.posting_keeps_each_once(before, links.size, position, added, depth)
+    threads.posting_keeps_replies_in_threads(
+      before,
+      links,
+      @index.links(image),
+      parent,
+      position,
+      added,
+      depth,
+    )
+  }
+
   id
 }
 
 fn Store.relink_all(edit self, rewritten: Rewritten) {
-  for page in rewritten.first_page..rewritten.first_page + rewritten.page_count {
-    for cell in @array.page(edit @pager, page) {
-      if cell.head() is some(head) { @index.relink(edit @pager, head.id, u32(page)) }
+  claim identical(@array, old @array) and @index.has_discussion() == (old @index).has_discussion()
+  claim every image: Image {
+    (layout, before, after) = (@array.layout(image), (old @index).links(image), @index.links(image))
+    if succeeds
+        and holds(image)
+        and lead_home_outside(layout, before, rewritten.first_page, rewritten.end()) {
+      all_lead_home(layout, after) and have_same_replies(before, after)
     }
+  }
+
+  for page in rewritten.first_page..rewritten.end() {
+    invariant identical(@array, old @array)
+      and @index.has_discussion() == (old @index).has_discussion()
+    invariant every image: Image {
+      (layout, before, now) = (@array.layout(image), (old @index).links(image), @index.links(image))
+      if holds(image) and lead_home_outside(layout, before, rewritten.first_page, rewritten.end()) {
+        lead_home_outside(layout, now, page, rewritten.end()) and have_same_replies(before, now)
+      }
+    }
+
+    @relink_page(page)
+  }
+}
+
+fn Store.relink_page(edit self, page: Size) {
+  claim identical(@array, old @array) and @index.has_discussion() == (old @index).has_discussion()
+  claim every image: Image {
+    if succeeds and holds(image) {
+      is_relinked((old @index).links(image), @index.links(image), @array.layout(image)[page], page)
+    }
+  }
+
+  page_cells = @array.page(edit @pager, page)
+  for at, cell in page_cells {
+    invariant @index.has_discussion() == (old @index).has_discussion()
+    invariant every image: Image {
+      if holds(image) {
+        is_relinked((old @index).links(image), @index.links(image), page_cells[..at], page)
+      }
+    }
+
+    proof permalinks.one_more_cell(page_cells, at)
+    if cell.head() is some(head) { @index.relink(edit @pager, head.id, u32(page)) }
   }
 }
 

@@ -60,13 +60,7 @@ pub spec fn replies_are_in_threads(cells: [Cell], links: [Link]) -> Bool {
   }
 }
 
-pub proof fn last_descendant_is_in_thread(
-  cells: [Cell],
-  links: [Link],
-  id: Id,
-  start: Int,
-  at: Int,
-) {
+proof fn last_descendant_is_in_thread(cells: [Cell], links: [Link], id: Id, start: Int, at: Int) {
   require has_each_once(cells, links.size), replies_are_in_threads(cells, links)
   require starts_at(cells, start, id), starts_at(cells, at, last_descendant(links, id))
   decreases max(links.size - id, 0)
@@ -79,6 +73,33 @@ pub proof fn last_descendant_is_in_thread(
     } by {
       last_descendant_is_in_thread(cells, links, reply, middle, at)
     }
+  }
+}
+
+pub spec fn is_depth_for(cells: [Cell], parent: Id?, depth: Int) -> Bool {
+  id = parent else return depth == 0
+  any start in 0..cells.size {
+    head_at(cells, start) is some(head) and head.id == id and head.depth + 1 == depth
+  }
+}
+
+pub proof fn place_is_after_last_descendant(
+  cells: [Cell],
+  links: [Link],
+  parent: Id,
+  last: Int,
+  position: Int,
+  depth: Int,
+) {
+  require has_each_once(cells, links.size), replies_are_in_threads(cells, links)
+  require is_depth_for(cells, parent, depth), starts_at(cells, last, last_descendant(links, parent))
+  require last < position, is_break(cells, position, depth), is_one_comment(cells[last..position])
+  claim is_place_for(cells, parent, position, depth)
+
+  prove every start in 0..cells.size {
+    if starts_at(cells, start, parent) { thread_reaches(cells, start, position) }
+  } by {
+    last_descendant_is_in_thread(cells, links, parent, start, last)
   }
 }
 

@@ -1,0 +1,131 @@
+// Terms for claims about links, and why only those of a window's comments need to change.
+import ./cells { Cell }
+import ./index { Link, have_same_replies }
+import ./layouts { crowded, in_order, is_respread }
+import ./threads { has_comment, is_comment_with, starts_at }
+
+pub spec fn page_has(layout: [List<Cell>], page: Int, id: Int) -> Bool {
+  0 <= page < layout.size and has_comment(layout[page], id)
+}
+
+pub spec fn some_page_has(layout: [List<Cell>], first: Int, end: Int, id: Int) -> Bool {
+  any page in first..end { page_has(layout, page, id) }
+}
+
+// Each link names a page where its comment starts.
+pub spec fn all_lead_home(layout: [List<Cell>], links: [Link]) -> Bool {
+  every at, link in links { page_has(layout, link.page, at + 1) }
+}
+
+// The only links that may be wrong are those of the comments in this run of pages.
+pub spec fn lead_home_outside(layout: [List<Cell>], links: [Link], first: Int, end: Int) -> Bool {
+  every at, link in links {
+    page_has(layout, link.page, at + 1) or some_page_has(layout, first, end, at + 1)
+  }
+}
+
+// The links of the comments that start in these cells now name this page, and that's all that
+// changed.
+pub spec fn is_relinked(before: [Link], after: [Link], cells: [Cell], page: Int) -> Bool {
+  have_same_replies(before, after) and every at, link in after {
+    link.page == if has_comment(cells, at + 1) { page } else { before[at].page }
+  }
+}
+
+pub proof fn one_more_cell(cells: [Cell], at: Int) {
+  require 0 <= at < cells.size
+  claim every id: Int {
+    has_comment(cells[..at + 1], id) == (has_comment(cells[..at], id) or starts_at(cells, at, id))
+  }
+}
+
+proof fn joined_has(front: [Cell], back: [Cell], id: Int) {
+  claim has_comment(front + back, id) == (has_comment(front, id) or has_comment(back, id))
+
+  prove every at in 0..front.size { starts_at(front + back, at, id) == starts_at(front, at, id) }
+  prove every at in 0..back.size {
+    starts_at(front + back, front.size + at, id) == starts_at(back, at, id)
+  }
+
+  prove every at in front.size..front.size + back.size {
+    starts_at(front + back, at, id) == starts_at(back, at - front.size, id)
+  }
+}
+
+proof fn run_has(layout: [List<Cell>], first: Int, end: Int, id: Int) {
+  require 0 <= first <= end <= layout.size
+  decreases end - first
+  claim has_comment(in_order(layout[first..end]), id) == some_page_has(layout, first, end, id)
+
+  if first < end {
+    run_has(layout, first, end - 1, id)
+    layouts.splits(layout, first, end - 1, end)
+    prove in_order(layout[end - 1..end]) == layout[end - 1]
+    joined_has(in_order(layout[first..end - 1]), layout[end - 1], id)
+    prove page_has(layout, end - 1, id) == has_comment(layout[end - 1], id)
+  }
+}
+
+proof fn crowding_keeps(layout: [List<Cell>], page: Int, at: Int, added: [Cell], id: Int) {
+  require 0 <= page < layout.size, 0 <= at <= layout[page].size
+  claim page_has(crowded(layout, page, at, added), page, id)
+    == (page_has(layout, page, id) or has_comment(added, id))
+
+  (front, back) = (layout[page][..at], layout[page][at..])
+  prove layout[page] == front + back
+  joined_has(front, back, id)
+  joined_has(front, added, id)
+  joined_has(front + added, back, id)
+}
+
+// A comment either stays in its page, or moves within the window.
+proof fn spreading_keeps(
+  before: [List<Cell>],
+  after: [List<Cell>],
+  first: Int,
+  end: Int,
+  page: Int,
+  id: Int,
+) {
+  require is_respread(before, after, first, end), page_has(before, page, id)
+  claim if first <= page < end {
+    some_page_has(after, first, end, id)
+  } else {
+    page_has(after, page, id)
+  }
+
+  run_has(before, first, min(end, before.size), id)
+  run_has(after, first, end, id)
+}
+
+pub proof fn insertion_only_strands_its_window(
+  before: [List<Cell>],
+  after: [List<Cell>],
+  links: [Link],
+  page: Int,
+  at: Int,
+  added: [Cell],
+  first: Int,
+  end: Int,
+) {
+  require 0 <= page < before.size, 0 <= at <= before[page].size, first <= page < end
+  require all_lead_home(before, links), starts_at(added, 0, links.size + 1)
+  require is_respread(crowded(before, page, at, added), after, first, end)
+  claim lead_home_outside(after, links, first, end)
+    and some_page_has(after, first, end, links.size + 1)
+  claim if end == first + 1 { all_lead_home(after, links) }
+
+  wanted = crowded(before, page, at, added)
+  crowding_keeps(before, page, at, added, links.size + 1)
+  spreading_keeps(wanted, after, first, end, page, links.size + 1)
+  prove every number, link in links {
+    if first <= link.page < end {
+      some_page_has(after, first, end, number + 1)
+    } else {
+      page_has(after, link.page, number + 1)
+    }
+  } by {
+    crowding_keeps(before, page, at, added, number + 1)
+    spreading_keeps(wanted, after, first, end, link.page, number + 1)
+  }
+}
