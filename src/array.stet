@@ -52,16 +52,43 @@ pub fn Array.page(self, edit pager: Pager, number: Size) -> List<Cell> {
   decode_page(pager.read(id)) else fail id.damaged("has too many cells")
 }
 
+pub spec fn Array.has_changed(self, number: Int) -> Bool { @changed.has(number) }
+
+// The body is that of this changed page.
+pub spec fn Array.is_saved_as(self, number: Int, body: [u8]) -> Bool {
+  @changed.get(number) is some(page) and spells(body, page)
+}
+
+// Saving the changed pages is enough: the whole array then reads back as it is now.
+pub proof fn array_reads_back(array: Array, before: Image, after: Image) {
+  require every number in 0..array.page_count() {
+    body = after.body(page_id(number))
+    if array.has_changed(number) {
+      array.is_saved_as(number, body)
+    } else {
+      body == before.body(page_id(number))
+    }
+  }
+
+  claim Array.of_height(array.height).layout(after) == array.layout(before)
+}
+
 pub fn Array.changed_pages(self) -> List<PageId> {
+  claim every id: PageId {
+    result.has(id) == (id.region == :array and @has_changed(id.number))
+  }
+
   @changed.keys().sorted().map(number => page_id(number))
 }
 
 pub fn Array.encode_changed(self, number: Size) -> List<u8> {
+  claim @is_saved_as(number, pages.padded(result))
+
   encode_page(@changed.get(number) else panic("the page is one of changed_pages"))
 }
 
 // A page has the number of its cells, and then the cells.
-pub spec fn spells(body: [u8], page: [Cell]) -> Bool {
+spec fn spells(body: [u8], page: [Cell]) -> Bool {
   page.size <= page_capacity
     and body.size >= 1 + page.size * cell_size
     and body[0] == page.size

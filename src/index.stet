@@ -7,7 +7,7 @@ import ./pager { Pager, holds }
 import ./pages { Damaged, Image, PageId, body_size, header_id }
 import ./windows { Height }
 
-data Header { array_height: Height, comment_count: u32, last_discussion: Id? }
+pub data Header { array_height: Height, comment_count: u32, last_discussion: Id? }
 Header is Bytes { is_saved = true }
 
 // `page` is the array's page that has the comment's first cell.
@@ -19,15 +19,32 @@ const links_per_page = body_size / link_size
 pub data NoSuchComment { id: Id }
 pub data OutOfIds {}
 
-pub type Index { header: Header, loaded: Map<Size, List<u8>> = Map(), changed: Set<Size> = Set() }
-  claim every _, page in @loaded { page.size == body_size }
-  claim every number in @changed { @loaded.has(number) and 1 <= number <= 1 << 32 }
+pub type Index {
+  pub readonly header: Header,
+  loaded: Map<Size, List<u8>> = Map(),
+  changed: Set<Size> = Set(),
+}
+  claim every number, page in @loaded { 1 <= number <= 1 << 32 and page.size == body_size }
+  claim every number in @changed { @loaded.has(number) }
+  claim every method except [link_page] {
+    every image: Image {
+      if holds(image) and (old self).tracks_changes(image) { @tracks_changes(image) }
+    }
+  }
 
 pub fn Index.empty() -> Index {
   Index { header: Header { array_height: 0, comment_count: 0, last_discussion: none } }
 }
 
 pub fn Index.load(edit pager: Pager) -> Index {
+  claim every image: Image {
+    every saved: Index {
+      if holds(image) and Pager.read never failed and saved.is_header(image.body(header_id)) {
+        succeeds and identical(result, saved.reloaded())
+      }
+    }
+  }
+
   var at = 0
   header = bytes.try_decode_at<Header>(pager.read(header_id), edit at)
     else fail header_id.damaged("isn't a header")
@@ -38,7 +55,12 @@ pub fn Index.comment_count(self) -> u32 { @header.comment_count }
 
 pub fn Index.array_height(self) -> Height { @header.array_height }
 
-pub fn Index.set_array_height(edit self, height: Height) { @header.array_height = height }
+pub fn Index.set_array_height(edit self, height: Height) {
+  claim @header == Header { ..old @header, array_height: height }
+  claim every image: Image { @links(image) == (old self).links(image) }
+
+  @header.array_height = height
+}
 
 pub fn Index.page_count(self) -> Size { 1 + Int(@header.comment_count).ceil_div(links_per_page) }
 
@@ -176,10 +198,22 @@ pub fn Index.add(edit self, edit pager: Pager, parent: Id?) -> Id {
     @header.last_discussion = id
   }
 
-  if offset_of(id) == 0 { @loaded[page_of(id)] = List.filled(body_size, 0) }
-  @header.comment_count = id
+  @grow_to(id)
   @set_link(edit pager, id, Link { page: 0, last_reply: none })
   id
+}
+
+fn Index.grow_to(edit self, id: Id) {
+  proved require id == @comment_count() + 1
+  claim @header == Header { ..old @header, comment_count: id }
+  claim every image: Image { (old self).links(image).is_prefix_of(@links(image)) }
+
+  if offset_of(id) == 0 {
+    @loaded[page_of(id)] = List.filled(body_size, 0)
+    @changed.add(page_of(id))
+  }
+
+  @header.comment_count = id
 }
 
 pub spec fn replies_are_newer(links: [Link]) -> Bool {
@@ -234,12 +268,54 @@ pub fn Index.last_in_thread(edit self, edit pager: Pager, root: Id?) -> Id? {
 
 pub spec fn Index.has_discussion(self) -> Bool { @header.last_discussion is not none }
 
+pub spec fn Index.is_header(self, body: [u8]) -> Bool {
+  any size in 0..=body.size { bytes.spells(body[..size], @header) }
+}
+
 pub fn Index.encode_header(self) -> List<u8> { bytes.encode(@header) }
 
+pub spec fn Index.has_changed(self, number: Int) -> Bool { @changed.has(number) }
+
+// The body is that of this page.
+pub spec fn Index.is_saved_as(self, number: Int, body: [u8]) -> Bool {
+  @loaded.get(number) is some(page) and page == body
+}
+
+// Any page in memory that differs from the image is marked as changed.
+pub spec fn Index.tracks_changes(self, image: Image) -> Bool {
+  every number, page in @loaded {
+    @changed.has(number) or page == image.body(PageId { region: :index, number })
+  }
+}
+
+// The index as it would be just after loading its header.
+pub spec fn Index.reloaded(self) -> Index { Index { header: @header } }
+
+// Saving the changed pages is enough: every link then reads back as it is now.
+pub proof fn index_reads_back(index: Index, before: Image, after: Image) {
+  require index.tracks_changes(before)
+  require every number in 1..index.page_count() {
+    id = PageId { region: :index, number }
+    if index.has_changed(number) {
+      index.is_saved_as(number, after.body(id))
+    } else {
+      after.body(id) == before.body(id)
+    }
+  }
+
+  claim index.reloaded().links(after) == index.links(before)
+}
+
 pub fn Index.changed_pages(self) -> List<PageId> {
+  claim every id: PageId {
+    result.has(id) == (id.region == :index and @has_changed(id.number))
+  }
+
   @changed.keys().sorted().map(number => PageId { region: :index, number })
 }
 
 pub fn Index.encode_changed(self, number: Size) -> List<u8> {
+  claim @is_saved_as(number, pages.padded(result))
+
   @loaded.get(number) else panic("the page is one of changed_pages")
 }

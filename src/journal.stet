@@ -16,17 +16,44 @@ Directory is Bytes { is_saved = true }
 
 const prefix_size = 12
 
-pub type Journal { file: io.File, pub readonly old_sizes: OldSizes, offsets: Map<PageId, Int> }
+pub type Journal {
+  file: io.File,
+  pub readonly old_sizes: OldSizes,
+  pub readonly offsets: Map<PageId, Int>,
+}
 
 pub fn save(path: Path, old_sizes: OldSizes, ids: [PageId], sealed: fn(PageId) -> List<u8>) {
+  // Every page is added, in the directory's order.
+  claim before add_page(id, _, _) { ids.get(add_page.calls.size) == id }
+  claim if succeeds {
+    every id in ids { add_page(id) returned _ }
+  }
+
   directory = bytes.encode(Directory { old_sizes, ids })
   io.save_with(path, add => {
     add(u64(directory.size).le_bytes())
     add(crc.crc32c(0, directory).le_bytes())
     add(directory)
-    for id in ids { add(sealed(id)) }
+    add_pages(ids, sealed, add)
   })
 }
+
+fn add_pages(ids: [PageId], sealed: fn(PageId) -> List<u8>, add: fn([u8]) fails io.Error) {
+  claim before add_page(id, _, _) { ids.get(add_page.calls.size) == id }
+  claim if succeeds {
+    every id in ids { add_page(id) returned _ }
+  }
+
+  for at, id in ids {
+    invariant add_page.calls.size == at
+    invariant every done in ids[..at] { add_page(done) returned _ }
+
+    add_page(id, sealed(id), add)
+  }
+}
+
+// This is a function so that claims can say which pages go in the journal.
+fn add_page(_id: PageId, page: [u8], add: fn([u8]) fails io.Error) { add(page) }
 
 // Returns none if there's no journal.
 pub fn open(path: Path) -> Journal? {

@@ -46,6 +46,8 @@ pub data Extent { index: PageCount = 0, array: PageCount = 0 }
 
 // The smallest extent that has these pages too.
 pub fn Extent.covering(self, ids: [PageId]) -> Extent {
+  claim every id in ids { result.sheet_in(id) is none }
+
   var grown = self
   for id in ids {
     match id.region {
@@ -96,6 +98,7 @@ fn Extent.slot_of(self, id: PageId) -> Slot {
 
 // `sheets` has those that are new or have been read, along with every sheet above them.
 pub type Ledger { pub readonly extent: Extent, sheets: Map<Size, Sheet> }
+  claim @sheets.has(0)
 
 pub fn Ledger.blank() -> Ledger {
   Ledger { extent: Extent {}, sheets: Map.of_pairs([(0, blank_sheet())]) }
@@ -160,6 +163,8 @@ pub fn Ledger.record(edit self, id: PageId, checksum: u32) {
 // The pages that a commit saves for the ledger. Each comes before the one that has its checksum, so
 // the header is last.
 pub fn Ledger.pages_to_save(self) -> List<PageId> {
+  claim result.has(header_id)
+
   @sheets.keys().sorted().reversed().map(sheet => @extent.page_of(sheet))
 }
 

@@ -170,6 +170,18 @@ fn Pager.make_room_for(edit self, ids: [PageId]) {
 // The change is durable when this returns, though it's only in the journal until `apply_journal`.
 pub fn Pager.commit(edit self, header: [u8], ids: [PageId], contents_of: fn(PageId) -> List<u8>) {
   require @unapplied is none
+  claim if succeeds {
+    every id in [header_id] + ids { journal.add_page(id) returned _ }
+  }
+
+  claim before journal.add_page(id, page, _) {
+    pages.is_sealed(id, page)
+      and if id == header_id {
+        header.is_prefix_of(pages.body_of(page))
+      } else if ids.has(id) {
+        pages.body_of(page) == pages.padded(contents_of(id))
+      }
+  }
 
   @make_room_for(ids)
   path: Path = "{@folder}/journal"
@@ -201,6 +213,21 @@ pub fn Pager.apply_journal(edit self) {
 
   claim before io.File.write_at(_, _, _) { not io.File.sync called }
 
+  // Before that, each of its pages has been written where it belongs, and nothing else has.
+  claim before io.remove(_, _) {
+    old @unapplied is some(saved)
+      and every id, _ in saved.offsets { Pager.write_page(id: id) returned _ }
+  }
+
+  claim before Pager.write_page(_, id, page) {
+    old @unapplied is some(saved)
+      and last pages.read_sealed(_, offset, id) returned found
+      and saved.offsets.get(id) == offset
+      and found == page
+  }
+
+  claim never uses io.File.write_at except [Pager.write_page]
+
   if @unapplied is not some(unapplied) { return }
 
   // If an earlier try's sync failed, the blocks that it added may never reach the disk, even when
@@ -208,7 +235,7 @@ pub fn Pager.apply_journal(edit self) {
   @index.resize(unapplied.old_sizes.index)
   @array.resize(unapplied.old_sizes.array)
 
-  unapplied.each_page((id, page) => @file(id.region).write_at(id.offset(), page))
+  unapplied.each_page((id, page) => @write_page(id, page))
   @index.sync()
   @array.sync()
 
@@ -216,4 +243,15 @@ pub fn Pager.apply_journal(edit self) {
   // durably before any page changes.
   io.remove("{@folder}/journal", durable: false)
   @unapplied = none
+}
+
+fn Pager.write_page(self, id: PageId, page: [u8]) {
+  claim if succeeds { io.File.write_at returned _ }
+  claim before io.File.write_at(file, at, written) {
+    file.name == (if id.region == :index { @index.name } else { @array.name })
+      and at == 4096 * id.number
+      and written == page
+  }
+
+  @file(id.region).write_at(id.offset(), page)
 }

@@ -8,7 +8,7 @@ import ./journal
 import ./layouts { head_at, in_order, inserted, is_filled }
 import ./ledger { Extent }
 import ./pager { Access, Pager, holds }
-import ./pages { Damaged, Image }
+import ./pages { Damaged, Image, PageId, header_id }
 import ./permalinks { all_lead_home, is_relinked, lead_home_outside, page_has, some_page_has }
 import ./threads { has_each_once, is_depth_for, is_place_for, replies_are_in_threads, starts_at }
 
@@ -27,11 +27,31 @@ pub spec fn Store.is_sound(self, image: Image) -> Bool {
     and replies_are_newer(links)
     and replies_are_in_threads(@cells(image), links)
     and (@index.has_discussion() or @cells(image).is_empty())
+    and @index.tracks_changes(image)
+    and @index.array_height() == @array.height
 }
 
 fn open(folder: Path, access: Access) -> Store {
   var files = pager.open(folder, access)
   if files.ledger.is_blank() { adopt(edit files) }
+  Store.load(files)
+}
+
+// It has the other's header, and no pages in memory.
+spec fn Store.is_reopened(self, saved: Store) -> Bool {
+  identical(@index, saved.index.reloaded())
+    and identical(@array, Array.of_height(saved.index.array_height()))
+}
+
+fn Store.load(take files: Pager) -> Store {
+  claim every image: Image {
+    every saved: Store {
+      if succeeds and holds(image) and saved.is_saved_as(header_id, image.body(header_id)) {
+        result.is_reopened(saved)
+      }
+    }
+  }
+
   index = Index.load(edit files)
   array = Array.of_height(index.array_height())
   Store { pager: files, index, array }
@@ -66,11 +86,58 @@ pub fn change<E>(folder: Path, work: fn(edit Store) fails E) -> Saved {
   commit(store)
 }
 
+spec fn Store.has_changed(self, id: PageId) -> Bool {
+  match id.region {
+    :index => id == header_id or @index.has_changed(id.number)
+    :array => @array.has_changed(id.number)
+  }
+}
+
+// The body is that of this changed page.
+spec fn Store.is_saved_as(self, id: PageId, body: [u8]) -> Bool {
+  match id.region {
+    :index => if id == header_id {
+      @index.is_header(body)
+    } else {
+      @index.is_saved_as(id.number, body)
+    }
+    :array => @array.is_saved_as(id.number, body)
+  }
+}
+
+// Once the changed pages are in place, whoever opens the store finds it as it is now.
+pub proof fn store_reads_back(store: Store, before: Image, reopened: Store, after: Image) {
+  require store.is_sound(before)
+  require every id: PageId {
+    if store.has_changed(id) {
+      store.is_saved_as(id, after.body(id))
+    } else if id.region == :index or id.number < store.array.page_count() {
+      after.body(id) == before.body(id)
+    }
+  }
+
+  require reopened.is_reopened(store)
+  claim reopened.is_sound(after) and reopened.cells(after) == store.cells(before)
+
+  array.array_reads_back(store.array, before, after)
+  index.index_reads_back(store.index, before, after)
+}
+
 fn commit(take store: Store) -> Saved {
   claim if succeeds { journal.save returned _ }
   claim before io.File.write_at(_, _, _) { journal.save returned _ }
 
-  store.index.set_array_height(store.array.height)
+  // The journal gets every changed page of both files, as it is now.
+  claim every id: PageId {
+    if succeeds and store.has_changed(id) { journal.add_page(id) returned _ }
+  }
+
+  claim before journal.add_page(id, page, _) {
+    if store.has_changed(id) {
+      pages.is_sealed(id, page) and store.is_saved_as(id, pages.body_of(page))
+    }
+  }
+
   store.pager.commit(
     store.index.encode_header(),
     store.index.changed_pages() + store.array.changed_pages(),
@@ -84,9 +151,16 @@ fn commit(take store: Store) -> Saved {
   :in_place
 }
 
+// The array and the header are as they were, and no change to a link has gone unmarked.
+spec fn Store.only_touched_links(self, before: Store) -> Bool {
+  identical(@array, before.array) and @index.header == before.index.header and every image: Image {
+    if holds(image) and before.index.tracks_changes(image) { @index.tracks_changes(image) }
+  }
+}
+
 // Returns the place before a comment, and what its first cell says.
 fn Store.find(edit self, id: Id) -> (Cursor, Head) {
-  claim identical(@array, old @array) and @index.has_discussion() == (old @index).has_discussion()
+  claim @only_touched_links(old self)
   claim every image: Image {
     layout = @array.layout(image)
     if succeeds and holds(image) {
@@ -112,7 +186,7 @@ fn Store.find(edit self, id: Id) -> (Cursor, Head) {
 
 // Returns the place for a new reply at this depth, which is after all of its parent's thread.
 fn Store.end_of_thread(edit self, parent: Id?, depth: u32) -> Cursor {
-  claim identical(@array, old @array) and @index.has_discussion() == (old @index).has_discussion()
+  claim @only_touched_links(old self)
   claim every image: Image {
     layout = @array.layout(image)
     if succeeds
@@ -211,6 +285,7 @@ fn Store.add_at(edit self, spot: Cursor, depth: u32, take body: Body) -> Id {
   id = @index.add(edit @pager, parent)
   added = cells.cut(Comment { id, depth, body })
   rewritten = @array.insert(edit @pager, spot, added, id)
+  @index.set_array_height(@array.height)
   spec (first, end) = (rewritten.first_page, rewritten.end())
   prove every image: Image {
     (layout, links) = (@array.layout(image), (old @index).links(image))
@@ -261,7 +336,7 @@ fn Store.add_at(edit self, spot: Cursor, depth: u32, take body: Body) -> Id {
 }
 
 fn Store.relink_all(edit self, rewritten: Rewritten) {
-  claim identical(@array, old @array) and @index.has_discussion() == (old @index).has_discussion()
+  claim @only_touched_links(old self)
   claim every image: Image {
     (layout, before, after) = (@array.layout(image), (old @index).links(image), @index.links(image))
     if succeeds
@@ -272,8 +347,7 @@ fn Store.relink_all(edit self, rewritten: Rewritten) {
   }
 
   for page in rewritten.first_page..rewritten.end() {
-    invariant identical(@array, old @array)
-      and @index.has_discussion() == (old @index).has_discussion()
+    invariant @only_touched_links(old self)
     invariant every image: Image {
       (layout, before, now) = (@array.layout(image), (old @index).links(image), @index.links(image))
       if holds(image) and lead_home_outside(layout, before, rewritten.first_page, rewritten.end()) {
@@ -286,7 +360,7 @@ fn Store.relink_all(edit self, rewritten: Rewritten) {
 }
 
 fn Store.relink_page(edit self, page: Size) {
-  claim identical(@array, old @array) and @index.has_discussion() == (old @index).has_discussion()
+  claim @only_touched_links(old self)
   claim every image: Image {
     if succeeds and holds(image) {
       is_relinked((old @index).links(image), @index.links(image), @array.layout(image)[page], page)
@@ -295,7 +369,7 @@ fn Store.relink_page(edit self, page: Size) {
 
   page_cells = @array.page(edit @pager, page)
   for at, cell in page_cells {
-    invariant @index.has_discussion() == (old @index).has_discussion()
+    invariant @only_touched_links(old self)
     invariant every image: Image {
       if holds(image) {
         is_relinked((old @index).links(image), @index.links(image), page_cells[..at], page)
