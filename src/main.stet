@@ -16,6 +16,9 @@ import ./windows { ArrayIsFull }
 // No id is printed until its comment has been saved.
 claim before print_receipt(_) { journal.save returned _ }
 
+// A post that failed may be half made, so it's never saved.
+claim before store.commit(_) { store.Store.post never failed }
+
 // Nothing but the pager and its journal changes a file.
 claim never uses files except [
   files.read,

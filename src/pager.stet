@@ -119,6 +119,8 @@ pub fn Pager.read(edit self, id: PageId) -> List<u8> {
     @ledger.checksum(id) == pages.checksum(id, result)
   }
 
+  claim @ledger.extent == old @ledger.extent
+
   if id == header_id or @ledger.is_blank() { return copy pages.body_of(@read_counted(id)) }
   @read_latest(id)
 }
@@ -135,6 +137,7 @@ fn Pager.read_counted(edit self, id: PageId) -> List<u8> {
 fn Pager.read_latest(edit self, id: PageId) -> List<u8> {
   claim if succeeds { result.size == pages.body_size }
   claim if succeeds { @ledger.checksum(id) == pages.checksum(id, result) }
+  claim @ledger.extent == old @ledger.extent
 
   @load_sheet_for(id)
   page = @read_counted(id)
@@ -146,10 +149,14 @@ fn Pager.read_latest(edit self, id: PageId) -> List<u8> {
 }
 
 fn Pager.load_sheet_for(edit self, id: PageId) {
+  claim @ledger.extent == old @ledger.extent
+
   if @ledger.checksum(id) is none { @load_sheet(@ledger.page_above(id)) }
 }
 
 fn Pager.load_sheet(edit self, id: PageId) {
+  claim @ledger.extent == old @ledger.extent
+
   body = @read_latest(id)
   @ledger.add_sheet(id, body)
 }

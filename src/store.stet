@@ -32,6 +32,8 @@ pub spec fn Store.is_sound(self, image: Image) -> Bool {
 }
 
 fn open(folder: Path, access: Access) -> Store {
+  claim if succeeds { not result.pager.ledger.is_blank() }
+
   var files = pager.open(folder, access)
   if files.ledger.is_blank() { adopt(edit files) }
   Store.load(files)
@@ -248,6 +250,10 @@ pub fn Store.post(edit self, take body: Body) -> Id {
     }
   }
 
+  // It changes no file, so one image agrees with all that it reads.
+  claim never uses files except [files.read]
+  claim never uses files except [Pager.read]
+
   var depth: u32 = 0
   if body.parent is some(parent) {
     parent_depth = @find(parent).1.depth
@@ -384,6 +390,8 @@ fn Store.relink_page(edit self, page: Size) {
 // Passes on a comment and then all of its replies, in reading order. With no root, it passes on
 // every discussion.
 pub fn Store.read_thread<E>(edit self, root: Id?, visit: fn(Comment) fails E) {
+  claim never uses files except [Pager.read, visit]
+
   var cursor = if root is some(id) { @find(id).0 } else { @array.start(edit @pager) }
   var reply_depth = 0
   if root is not none {
