@@ -138,3 +138,56 @@ test "what a reader has seen in a killed writer's journal survives a power cut" 
   Disk.restart(each(0..4))
   expect versions() == [2, 2, 2]
 }
+
+// The header has the checksums of only the array's first 512 pages.
+const far_page = PageId { region: :array, number: 512 }
+
+test "a power cut leaves all of a commit or none of it, when the ledger's sheets move" {
+  make_store()
+  {
+    var pager = open("db", :writing)
+    pager.commit([1], [far_page], _ => [1])
+    pager.apply_journal()
+  }
+
+  // This page takes the place of the sheet that has the other's checksum.
+  next_page = PageId { ..far_page, number: 513 }
+  Disk.power_loss_after = each(0..16)
+  var is_committed = false
+  {
+    var pager = open("db", :writing)
+    pager.commit([2], [next_page], _ => [2])
+    is_committed = true
+    pager.apply_journal()
+  } catch _ {}
+
+  Disk.restart(each(0..4))
+
+  version = read_page(header_id)[0]
+  expect version == 2 or (version == 1 and not is_committed)
+  for access in Access.all {
+    var pager = open("db", access)
+    expect pager.read(header_id)[0] == version and pager.read(far_page)[0] == 1
+    if version == 2 { expect pager.read(next_page)[0] == 2 }
+  }
+}
+
+test "an old journal isn't applied to files that have grown since" {
+  make_store()
+  leave_journal(2)
+  stale = copy Fs.files["db/journal"]
+  {
+    var pager = open("db", :writing)
+    pager.commit([3], [PageId { region: :array, number: 2 }], _ => [3])
+    pager.apply_journal()
+  }
+
+  io.sync("db")
+  Fs.files["db/journal"] = stale
+  files = copy Fs.files
+  expect open("db", each(Access.all)) fails Damaged {
+    what: "page 0 of the index is older than the rest of the store",
+  }
+
+  expect Fs.files == files
+}

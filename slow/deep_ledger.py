@@ -1,0 +1,50 @@
+#!/usr/bin/env python3
+"""Puts back old pages in a store that's large enough for its ledger to have three levels.
+
+Run it in an empty folder, with the built program's path in $PROGRAM. It takes about 1 GB of disk
+and 2 GB of memory.
+"""
+import json
+import os
+import subprocess
+
+PAGE = 4096
+ARRAY_PAGES = 131_072
+
+
+def run(*arguments, input=None, exit_code=0):
+    done = subprocess.run([os.environ["PROGRAM"], "db", *arguments], input=input, capture_output=True, text=True)
+    assert done.returncode == exit_code, done.stderr
+    return done.stdout
+
+
+def last_pages():
+    """The array's last page and the sheets after it, by their offsets."""
+    with open("db/array", "rb") as file:
+        offsets = range((ARRAY_PAGES - 1) * PAGE, os.path.getsize("db/array"), PAGE)
+        return {offset: os.pread(file.fileno(), PAGE, offset) for offset in offsets}
+
+
+def put_page(offset, page):
+    with open("db/array", "r+b") as file:
+        os.pwrite(file.fileno(), page, offset)
+
+
+run("init")
+for _ in range(2):
+    run("load", "-", input=json.dumps({"author": "desk", "text": "x" * 100_000_000}))
+assert f"{ARRAY_PAGES:,} pages" in run("map")
+assert run("post", "desk", "Budget") == "3\n"
+
+before = last_pages()
+run("reply", "3", "ann", "Too high")
+after = last_pages()
+assert run("show", "3").endswith("2 comments, 5 pages read (3 of the array, 2 of the index)\n")
+
+changed = [offset for offset in after if after[offset] != before[offset]]
+assert len(changed) == 3
+for offset in changed:
+    put_page(offset, before[offset])
+    assert run("show", "3", exit_code=3) == ""
+    put_page(offset, after[offset])
+run("check")
