@@ -295,13 +295,7 @@ fn Array.read_pages(self, edit pager: Pager, first: Size, end: Size) -> List<Cel
   }
 
   var found = List<Cell>()
-  for number in first..end {
-    invariant every image: Image {
-      if holds(image) { found == in_order(@layout(image)[first..number]) }
-    }
-
-    found.append(@page(edit pager, number))
-  }
+  for number in first..end { found.append(@page(edit pager, number)) }
 
   found
 }

@@ -251,7 +251,6 @@ pub fn Index.last_in_thread(edit self, edit pager: Pager, root: Id?) -> Id? {
 
   var last = try (root else @header.last_discussion)
   while @link(edit pager, last).last_reply is some(reply) {
-    invariant @header == old @header
     invariant every image: Image {
       links = (old self).links(image)
       if holds(image) {

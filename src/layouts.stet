@@ -33,19 +33,12 @@ pub spec fn start_of(layout: [List<Cell>], page: Int) -> Int {
 pub proof fn splits(layout: [List<Cell>], from: Int, middle: Int, to: Int) {
   require 0 <= from <= middle <= to <= layout.size
   claim in_order(layout[from..to]) == in_order(layout[from..middle]) + in_order(layout[middle..to])
-
-  prove layout[from..to] == layout[from..middle] + layout[middle..to]
-
-  flat_map_join(layout[from..middle], layout[middle..to], page => page)
 }
 
 pub proof fn splits_around(layout: [List<Cell>], page: Int) {
   require 0 <= page < layout.size
   claim in_order(layout) == in_order(layout[..page]) + layout[page] + in_order(layout[page + 1..])
   claim start_of(layout, page + 1) == start_of(layout, page) + layout[page].size
-
-  splits(layout, 0, page, page + 1)
-  splits(layout, 0, page + 1, layout.size)
 }
 
 // The layout if the added cells all went in one page, however full that made it.
@@ -62,9 +55,7 @@ pub proof fn crowding_inserts(layout: [List<Cell>], page: Int, at: Int, added: [
       == inserted(in_order(layout), start_of(layout, page) + at, added)
 
   after = crowded(layout, page, at, added)
-  splits_around(layout, page)
   splits_around(after, page)
-  prove after[..page] == layout[..page] and after[page + 1..] == layout[page + 1..]
 }
 
 // The cells of a run of pages. Any pages beyond the end are empty.
@@ -115,7 +106,6 @@ pub proof fn widening_joins(
   wanted = crowded(layout, page, at, added)
   first = min(own, neighbor)
   splits(wanted, first, first + count, first + 2 * count)
-  prove wanted[neighbor..neighbor + count] == layout[neighbor..neighbor + count]
 }
 
 // No page is dropped, and only those in this run are changed or added.
@@ -145,5 +135,4 @@ pub proof fn spreading_keeps_order(
   splits(before, 0, old_end, before.size)
   splits(after, 0, first, end)
   splits(after, 0, end, after.size)
-  prove after[..first] == before[..first] and after[end..] == before[old_end..]
 }

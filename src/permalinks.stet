@@ -41,15 +41,6 @@ pub proof fn one_more_cell(cells: [Cell], at: Int) {
 
 proof fn joined_has(front: [Cell], back: [Cell], id: Int) {
   claim has_comment(front + back, id) == (has_comment(front, id) or has_comment(back, id))
-
-  prove every at in 0..front.size { starts_at(front + back, at, id) == starts_at(front, at, id) }
-  prove every at in 0..back.size {
-    starts_at(front + back, front.size + at, id) == starts_at(back, at, id)
-  }
-
-  prove every at in front.size..front.size + back.size {
-    starts_at(front + back, at, id) == starts_at(back, at - front.size, id)
-  }
 }
 
 proof fn run_has(layout: [List<Cell>], first: Int, end: Int, id: Int) {
@@ -59,10 +50,7 @@ proof fn run_has(layout: [List<Cell>], first: Int, end: Int, id: Int) {
 
   if first < end {
     run_has(layout, first, end - 1, id)
-    layouts.splits(layout, first, end - 1, end)
-    prove in_order(layout[end - 1..end]) == layout[end - 1]
     joined_has(in_order(layout[first..end - 1]), layout[end - 1], id)
-    prove page_has(layout, end - 1, id) == has_comment(layout[end - 1], id)
   }
 }
 
@@ -70,12 +58,6 @@ proof fn crowding_keeps(layout: [List<Cell>], page: Int, at: Int, added: [Cell],
   require 0 <= page < layout.size, 0 <= at <= layout[page].size
   claim page_has(crowded(layout, page, at, added), page, id)
     == (page_has(layout, page, id) or has_comment(added, id))
-
-  (front, back) = (layout[page][..at], layout[page][at..])
-  prove layout[page] == front + back
-  joined_has(front, back, id)
-  joined_has(front, added, id)
-  joined_has(front + added, back, id)
 }
 
 // A comment either stays in its page, or moves within the window.
@@ -95,7 +77,6 @@ proof fn spreading_keeps(
   }
 
   run_has(before, first, min(end, before.size), id)
-  run_has(after, first, end, id)
 }
 
 pub proof fn insertion_only_strands_its_window(
@@ -116,7 +97,6 @@ pub proof fn insertion_only_strands_its_window(
   claim if end == first + 1 { all_lead_home(after, links) }
 
   wanted = crowded(before, page, at, added)
-  crowding_keeps(before, page, at, added, links.size + 1)
   spreading_keeps(wanted, after, first, end, page, links.size + 1)
   prove every number, link in links {
     if first <= link.page < end {

@@ -361,7 +361,16 @@ fn Store.relink_all(edit self, rewritten: Rewritten) {
       }
     }
 
+    spec earlier = @index
     @relink_page(page)
+
+    // This page's comments no longer count among those whose links may be wrong.
+    prove every image: Image {
+      (layout, end) = (@array.layout(image), rewritten.end())
+      if holds(image) and lead_home_outside(layout, earlier.links(image), page, end) {
+        lead_home_outside(layout, @index.links(image), page + 1, end)
+      }
+    }
   }
 }
 

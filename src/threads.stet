@@ -67,7 +67,6 @@ proof fn last_descendant_is_in_thread(cells: [Cell], links: [Link], id: Id, star
   claim thread_reaches(cells, start, at + 1)
 
   if links.get(id - 1)?.last_reply is some(reply) and id < reply <= links.size {
-    prove has_comment(cells, reply)
     prove every middle in 0..cells.size {
       if starts_at(cells, middle, reply) { thread_reaches(cells, start, at + 1) }
     } by {
@@ -155,8 +154,6 @@ pub proof fn no_comment_changes_threads(
     moved(start, position, added.size),
     moved(at, position, added.size) + 1,
   )
-
-  heads_move(cells, position, added)
 }
 
 pub proof fn posting_keeps_each_once(
@@ -169,8 +166,6 @@ pub proof fn posting_keeps_each_once(
   require has_each_once(cells, count), count >= 0
   require is_comment_with(added, count + 1, depth), 0 <= position <= cells.size
   claim has_each_once(inserted(cells, position, added), count + 1)
-
-  heads_move(cells, position, added)
 }
 
 pub proof fn posting_keeps_replies_in_threads(
@@ -188,29 +183,5 @@ pub proof fn posting_keeps_replies_in_threads(
     is_place_for(cells, parent, position, depth)
   claim replies_are_in_threads(inserted(cells, position, added), new_links)
 
-  after = inserted(cells, position, added)
   heads_move(cells, position, added)
-  prove every start in 0..after.size {
-    every at in 0..after.size {
-      if head_at(after, start) is some(root)
-          and head_at(after, at) is some(head)
-          and new_links.get(root.id - 1)?.last_reply is some(reply)
-          and reply == head.id {
-        start < at and thread_reaches(after, start, at + 1)
-      }
-    }
-  } by {
-    prove start != position
-    if at != position {
-      no_comment_changes_threads(
-        cells,
-        position,
-        added,
-        links.size + 1,
-        depth,
-        unmoved(start, position, added.size),
-        unmoved(at, position, added.size),
-      )
-    }
-  }
 }

@@ -8,6 +8,8 @@ pub const page_capacity = 63  // cells
 // reader has to load.
 pub const min_fill = 16
 
+claim 4 * min_fill >= page_capacity
+
 // A link holds its page's number in 32 bits.
 pub const max_height = 32
 
