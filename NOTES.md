@@ -8,6 +8,9 @@
 - **What makes a thread busy?** We take it to be the comments that it has had lately, counted in
   posts to the whole store and not in time.
 - **Can a comment be edited or removed?** The spec doesn't say so, so it can't.
+- **Can a store from before the ledger be trusted?** We don't assume so. Showing or posting first
+  checks all of it, which takes about a second for a million comments, and refuses it if that fails.
+  Its next post or `load`, even of an empty file, saves a ledger and ends that.
 
 ## Rules that must always hold
 1. A reply always follows its parent, and every earlier sibling with all of that sibling's replies.
@@ -17,7 +20,7 @@
    whose link was printed is there.
 5. A window is chosen only if it meets its density limit, and it's the smallest one that does.
 6. A thread is read from neighboring pages, and gaps never make those pages mostly empty.
-7. A damaged page is reported, and is never shown as comments.
+7. A damaged page is reported, and is never shown as comments. An old copy of a page is damaged.
 
 ## Other rules that a user would notice
 - Ids count from 1 in the order of posting, and discussions and siblings are shown oldest first.
@@ -26,7 +29,8 @@
 - The array doubles when even the whole of it is over its limit, and never shrinks.
 - `show` indents at most 20 levels, and prints control characters, including tabs, as U+FFFD.
 - "Pages read" counts the header, the link's page, and a page that's only read to see that the thread
-  has ended. A page counts the same if it comes from the journal.
+  has ended. The ledger's sheets count as pages of the array, whose file they're in. A page counts the
+  same if it comes from the journal. The check of a store that has no ledger isn't counted.
 - `load` skips blank lines, though they count for `reply_to_line`, and refuses unknown fields.
 - `init` refuses a folder that already has a store's files with anything in them.
 - Writers take turns and wait for readers, with no time limit. Readers never change a file.

@@ -52,12 +52,17 @@ A comment's id is its permanent link. `show` with no id prints every discussion.
 ## How it works
 | File | What it holds |
 |-|-|
-| array | Pages of 4,096 bytes, each with up to 63 cells. A comment takes as many cells as it needs |
-| index | A header, and each comment's link: the page where it starts, and its last reply |
+| array | Pages of 4,096 bytes, each with up to 63 cells. A comment takes as many cells as it needs. The rest of the ledger follows them |
+| index | A header with the top of the ledger, and each comment's link: the page where it starts, and its last reply |
 | journal | The new version of each page that a post changes, until they're all in place |
 
 src/store.stet is the place to start reading. src/windows.stet chooses a window,
-src/spreading.stet places the gaps, and src/pager.stet commits and recovers.
+src/spreading.stet places the gaps, and src/pager.stet commits and recovers. src/layouts.stet,
+src/threads.stet and src/permalinks.stet have no code, only the terms and lemmas that claims use.
+
+The ledger, in src/ledger.stet, is a tree with the checksum of each page's latest version. It fits in
+the header's page while the array has up to 512 pages. Beyond that, a thread or a post usually costs
+one to three more pages.
 
 A million comments of about 200 bytes take 520 MB, and load in 10 to 20 seconds. In that store a
 reply usually takes a few milliseconds, and a thread of 2,000 comments reads 320 pages. A window is
@@ -65,23 +70,52 @@ spread in memory, so the rare post that doubles such a store takes seconds and a
 readers wait for it. `load` and `show` also hold their input or output in memory.
 
 ## What's proved
-- A window is only spread if it meets its density limit, and only widened if it doesn't.
-- Widening a window keeps its cells in order, and spreading it gives back exactly those cells in that
-  order. Reading the right pages into a window, and putting them back, is only tested.
-- Spreading never overfills a page, and leaves each page of a wider window at least a quarter full.
-- A commit writes no page in place until its journal is saved, and no id is printed before that.
-  The journal is only removed after both files have been synced. What the journal holds is only
+**Posts.** These hold for a new store, and every post that succeeds keeps them (`Store.post`). They
+suppose that the files don't change while a command holds the lock.
+- A reply goes just after the whole of its parent's thread, one level deeper, and a discussion goes
+  after everything. No other comment enters or leaves a thread.
+- The rest of the array reads exactly as before, and each comment is in it once.
+- Every link names the page where its comment starts, and finds it there unless a page can't be read.
+- No page is overfull, and once there's more than one, each is at least a quarter full.
+- The window that's spread meets its density limit, no smaller one around the spot does, and no page
+  of the array outside it changes (`Array.insert`).
+
+That a valid post is accepted is only tested.
+
+**Bytes.** A comment reads back from its cells, and a page of cells, a link, the header and a sheet
+of the ledger each read back from their bytes.
+
+**Commits.**
+- The journal is given the header and every changed page of links and of the array, as each then is.
+- No page is written in place, and no id is printed, until the journal is saved. Nothing is committed
+  after a post has failed.
+- The journal is only removed after each page that it lists has been written to its place, and both
+  files have been synced.
+- If the files then have those pages, and the other links and pages of the array are as they were,
+  the store opens with the same comments, and the rules for posts still hold (`store_reads_back`).
+
+That the files do end up so is only tested. It takes the journal's own file reading back, the ledger's
+sheets staying clear of the array's pages, and the disk keeping what was synced.
+
+## What's checked at run time
+- Every page that's read has to match its own checksum and, apart from the header, the ledger's. It's
+  proved that reading a thread and posting can't skip this. So an old copy of a page is reported as
+  damage, unless its 32-bit checksum happens to match. That the ledger is kept up to date is only
   tested.
+- An old header is noticed when the files have outgrown it, or when a page that has changed since is
+  read. If the whole index is put back, a newer comment may be called unknown and a post may reuse its
+  id, though `check` reports the damage. A whole store that's put back is simply the earlier store.
+- Each post checks that the thread really ends where the links say. The proof that a reply comes after
+  all of its parent's thread relies on this check.
 
 ## What's only tested
-- A reply follows its parent and its earlier siblings' threads, and each link leads to its comment.
-  Both are compared with plain models, on generated posts and on stores of 100,000 comments.
+- `show` prints the whole of a thread and no more, and `load` gives each line the right parent. Both
+  are compared with plain models, on stores of 100,000 comments, and threads on generated posts too.
 - A post is all there or not at all after a kill, a power cut or a disk error at any file operation,
   on a simulated disk. The built program is also killed at random.
 - Commands that run at the same time act as if they took turns.
+- A checksum notices a changed byte or a misplaced page. With an old copy of any one page, a thread is
+  either right or refused. slow/deep_ledger.py, which the gate doesn't run, tries old pages in a store
+  of 540 MB.
+- The format on disk stays as it is, and a store from before the ledger can still be used.
 - Busy threads get more gaps, and a thread reads few pages.
-
-## What's checked at run time
-Every page that's read has to match its checksum, and each post checks that the thread really ends
-where the links say. An old copy of a page has a good checksum, so only `check` looks for those, by
-comparing the whole array with the links.
