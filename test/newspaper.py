@@ -12,6 +12,9 @@ import time
 
 COUNT = int(os.environ.get("COMMENTS", 100_000))
 
+# A larger run's ledger is deeper: a thread may read one sheet for its link, and two for its pages.
+SHEETS = 3 if COUNT > 100_000 else 0
+
 
 def run(*arguments, input=None):
     command = [os.environ["PROGRAM"], *map(str, arguments)]
@@ -81,7 +84,7 @@ def try_traffic(traffic):
         # A page is at least a quarter full, and a comment wastes less than two cells.
         count, _, array_pages, index_pages = map(int, re.findall(r"\d+", footer.replace(",", "")))
         size = sum(len(comment.rsplit("| ", 1)[1]) + 128 for comment in expected)
-        assert count == len(expected) and index_pages <= 2 and array_pages <= size // 1000 + 3, footer
+        assert count == len(expected) and index_pages <= 2 and array_pages <= size // 1000 + 3 + SHEETS, footer
 
 
 for traffic in newspaper, scattered, one_spot, one_chain:
