@@ -95,6 +95,17 @@ fn Index.link_page(edit self, edit pager: Pager, id: Id) -> edit List<u8> fails 
   @loaded.get_or_insert_by(number, () => pager.read(PageId { region: :index, number }))
 }
 
+// Fails if the header is an old copy that leaves out some comments. The first of those would have
+// changed the last page of links, or added one, which the pager notices. But a link to the array's
+// first page may be all zeros, and then it's that page which has changed.
+pub fn Index.check_count(self, edit pager: Pager) {
+  if Id.of(@header.comment_count) is some(last) and not @loaded.has(page_of(last)) {
+    _ = pager.read(PageId { region: :index, number: page_of(last) })
+  }
+
+  _ = pager.read(PageId { region: :array, number: 0 })
+}
+
 pub fn Index.link(edit self, edit pager: Pager, id: Id) -> Link {
   claim @header == old @header
   claim if succeeds and result.last_reply is some(reply) { id < reply <= @comment_count() }
@@ -106,8 +117,7 @@ pub fn Index.link(edit self, edit pager: Pager, id: Id) -> Link {
 
   count = @header.comment_count
   if id > count {
-    // An old copy of the header would say this too, but then the last link's page has changed.
-    if Id.of(count) is some(last) { _ = @link_page(edit pager, last) }
+    @check_count(edit pager)
     fail NoSuchComment { id }
   }
 

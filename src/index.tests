@@ -3,7 +3,13 @@ import system { FakeDisk }
 with Fs, Disk, FileInfo, FileControl = FakeDisk.new()
 
 fn save_and_load(index: Index, edit files: Pager) -> Index {
-  files.commit(index.encode_header(), index.changed_pages(), id => index.encode_changed(id.number))
+  // Every store has this page.
+  ids = index.changed_pages() + [PageId { region: :array, number: 0 }]
+  files.commit(index.encode_header(), ids, id => match id.region {
+    :index => index.encode_changed(id.number)
+    :array => []
+  })
+
   files.apply_journal()
   Index.load(edit files)
 }

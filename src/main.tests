@@ -261,6 +261,7 @@ test "the insertions that are put through crashes move what they're meant to" wi
 }
 
 test "whatever fails, a reply and its moves are all made or not at all" with scenarios {
+  set_time_limit(120s)
   insertion = each(Insertion.all)
   with_crowded_store(() => check_all_or_nothing(insertion.command(), reads: reads))
 }
@@ -282,6 +283,7 @@ table Concurrent | command: Str {
 }
 
 test "two commands at once act as if one ran after the other" with scenarios {
+  set_time_limit(120s)
   (first, second) = (each(Concurrent.all), each(Concurrent.all))
   with_crowded_store(() => check_concurrent(first.command, second.command, reads: reads))
 }

@@ -84,6 +84,7 @@ fn Store.empty(take files: Pager) -> Store {
 // Saves all that `work` posts, or if it fails, nothing.
 pub fn change<E>(folder: Path, work: fn(edit Store) fails E) -> Saved {
   var store = open(folder, :writing)
+  store.index.check_count(edit store.pager)  // Otherwise an id could be given out twice.
   work(edit store)
   commit(store)
 }

@@ -145,6 +145,19 @@ fn thread_unless_damaged(root: Id?) -> List<Comment>? {
   }
 }
 
+data Abandoned {}
+
+// The id that a post is given. The post isn't saved.
+fn next_id() -> Id? {
+  var given: Id? = none
+  _ = change("db", (edit store) => {
+    given = store.post(reply_to(none))
+    fail Abandoned {}
+  }) catch Abandoned(_) {}
+
+  given
+}
+
 type ShortScript = List<Post> where it.size <= 6
 
 test "with an old copy of any page, a thread is right or is refused, and no id is given twice" (
@@ -168,12 +181,8 @@ test "with an old copy of any page, a thread is right or is refused, and no id i
       expect thread is none or thread == model_thread(posts, comment.id, comment.depth)
     }
 
-    {
-      var store = open("db", :writing)
-      given = store.post(reply_to(none))
-      expect given == posts.size + 1
-    } catch Damaged(_) {}
-
+    given = next_id() catch Damaged(_) { none }
+    expect given is none or given == Id(posts.size + 1)
     tampering.put_page(id, latest_pages[id])
   }
 }
@@ -187,6 +196,20 @@ test "an old header is noticed when the new links all went in a new page" {
   expect open("db", each(Access.all)) fails Damaged {
     what: "page 0 of the index is older than the rest of the store",
   }
+}
+
+test "an old header is noticed when the new link is all zeros" {
+  _ = create("db")
+  (count, parent) = each((1, Id.of(0)), (600, Id.of(1)))
+  post_all(List.filled(count, reply_to(none)))
+  stale = tampering.all_pages()
+  post_all([reply_to(parent)])
+  last_links = PageId { region: :index, number: 1 + count / 511 }
+  expect tampering.all_pages()[last_links] == stale[last_links]
+
+  tampering.put_page(pages.header_id, stale[pages.header_id])
+  expect thread_unless_damaged(Id(count + 1)) is none
+  expect change("db", (edit store) => _ = store.post(reply_to(none))) fails Damaged { .. }
 }
 
 test "old copies are noticed in a store whose ledger has outgrown the header, and has moved" {
