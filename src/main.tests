@@ -212,6 +212,19 @@ test "an old copy of a page is reported instead of shown" with scenarios {
   })
 }
 
+test "an old copy of the whole index is reported, and doesn't give a link away" with scenarios {
+  with_store(() => {
+    _ = run_command("db load -", input: batch_of(300, none))
+    stale = read_file_bytes("db/index") else panic("init makes it")
+    expect output_of("db reply 150 ann first") == "301\n"
+    write_file("db/index", stale)
+
+    problem = "page 0 of the array isn't the version that the header expects"
+    expect run_command(each("db post bo second", "db show 301"))
+      == failure(3, "the store is damaged: {problem}")
+  })
+}
+
 test "the gaps gather at the busy end of the array, and then at a busy thread" with scenarios {
   with_store(() => {
     write_file("discussions", batch_of(200, none))
