@@ -158,6 +158,18 @@ fn next_id() -> Id? {
   given
 }
 
+// What has to hold of a damaged store that was given these posts.
+fn expect_right_or_refused(posts: [Body]) {
+  expect inspection.check("db") fails Damaged { .. }
+  for comment in model_thread(posts, none) {
+    thread = thread_unless_damaged(comment.id)
+    expect thread is none or thread == model_thread(posts, comment.id, comment.depth)
+  }
+
+  given = next_id() catch Damaged(_) { none }
+  expect given is none or given == Id(posts.size + 1)
+}
+
 type ShortScript = List<Post> where it.size <= 6
 
 test "with an old copy of any page, a thread is right or is refused, and no id is given twice" (
@@ -175,15 +187,41 @@ test "with an old copy of any page, a thread is right or is refused, and no id i
   for id, stale in stale_pages {
     if stale == latest_pages[id] { continue }
     tampering.put_page(id, stale)
-    expect inspection.check("db") fails Damaged { .. }
-    for comment in model_thread(posts, none) {
-      thread = thread_unless_damaged(comment.id)
-      expect thread is none or thread == model_thread(posts, comment.id, comment.depth)
+    expect_right_or_refused(posts)
+    tampering.put_page(id, latest_pages[id])
+  }
+}
+
+// Makes a store of several pages, so that a post leaves most of them alone, and then posts each of
+// the script's comments by itself. Returns all the posts, and the files before each of the
+// script's.
+fn make_history(script: [Post]) -> (List<Body>, List<Map<Text, List<u8>>>) {
+  _ = create("db")
+  var posts = List.filled(8, Post { target: :nobody, length: :long, ends_run: false }.body(0))
+  post_all(posts)
+
+  var history = List<Map<Text, List<u8>>>()
+  for post in script {
+    history.push(Fs.files)
+    posts.push(post.body(posts.size))
+    post_all(posts.last_items(1))
+  }
+
+  (posts, history)
+}
+
+test "with an old copy of either file, a thread is right or is refused, and no id is given twice" (
+  script: ShortScript,
+) {
+  (posts, history) = make_history(script)
+  for name in ["db/index", "db/array"] {
+    latest = copy Fs.files[name]
+    for stale in history {
+      Fs.files[name] = stale[name]
+      expect_right_or_refused(posts)
     }
 
-    given = next_id() catch Damaged(_) { none }
-    expect given is none or given == Id(posts.size + 1)
-    tampering.put_page(id, latest_pages[id])
+    Fs.files[name] = latest
   }
 }
 
