@@ -11,6 +11,9 @@
 - **Can a store from before the ledger be trusted?** We don't assume so. Showing or posting first
   checks all of it, which takes about a second for a million comments, and refuses it if that fails.
   Its next post or `load`, even of an empty file, saves a ledger and ends that.
+- **Should a store that's put back whole be noticed?** It isn't, so it gives the later ids out again.
+  So may one whose index and first page of the array are put back together, though `check` reports
+  that. Noticing would take a count kept outside the store, or ids that aren't counted.
 
 ## Rules that must always hold
 1. A reply always follows its parent, and every earlier sibling with all of that sibling's replies.
@@ -36,3 +39,5 @@
 - Writers take turns and wait for readers, with no time limit. Readers never change a file.
 - If a post is in the journal but can't be copied into place, as on a full disk, it succeeds with a
   warning. Readers see it, and later posts fail until it can be copied.
+- An old copy of the index may go unnoticed, except by `check`, if every post since was made by a
+  release that didn't put the count of comments in the array's first page.

@@ -102,10 +102,9 @@ sheets staying clear of the array's pages, and the disk keeping what was synced.
   proved that reading a thread and posting can't skip this. So an old copy of a page is reported as
   damage, unless its 32-bit checksum happens to match. That the ledger is kept up to date is only
   tested.
-- An old header is noticed before a post, before an id is called unknown, and when a page that has
-  changed since is read. If the whole index is put back, a newer comment may be called unknown and a
-  post may reuse its id, though `check` reports the damage. A whole store that's put back is simply the
-  earlier store.
+- Every post changes the array's first page. So an old header, or an old copy of either file, is
+  noticed before a post, before an id is called unknown, and when a page that has changed since is
+  read. A whole store that's put back is simply the earlier store.
 - Each post checks that the thread really ends where the links say. The proof that a reply comes after
   all of its parent's thread relies on this check.
 

@@ -81,10 +81,25 @@ pub fn Array.changed_pages(self) -> List<PageId> {
   @changed.keys().sorted().map(number => page_id(number))
 }
 
-pub fn Array.encode_changed(self, number: Size) -> List<u8> {
+// Has the next commit save the first page, whether or not its cells change.
+pub fn Array.touch_first_page(edit self, edit pager: Pager) {
+  claim @height == old @height
+  claim if succeeds { @has_changed(0) }
+  claim every image: Image {
+    if holds(image) { @layout(image) == (old self).layout(image) }
+  }
+
+  @changed[0] = @page(edit pager, 0)
+}
+
+// The first page has the store's count of comments after its cells. That gives it a new checksum
+// with every post, which no older header expects.
+pub fn Array.encode_changed(self, number: Size, comment_count: u32) -> List<u8> {
   claim @is_saved_as(number, pages.padded(result))
 
-  encode_page(@changed.get(number) else panic("the page is one of changed_pages"))
+  var contents = encode_page(@changed.get(number) else panic("the page is one of changed_pages"))
+  if number == 0 { contents.put_le32(comment_count) }
+  contents
 }
 
 // A page has the number of its cells, and then the cells.

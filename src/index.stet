@@ -95,9 +95,8 @@ fn Index.link_page(edit self, edit pager: Pager, id: Id) -> edit List<u8> fails 
   @loaded.get_or_insert_by(number, () => pager.read(PageId { region: :index, number }))
 }
 
-// Fails if the header is an old copy that leaves out some comments. The first of those would have
-// changed the last page of links, or added one, which the pager notices. But a link to the array's
-// first page may be all zeros, and then it's that page which has changed.
+// Fails if the header is an old copy that leaves out some comments, since each post changes the
+// array's first page. One by an earlier release may only have changed the last page of links.
 pub fn Index.check_count(self, edit pager: Pager) {
   if Id.of(@header.comment_count) is some(last) and not @loaded.has(page_of(last)) {
     _ = pager.read(PageId { region: :index, number: page_of(last) })

@@ -1,4 +1,5 @@
 import system { FakeDisk }
+import ./tampering
 
 with Fs, Disk, FileInfo, FileControl = FakeDisk.new()
 
@@ -41,6 +42,23 @@ test "a thread ends with its last reply's thread" {
   index = save_and_load(index, edit files)
   roots: List<Id?> = [1, 2, 3, 5, none]
   expect roots.map(root => index.last_in_thread(edit files, root)) == [4, 5, 4, 5, 6]
+}
+
+test "an old header is noticed by the links, if posts left the array's first page alone" {
+  {
+    var files = pager.create("db"), index = Index.empty()
+    _ = index.add(edit files, none)
+    index = save_and_load(index, edit files)
+    stale = tampering.all_pages()[header_id]
+    _ = index.add(edit files, 1)
+    _ = save_and_load(index, edit files)
+    tampering.put_page(header_id, stale)
+  }
+
+  var files = pager.open("db", :reading)
+  expect Index.load(edit files).check_count(edit files) fails Damaged {
+    what: "page 1 of the index isn't the version that the header expects",
+  }
 }
 
 test "a link that would loop is damage" {

@@ -86,7 +86,19 @@ pub fn change<E>(folder: Path, work: fn(edit Store) fails E) -> Saved {
   var store = open(folder, :writing)
   store.index.check_count(edit store.pager)  // Otherwise an id could be given out twice.
   work(edit store)
+  store.touch_first_page()
   commit(store)
+}
+
+fn Store.touch_first_page(edit self) {
+  claim if succeeds { @array.has_changed(0) }
+  claim every image: Image {
+    if holds(image) and (old self).is_sound(image) {
+      @is_sound(image) and @cells(image) == (old self).cells(image)
+    }
+  }
+
+  @array.touch_first_page(edit @pager)
 }
 
 spec fn Store.has_changed(self, id: PageId) -> Bool {
@@ -127,6 +139,7 @@ pub proof fn store_reads_back(store: Store, before: Image, reopened: Store, afte
 }
 
 fn commit(take store: Store) -> Saved {
+  proved require store.array.has_changed(0)  // This is the page that gives away an old index.
   claim if succeeds { journal.save returned _ }
   claim before io.File.write_at(_, _, _) { journal.save returned _ }
 
@@ -146,7 +159,7 @@ fn commit(take store: Store) -> Saved {
     store.index.changed_pages() + store.array.changed_pages(),
     id => match id.region {
       :index => store.index.encode_changed(id.number)
-      :array => store.array.encode_changed(id.number)
+      :array => store.array.encode_changed(id.number, store.index.comment_count())
     },
   )
 

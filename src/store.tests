@@ -266,12 +266,17 @@ test "old copies are noticed in a store whose ledger has outgrown the header, an
     if latest == stale_pages[id] { continue }
     changed.push("{id.region} {id.number}")
     tampering.put_page(id, stale_pages[id])
-    expect thread_unless_damaged(3) is none
+    if id == (PageId { region: :array, number: 0 }) {
+      expect next_id() fails Damaged { .. }  // The thread isn't in this page.
+    } else {
+      expect thread_unless_damaged(3) is none
+    }
+
     tampering.put_page(id, latest)
   }
 
   // The array has 2,048 pages, and the reply cost one sheet to save and one to read.
-  expect changed == ["index 0", "index 1", "array 2047", "array 2050"]
+  expect changed == ["index 0", "index 1", "array 0", "array 2047", "array 2050"]
   var store = open_to_read("db")
   expect thread_of(edit store, 3).size == 2 and store.pager.array_reads == 2
 }
