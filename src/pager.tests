@@ -191,3 +191,20 @@ test "an old journal isn't applied to files that have grown since" {
 
   expect Fs.files == files
 }
+
+test "an old journal doesn't undo a later commit" {
+  make_store()
+  leave_journal(2)
+  stale = copy Fs.files["db/journal"]
+  leave_journal(3)
+  _ = open("db", :writing)
+
+  io.sync("db")
+  Fs.files["db/journal"] = stale
+  expect open("db", each(Access.all)) fails Damaged {
+    what: "the journal wasn't written for this version of the index",
+  }
+
+  io.remove("db/journal")
+  expect versions() == [3, 3, 3]
+}
