@@ -208,3 +208,58 @@ test "an old journal doesn't undo a later commit" {
   io.remove("db/journal")
   expect versions() == [3, 3, 3]
 }
+
+// For each commit, how many of the array's pages it writes.
+type Commits = List<FewPages> where it.size <= 5
+type FewPages = Int where 1 <= it <= 3
+
+// The files once a commit is in place, and the journal that it had.
+data Snapshot { index: List<u8>, array: List<u8>, journal: List<u8> }
+
+fn make_history(commits: Commits) -> List<Snapshot> {
+  var pager = create("db"), history = List<Snapshot>()
+  for version, count in commits {
+    written = List.filled_by(count, number => PageId { region: :array, number })
+    pager.commit([u8(version)], written, _ => [u8(version)])
+    saved = io.read("db/journal")
+    pager.apply_journal()
+    history.push(Snapshot {
+      index: io.read("db/index"),
+      array: io.read("db/array"),
+      journal: saved,
+    })
+  }
+
+  history
+}
+
+fn Snapshot.put_back(self) {
+  io.save("db/index", @index)
+  io.save("db/array", @array)
+  io.save("db/journal", @journal)
+}
+
+fn expect_refused_untouched() {
+  files = copy Fs.files
+  expect open("db", :writing) fails Damaged { .. }
+  expect Fs.files == files
+}
+
+test "a journal is used with the files from just before or after it, and no others" (
+  commits: Commits,
+) {
+  history = make_history(commits)
+  for journal_version, wanted in history {
+    for files_version, found in history {
+      Snapshot { ..found, journal: wanted.journal }.put_back()
+      if journal_version - 1 <= files_version <= journal_version {
+        expect read_page(header_id)[0] == journal_version
+        _ = open("db", :writing)
+        expect io.read("db/index") == wanted.index and io.read("db/array") == wanted.array
+      } else {
+        expect open("db", :reading) fails Damaged { .. }
+        expect_refused_untouched()
+      }
+    }
+  }
+}
