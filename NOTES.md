@@ -41,3 +41,6 @@
   warning. Readers see it, and later posts fail until it can be copied.
 - An old copy of the index may go unnoticed, except by `check`, if every post since was made by a
   release that didn't put the count of comments in the array's first page.
+- A journal that an earlier release left doesn't name the header that it replaces, so it's only known
+  to be old if the files have grown since. An earlier release calls this one's journal damaged, so
+  before going back to one, `load` an empty file to apply any journal.

@@ -6,12 +6,14 @@
 import bytes { Bytes }
 import crc
 import io
-import ./pages { Damaged, PageId, page_size }
+import ./pages { Damaged, PageId, header_id, page_size }
 
 // The files' sizes before the commit. Every page beyond them is in the journal.
 pub data OldSizes { index: Size, array: Size }
 
-data Directory { old_sizes: OldSizes, ids: List<PageId> }
+// `old_header` is the checksum of the header that the commit replaces, or 0 for a new store.
+// Earlier releases didn't save it.
+data Directory { old_sizes: OldSizes, ids: List<PageId>, old_header: u32? }
 Directory is Bytes { is_saved = true }
 
 const prefix_size = 12
@@ -19,17 +21,24 @@ const prefix_size = 12
 pub type Journal {
   file: io.File,
   pub readonly old_sizes: OldSizes,
+  old_header: u32?,
   pub readonly offsets: Map<PageId, Int>,
 }
 
-pub fn save(path: Path, old_sizes: OldSizes, ids: [PageId], sealed: fn(PageId) -> List<u8>) {
+pub fn save(
+  path: Path,
+  old_sizes: OldSizes,
+  old_header: u32,
+  ids: [PageId],
+  sealed: fn(PageId) -> List<u8>,
+) {
   // Every page is added, in the directory's order.
   claim before add_page(id, _, _) { ids.get(add_page.calls.size) == id }
   claim if succeeds {
     every id in ids { add_page(id) returned _ }
   }
 
-  directory = bytes.encode(Directory { old_sizes, ids })
+  directory = bytes.encode(Directory { old_sizes, ids, old_header })
   io.save_with(path, add => {
     add(u64(directory.size).le_bytes())
     add(crc.crc32c(0, directory).le_bytes())
@@ -68,12 +77,18 @@ pub fn open(path: Path) -> Journal? {
 
   var offsets = Map<PageId, Int>()
   for at, id in directory.ids { offsets[id] = prefix_size + size + at * page_size }
-  Journal { file, old_sizes: directory.old_sizes, offsets }
+  Journal { file, old_sizes: directory.old_sizes, old_header: directory.old_header, offsets }
 }
 
 // Returns the sealed page, or none if the commit didn't change it.
 pub fn Journal.page(self, id: PageId) -> List<u8>? {
   pages.read_sealed(@file, try @offsets.get(id), id)
+}
+
+// Whether the header with this checksum is from just before the commit, or just after it.
+pub fn Journal.goes_with(self, header: u32) -> Bool {
+  old_header = @old_header else return true
+  header == old_header or (@page(header_id) is some(page) and header == pages.checksum_in(page))
 }
 
 pub fn Journal.each_page<E>(self, visit: fn(PageId, [u8]) fails E) {

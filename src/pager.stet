@@ -2,7 +2,7 @@
 import io
 import ./journal { Journal, OldSizes }
 import ./ledger { Extent, Ledger }
-import ./pages { Image, PageId, Region, header_id }
+import ./pages { Damaged, Image, PageId, Region, header_id }
 
 pub type FolderError = not_a_store | already_a_store
 
@@ -54,6 +54,7 @@ pub fn open(folder: Path, access: Access) -> Pager {
   array = open_file("{folder}/array", access)
   var pager = Pager { folder, index, array, unapplied, _turn: if is_reader { none } else { turn } }
   pager.load_ledger()
+  pager.check_journal_belongs()
 
   // A reader looks in the journal instead, so it works on a full disk or without leave to write.
   if not is_reader { pager.apply_journal() }
@@ -87,6 +88,21 @@ fn Pager.load_ledger(edit self) {
     if not @ledger.is_blank() and @file(region).size() > @ledger.extent.file_size(region) {
       fail header_id.damaged("is older than the rest of the store")
     }
+  }
+}
+
+// The checksum of the header in the index file, or none if a commit has yet to write all of it.
+fn Pager.header_in_place(self) -> u32? {
+  page = pages.read_sealed(@index, header_id.offset(), header_id) catch Damaged(_) { return none }
+  pages.checksum_in(page)
+}
+
+// A journal from another time would undo the later commits, or skip the ones in between.
+fn Pager.check_journal_belongs(self) {
+  if @unapplied is some(unapplied)
+      and @header_in_place() is some(header)
+      and not unapplied.goes_with(header) {
+    fail Damaged { what: "the journal wasn't written for this version of the index" }
   }
 }
 
@@ -193,8 +209,9 @@ pub fn Pager.commit(edit self, header: [u8], ids: [PageId], contents_of: fn(Page
   @make_room_for(ids)
   path: Path = "{@folder}/journal"
   old_sizes = OldSizes { index: @index.size(), array: @array.size() }
+  old_header = @header_in_place() else 0
   {
-    journal.save(path, old_sizes, ids + @ledger.pages_to_save(), id => {
+    journal.save(path, old_sizes, old_header, ids + @ledger.pages_to_save(), id => {
       @ledger.seal(id, @ledger.own_contents(id, header) else contents_of(id))
     })
 
