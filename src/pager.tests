@@ -263,3 +263,14 @@ test "a journal is used with the files from just before or after it, and no othe
     }
   }
 }
+
+test "a damaged journal isn't half applied" {
+  make_store()
+  leave_journal(2)
+  edit saved = Fs.files["db/journal"]
+  saved[saved.size - page_size - 1] ^= 1  // This is in the second of its three pages.
+  expect open("db", :writing) fails Damaged { .. }
+
+  io.remove("db/journal")
+  expect versions() == [1, 1, 1]
+}
