@@ -274,3 +274,18 @@ test "a damaged journal isn't half applied" {
   io.remove("db/journal")
   expect versions() == [1, 1, 1]
 }
+
+test "wherever a journal is damaged, no file changes" (commits: Commits, at: u16, is_cut: Bool) {
+  history = make_history(commits)
+  for version, snapshot in history {
+    var damaged = copy snapshot.journal
+    position = Int(at) % damaged.size
+    if is_cut { damaged.truncate(position) } else { damaged[position] ^= 1 }
+
+    // A power cut can bring back a journal that has been applied.
+    for found in history[..version + 1].last_items(2) {
+      Snapshot { ..found, journal: damaged }.put_back()
+      expect_refused_untouched()
+    }
+  }
+}
