@@ -106,7 +106,7 @@ sheets staying clear of the array's pages, and the disk keeping what was synced.
   noticed before a post, before an id is called unknown, and when a page that has changed since is
   read. A whole store that's put back is simply the earlier store.
 - A journal is only used if the index has the header from just before or just after its commit, or a
-  torn one.
+  torn one. One that was left behind is checked whole before either file is changed.
 - Each post checks that the thread really ends where the links say. The proof that a reply comes after
   all of its parent's thread relies on this check.
 

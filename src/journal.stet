@@ -91,6 +91,10 @@ pub fn Journal.goes_with(self, header: u32) -> Bool {
   header == old_header or (@page(header_id) is some(page) and header == pages.checksum_in(page))
 }
 
+pub fn Journal.check_pages(self) {
+  @each_page((_, _) => {}) catch Damaged(e) { fail Damaged { what: "in the journal, {e.what}" } }
+}
+
 pub fn Journal.each_page<E>(self, visit: fn(PageId, [u8]) fails E) {
   for id, offset in @offsets { visit(id, pages.read_sealed(@file, offset, id)) }
 }

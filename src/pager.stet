@@ -57,7 +57,7 @@ pub fn open(folder: Path, access: Access) -> Pager {
   pager.check_journal_belongs()
 
   // A reader looks in the journal instead, so it works on a full disk or without leave to write.
-  if not is_reader { pager.apply_journal() }
+  if not is_reader { pager.recover() }
   pager
 }
 
@@ -223,8 +223,13 @@ pub fn Pager.commit(edit self, header: [u8], ids: [PageId], contents_of: fn(Page
   }
 }
 
-// Copies the journal's pages to their places. It's safe to do that any number of times, so this is
-// also all that recovery takes.
+// Applies a journal that was left behind. If it's damaged, the files may be the only good copy.
+fn Pager.recover(edit self) {
+  if @unapplied is some(unapplied) { unapplied.check_pages() }
+  @apply_journal()
+}
+
+// Copies the journal's pages to their places. It's safe to do that any number of times.
 pub fn Pager.apply_journal(edit self) {
   // The journal is only given up once both files have been synced, and no write comes after a sync.
   claim before io.remove(_, _) {
