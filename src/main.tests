@@ -84,6 +84,15 @@ test "a damaged page is reported instead of shown" with scenarios {
   })
 }
 
+test "a store whose index was emptied is damaged" with scenarios {
+  with_store(() => {
+    _ = output_of("db post ann hello")
+    write_file("db/index", "")
+    expect run_command("db check")
+      == failure(3, "the store is damaged: page 0 of the index is missing")
+  })
+}
+
 // Each part is an offset and the bytes there, in hex. The rest is zeros.
 fn file_of(page_count: Int, parts: [(Int, Str)]) -> List<u8> {
   var file = List<u8>()
