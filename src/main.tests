@@ -4,7 +4,7 @@ import system { FakeDisk }
 import ./ledger
 import ./pages { PageId, Region }
 import server/scenarios {
-  CommandResult, check_all_or_nothing, check_concurrent, read_file_bytes, run_command,
+  CommandResult, check_all_or_nothing, check_concurrent, read_file_bytes, remove_file, run_command,
   start_command, write_file,
 }
 
@@ -90,6 +90,34 @@ test "a store whose index was emptied is damaged" with scenarios {
     write_file("db/index", "")
     expect run_command("db check")
       == failure(3, "the store is damaged: page 0 of the index is missing")
+  })
+}
+
+type Fate = kept | emptied | removed
+
+fn Fate.apply_to(self, path: Str) {
+  match self {
+    :kept => {}
+    :emptied => write_file(path, "")
+    :removed => remove_file(path)
+  }
+}
+
+test "whichever files are lost, the store is damaged, or else it can be made anew" with scenarios {
+  (index, array) = (each(Fate.all), each(Fate.all))
+  is_gone = index != :kept and array != :kept
+  exit_code = if is_gone { 1 } else if index == array { 0 } else { 3 }
+  with_store(() => {
+    _ = output_of("db post ann hello")
+    index.apply_to("db/index")
+    array.apply_to("db/array")
+    for command in ["show", "show 1", "check", "map", "post bo hi", "reply 1 bo hi", "load -"] {
+      expect run_command("db {command}").exit_code == exit_code
+    }
+
+    before = (read_file_bytes("db/index"), read_file_bytes("db/array"))
+    expect run_command("db init").exit_code == if is_gone { 0 } else { 1 }
+    expect is_gone or (read_file_bytes("db/index"), read_file_bytes("db/array")) == before
   })
 }
 
