@@ -44,3 +44,4 @@
 - A journal that an earlier release left doesn't name the header that it replaces, so it's only known
   to be old if the files have grown since. An earlier release calls this one's journal damaged, so
   before going back to one, `load` an empty file to apply any journal.
+- A store that has lost one of its two files is reported with exit code 3, and not as no store.

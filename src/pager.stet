@@ -21,17 +21,22 @@ pub type Pager {
   pub readonly array_reads: Int = 0,
 }
 
+// Whether any part of a store is there. This needs no lock, because the first commit's journal is
+// looked for before the files that it fills.
+fn has_store(folder: Path) -> Bool {
+  io.exists("{folder}/journal") or has_bytes("{folder}/index") or has_bytes("{folder}/array")
+}
+
+fn has_bytes(path: Path) -> Bool { io.stat(path) is some(found) and found.size > 0 }
+
 // Makes the folder and its empty files. They become a store at the first commit.
 pub fn create(folder: Path) -> Pager {
   io.make_folders(folder)
   turn = io.lock("{folder}/")
+  if has_store(folder) { fail FolderError.already_a_store }
   index = io.open_to_write("{folder}/index")
   array = io.open_to_write("{folder}/array")
   index.lock()
-  if index.size() > 0 or array.size() > 0 or io.exists("{folder}/journal") {
-    fail FolderError.already_a_store
-  }
-
   Pager { folder, index, array, _turn: turn }
 }
 
@@ -40,13 +45,12 @@ pub type Access = reading | writing
 // Readers share the lock on the index, and a writer has it alone. Everyone passes the folder's lock
 // on the way there, and a writer keeps it, so a stream of readers can't keep a writer waiting.
 pub fn open(folder: Path, access: Access) -> Pager {
-  if not io.exists("{folder}/index") { fail FolderError.not_a_store }
+  if not has_store(folder) { fail FolderError.not_a_store }
   is_reader = access == :reading
   turn = io.lock("{folder}/", shared: is_reader)
   index = open_file("{folder}/index", access)
   index.lock(shared: is_reader)
   unapplied = journal.open("{folder}/journal")
-  if unapplied is none and index.size() == 0 { fail FolderError.not_a_store }
 
   // Whoever left the journal may have been killed before its name was durable.
   if unapplied is not none { io.sync(folder) }
