@@ -72,6 +72,13 @@ test "each refusal has its message and exit code" with scenarios {
   })
 }
 
+test "a comment that says -h isn't taken as a request for help" with scenarios {
+  with_store(() => {
+    expect run_command("db post ann -h")
+      == failure(2, "put -- before an author or a text that is -h or --help (see --help)")
+  })
+}
+
 test "a damaged page is reported instead of shown" with scenarios {
   with_store(() => {
     _ = output_of("db post ann hello")
