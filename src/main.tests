@@ -79,6 +79,32 @@ test "a comment that says -h isn't taken as a request for help" with scenarios {
   })
 }
 
+const odd_words: List<Text> = ["plain", "help", "-h", "--help", "-hx", "--help=x", "--version", "-"]
+
+test "whatever a comment says, it's posted or the command fails, and -- always works"
+    with scenarios {
+  (author, text) = (each(odd_words), each(odd_words))
+  (command, dashes) = (each("post", "reply 1"), each("", "--"))
+  with_store(() => {
+    _ = output_of("db post desk Budget")
+    result = run_command("db {command} {dashes} {author} {text}")
+    if result.exit_code == 0 or dashes == "--" {
+      expect result.stdout == "2\n" and output_of("db show 2").contains(" {author}\n| {text}\n")
+    } else {
+      expect result.exit_code == 2 and result.stdout == ""
+      expect output_of("db check").starts_with("ok: 1 comment ")
+    }
+  })
+}
+
+test "help can be asked for, with or without a command" with scenarios {
+  with_store(() => {
+    for command in ["", "db", "db post", "db reply", "db reply 1", "db show", "db load"] {
+      expect output_of("{command} --help").starts_with("usage")
+    }
+  })
+}
+
 test "a damaged page is reported instead of shown" with scenarios {
   with_store(() => {
     _ = output_of("db post ann hello")
