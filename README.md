@@ -29,7 +29,8 @@ Build it with `stet build -o tmp/comments`, and put that on your PATH. A store i
     $ comments talk check
     ok: 4 comments in reading order, and every link is good
 
-A comment's id is its permanent link. `show` with no id prints every discussion.
+A comment's id is its permanent link. `show` with no id prints every discussion. A script should
+put `--` before the author, as in `post -- "$author" "$text"`, or `-h`, `--help` and `--` are refused.
 
 `load FILE` posts one comment for each line of JSON, all of them or none. A line has `author` and
 `text`. A reply also has `reply_to`, an id, or `reply_to_line`, the number of an earlier line.

@@ -107,8 +107,21 @@ fn report(exit: Exit, message: Str) -> u8 {
   io.report(exit.code, "comments: {system.unquoted_line(message)}")
 }
 
+// An author or a text can look like a request for help, and exiting with 0 would say it was posted.
+fn read_options() -> Options {
+  cli.read<Options>("comments", prints_help: false) catch e {
+    count = Env.args().size
+    has_comment = (e.command == "post" and count >= 4) or (e.command == "reply" and count >= 5)
+    if e.reason == :help and has_comment {
+      fail cli.invalid("comments", "put -- before an author or a text that is -h or --help")
+    }
+
+    fail e
+  }
+}
+
 fn main() -> u8 {
-  options = cli.read<Options>("comments") catch e { return cli.report(e) }
+  options = read_options() catch e { return cli.report(e) }
   run(options.folder.path(), options.command) catch failure {
     name = options.folder.text()
     return match failure {
