@@ -100,9 +100,9 @@ sheets staying clear of the array's pages, and the disk keeping what was synced.
 
 ## What's checked at run time
 - Every page that's read has to match its own checksum and, apart from the header, the ledger's. It's
-  proved that reading a thread and posting can't skip this. So an old copy of a page is reported as
-  damage, unless its 32-bit checksum happens to match. That the ledger is kept up to date is only
-  tested.
+  proved that reading a thread and posting can't skip this, and that a read never changes a checksum in
+  the ledger. So an old copy of a page is reported as damage, unless its 32-bit checksum happens to
+  match. That the ledger is kept up to date is only tested.
 - Every post changes the array's first page. So an old header, or an old copy of either file, is
   noticed before a post, before an id is called unknown, and when a page that has changed since is
   read. A whole store that's put back is simply the earlier store.

@@ -32,6 +32,8 @@ pub fn save(
   ids: [PageId],
   sealed: fn(PageId) -> List<u8>,
 ) {
+  claim if succeeds { io.save_with(durable: true) returned _ }
+
   // Every page is added, in the directory's order.
   claim before add_page(id, _, _) { ids.get(add_page.calls.size) == id }
   claim if succeeds {

@@ -124,6 +124,16 @@ pub fn Ledger.checksum(self, id: PageId) -> u32? {
   (try @sheets.get(slot.sheet))[slot.at]
 }
 
+// Sheets may have been read since, but no checksum that was known has changed.
+pub spec fn Ledger.keeps(self, earlier: Ledger) -> Bool {
+  @extent == earlier.extent
+    and every number, sheet in earlier.sheets { @sheets.get(number) == sheet }
+}
+
+pub spec fn Ledger.has_read(self, id: PageId) -> Bool {
+  @extent.sheet_in(id) is some(sheet) and @sheets.has(sheet)
+}
+
 // The page that has this one's checksum.
 pub fn Ledger.page_above(self, id: PageId) -> PageId { @extent.page_of(@extent.slot_of(id).sheet) }
 

@@ -62,6 +62,8 @@ fn print_receipt(receipt: Str) {
 }
 
 fn post(folder: Path, parent: Id?, author: cli.AnyText, text: cli.AnyText) {
+  claim never uses Stdout except [print_receipt]
+
   body = Body { parent, author: author.text(), text: text.text() }
   var receipt = ""
   warn_if_unapplied(store.change(folder, (edit comments) => receipt = "{comments.post(body)}"))
@@ -69,6 +71,8 @@ fn post(folder: Path, parent: Id?, author: cli.AnyText, text: cli.AnyText) {
 }
 
 fn load(folder: Path, file: Path?) {
+  claim never uses Stdout except [print_receipt]
+
   batch = io.reader_or_stdin(file).read_all()  // A slow pipe mustn't hold the lock.
   var ids = List<Id>()
   warn_if_unapplied(

@@ -31,6 +31,14 @@ fn has_bytes(path: Path) -> Bool { io.stat(path) is some(found) and found.size >
 
 // Makes the folder and its empty files. They become a store at the first commit.
 pub fn create(folder: Path) -> Pager {
+  claim never uses files except [
+    files.read,
+    io.make_folders,
+    io.lock,
+    io.File.lock,
+    io.open_to_write,
+  ]
+
   io.make_folders(folder)
   turn = io.lock("{folder}/")
   if has_store(folder) { fail FolderError.already_a_store }
@@ -45,6 +53,17 @@ pub type Access = reading | writing
 // Readers share the lock on the index, and a writer has it alone. Everyone passes the folder's lock
 // on the way there, and a writer keeps it, so a stream of readers can't keep a writer waiting.
 pub fn open(folder: Path, access: Access) -> Pager {
+  // It only changes a file, or removes the journal, by applying the journal.
+  claim never uses files except [
+    files.read,
+    io.lock,
+    io.File.lock,
+    io.open_to_write,
+    io.sync,
+    Pager.apply_journal,
+  ]
+  claim if access == :reading { Pager.apply_journal never called }
+
   if not has_store(folder) { fail FolderError.not_a_store }
   is_reader = access == :reading
   turn = io.lock("{folder}/", shared: is_reader)
@@ -139,7 +158,8 @@ pub fn Pager.read(edit self, id: PageId) -> List<u8> {
     @ledger.checksum(id) == pages.checksum(id, result)
   }
 
-  claim @ledger.extent == old @ledger.extent
+  // The ledger is never made to fit the page.
+  claim @ledger.keeps(old @ledger)
 
   if id == header_id or @ledger.is_blank() { return copy pages.body_of(@read_counted(id)) }
   @read_latest(id)
@@ -157,7 +177,7 @@ fn Pager.read_counted(edit self, id: PageId) -> List<u8> {
 fn Pager.read_latest(edit self, id: PageId) -> List<u8> {
   claim if succeeds { result.size == pages.body_size }
   claim if succeeds { @ledger.checksum(id) == pages.checksum(id, result) }
-  claim @ledger.extent == old @ledger.extent
+  claim @ledger.keeps(old @ledger)
 
   @load_sheet_for(id)
   page = @read_counted(id)
@@ -169,13 +189,14 @@ fn Pager.read_latest(edit self, id: PageId) -> List<u8> {
 }
 
 fn Pager.load_sheet_for(edit self, id: PageId) {
-  claim @ledger.extent == old @ledger.extent
+  claim @ledger.keeps(old @ledger)
 
   if @ledger.checksum(id) is none { @load_sheet(@ledger.page_above(id)) }
 }
 
 fn Pager.load_sheet(edit self, id: PageId) {
   claim @ledger.extent == old @ledger.extent
+  claim (old @ledger).has_read(id) or @ledger.keeps(old @ledger)
 
   body = @read_latest(id)
   @ledger.add_sheet(id, body)
