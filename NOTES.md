@@ -14,6 +14,10 @@
 - **Should a store that's put back whole be noticed?** It isn't, so it gives the later ids out again.
   So may one whose index and first page of the array are put back together, though `check` reports
   that. Noticing would take a count kept outside the store, or ids that aren't counted.
+- **Can threads be tens of thousands of levels deep?** They may, but a reply takes a step for each
+  level below its parent. So a batch that answers each comment of a chain of 50,000, from the top down,
+  holds the lock for 20 seconds, and twice the chain takes four times as long. The alternatives are a
+  limit on depth, or a more elaborate index.
 
 ## Rules that must always hold
 1. A reply always follows its parent, and every earlier sibling with all of that sibling's replies.
@@ -31,6 +35,7 @@
 - The format has room for 4,294,967,295 comments and 2^32 pages. A post beyond that is refused.
 - The array doubles when even the whole of it is over its limit, and never shrinks.
 - `show` indents at most 20 levels, and prints control characters, including tabs, as U+FFFD.
+- Bytes that aren't UTF-8 are accepted in an argument, and shown as U+FFFD. `load` refuses them.
 - "Pages read" counts the header, the link's page, and a page that's only read to see that the thread
   has ended. The ledger's sheets count as pages of the array, whose file they're in. A page counts the
   same if it comes from the journal. The check of a store that has no ledger isn't counted.

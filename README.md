@@ -117,8 +117,9 @@ sheets staying clear of the array's pages, and the disk keeping what was synced.
 - A post is all there or not at all after a kill, a power cut or a disk error at any file operation,
   on a simulated disk. The built program is also killed at random.
 - Commands that run at the same time act as if they took turns.
-- A checksum notices a changed byte or a misplaced page. With an old copy of any one page, a thread is
-  either right or refused. slow/deep_ledger.py, which the gate doesn't run, tries old pages in a store
-  of 540 MB.
-- The format on disk stays as it is, and a store from before the ledger can still be used.
+- A checksum notices a changed byte or a misplaced page. With an old copy of any one page or of either
+  file, a thread is either right or refused, and no id is given out twice. slow/deep_ledger.py, which
+  the gate doesn't run, tries old pages in a store of 540 MB.
+- A journal that's damaged, or is from another time, changes no file.
+- The format on disk stays as it is, and a store from an earlier release can still be used.
 - Busy threads get more gaps, and a thread reads few pages.
