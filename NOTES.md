@@ -1,39 +1,41 @@
 # Notes
 
 ## Open questions about the spec
-- **Which windows "surround" a spot?** We use the usual ones for a packed memory array: the page,
-  and then the aligned runs of 2, 4, 8 and more pages that hold it.
-- **What are the density limits?** The spec gives no numbers. A single page may be full, the whole
-  array may be three quarters full, and the limit falls evenly with each doubling in between.
-- **What makes a thread busy?** We take it to be the comments that it has had lately, counted in
-  posts to the whole store and not in time.
-- **Can a comment be edited or removed?** The spec doesn't say so, so it can't.
-- **Can a store from before the ledger be trusted?** We don't assume so. Showing or posting first
-  checks all of it, which takes about a second for a million comments, and refuses it if that fails.
-  Its next post or `load`, even of an empty file, saves a ledger and ends that.
-- **Should a store that's put back whole be noticed?** It isn't, so it gives the later ids out again.
-  So may one whose index and first page of the array are put back together, though `check` reports
-  that. Noticing would take a count kept outside the store, or ids that aren't counted.
-- **Can threads be tens of thousands of levels deep?** They may, but a reply takes a step for each
-  level below its parent. So a batch that answers each comment of a chain of 50,000, from the top down,
-  holds the lock for 20 seconds, and twice the chain takes four times as long. The alternatives are a
-  limit on depth, or a more elaborate index.
+None.
 
 ## Rules that must always hold
 1. A reply always follows its parent, and every earlier sibling with all of that sibling's replies.
 2. Spreading comments out never changes the reading order, and never loses or repeats a comment.
-3. A comment's permanent link always leads to that comment, wherever it has been moved.
-4. After a kill, a power cut or a failed write, a post is either all there or not there at all. One
-   whose link was printed is there.
-5. A window is chosen only if it meets its density limit, and it's the smallest one that does.
-6. A thread is read from neighboring pages, and gaps never make those pages mostly empty.
+3. Every link that was ever given out leads to its own comment, wherever that has been moved, or says
+   that it was removed. No id is given out again.
+4. After a kill, a power cut or a failed write, each command is all done or not done at all. One whose
+   receipt was printed is done.
+5. A window is chosen only if it meets its density limits, and it's the smallest one that does.
+6. A thread is read from neighboring pages. If there are several, each is at least a quarter full.
 7. A damaged page is reported, and is never shown as comments. An old copy of a page is damaged.
+8. Editing and removing never change the reading order, or any other comment.
+9. Short of restoring a backup, erased words are never shown again, even with an old copy of a page,
+   of one file or of a journal.
+10. Once `edit` or `remove` exits with 0 and no warning, the erased words are in none of the store's
+    files. After a warning, the next change finishes the job.
 
 ## Other rules that a user would notice
+- The windows around a spot are its page, and then the aligned runs of 2, 4, 8 and more pages.
+- Upper limits: a page may be full, the whole array may be three quarters full, and the limit falls
+  evenly with each doubling in between.
+- Lower limits: a page needs 16 of its 63 cells, the whole array needs a third of its cells, and the
+  limit rises evenly with each doubling in between. An array of one page has none.
+- The array doubles when a page overflows and even the whole array is over its limit. It halves, as
+  often as needed, when a page falls short and even the whole array is under its limit.
+- A thread is busy if it has had comments lately, counted in posts to the whole store and not in time.
+  A window that's spread because a page fell short is spread evenly, whatever is busy.
+- A removed comment keeps one cell for good, so `show` still reads the pages of those that it hides.
+- An edited comment takes one byte more than if it had been posted with that text.
+- Threads may be of any depth, but a reply takes a step for each level below its parent. So a batch that
+  answers each comment of a chain of 50,000, from the top down, holds the lock for 20 seconds.
 - Ids count from 1 in the order of posting, and discussions and siblings are shown oldest first.
 - An author or a text may be empty, and neither has a limit on its length.
 - The format has room for 4,294,967,295 comments and 2^32 pages. A post beyond that is refused.
-- The array doubles when even the whole of it is over its limit, and never shrinks.
 - `show` indents at most 20 levels, and prints control characters, including tabs, as U+FFFD.
 - Bytes that aren't UTF-8 are accepted in an argument, and shown as U+FFFD. `load` refuses them.
 - "Pages read" counts the header, the link's page, and a page that's only read to see that the thread
@@ -42,11 +44,17 @@
 - `load` skips blank lines, though they count for `reply_to_line`, and refuses unknown fields.
 - `init` refuses a folder that already has a store's files with anything in them.
 - Writers take turns and wait for readers, with no time limit. Readers never change a file.
-- If a post is in the journal but can't be copied into place, as on a full disk, it succeeds with a
-  warning. Readers see it, and later posts fail until it can be copied.
+- If a change is in the journal but can't be copied into place, as on a full disk, it succeeds with a
+  warning. Readers see it, and later changes fail until it can be copied.
+- A store from before the ledger is checked whole before it's shown or changed, which takes about a
+  second for a million comments. Its next change, even a `load` of an empty file, ends that.
+- A store that's put back whole isn't noticed, and nor need one be whose index and first page of the
+  array are put back together. It gives the later ids out again.
 - An old copy of the index may go unnoticed, except by `check`, if every post since was made by a
   release that didn't put the count of comments in the array's first page.
 - A journal that an earlier release left doesn't name the header that it replaces, so it's only known
-  to be old if the files have grown since. An earlier release calls this one's journal damaged, so
-  before going back to one, `load` an empty file to apply any journal.
+  to be old if the files have grown since, or a comment has been edited or removed. Such a release calls
+  this one's journal damaged, so before going back to one, `load` an empty file to apply any journal.
+- Don't use an earlier release on a store after its first edit or removal. Until then, the format is
+  as it was.
 - A store that has lost one of its two files is reported with exit code 3, and not as no store.
