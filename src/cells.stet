@@ -5,7 +5,36 @@ import bytes { Bytes }
 // A comment's permanent link. Comments are numbered in the order that they're posted.
 pub type Id = u32 where it >= 1
 
-pub data Comment { id: Id, depth: u32, body: Body }
+pub data Comment { id: Id, depth: u32, body: Body, status: Status = :posted }
+
+// A removed comment stays in its place, so that its link and its replies still have one.
+pub type Status = posted | edited | removed
+
+pub fn Comment.edited(self, text: Str) -> Comment {
+  Comment { ..self, body: Body { ..@body, text }, status: :edited }
+}
+
+pub fn Comment.removed(self) -> Comment {
+  Comment { ..self, body: Body { ..@body, author: "", text: "" }, status: :removed }
+}
+
+// A comment that's as it was posted has no mark, which is how earlier releases wrote them all.
+fn Status.mark(self) -> List<u8> {
+  match self {
+    :posted => []
+    :edited => [1]
+    :removed => [2]
+  }
+}
+
+fn Status.of_mark(mark: [u8]) -> Status? {
+  match mark {
+    [] => :posted
+    [1] => :edited
+    [2] => :removed
+    else => none
+  }
+}
 
 // A comment with no parent opens a discussion.
 pub data Body { parent: Id?, author: Text, text: Text }
@@ -14,7 +43,7 @@ Body is Bytes { is_saved = true }
 pub const cell_size = 64
 
 // The first byte has two flags and the size of the payload that follows it. Together, a comment's
-// payloads spell its id, its depth and then its body.
+// payloads spell its id, its depth, its body and then its status's mark.
 pub data Cell { bytes: [u8; cell_size] }
 
 const first_flag: u8 = 0x80
@@ -48,12 +77,14 @@ spec fn payloads(cells: [Cell]) -> [u8] { cells.flat_map(cell => cell.payload())
 pub spec fn spells(cells: [Cell], comment: Comment) -> Bool {
   opaque
 
-  spelled = payloads(cells)
+  (spelled, mark) = (payloads(cells), comment.status.mark())
+  body_end = spelled.size - mark.size
   is_one_comment(cells)
-    and spelled.size >= head_size
+    and body_end >= head_size
     and little_endian(spelled[..4]) == comment.id
     and little_endian(spelled[4..head_size]) == comment.depth
-    and bytes.spells(spelled[head_size..], comment.body)
+    and bytes.spells(spelled[head_size..body_end], comment.body)
+    and spelled[body_end..] == mark
 }
 
 // Any comment reads back from its cells.
@@ -84,6 +115,7 @@ pub fn cut(comment: Comment) -> List<Cell> {
   spelled.put_le32(comment.id)
   spelled.put_le32(comment.depth)
   bytes.encode_to(comment.body, edit spelled)
+  spelled.extend(comment.status.mark())
 
   var cells = List<Cell>(), start = 0
   while start < spelled.size {
@@ -120,9 +152,12 @@ pub fn join(cells: [Cell]) -> Comment? {
   }
 
   if spelled.size < head_size { return none }
+  var body_end = head_size
+  body = try bytes.try_decode_at<Body>(spelled, edit body_end)
   Comment {
     id: try Id.of(spelled.load_le32(0)),
     depth: spelled.load_le32(4),
-    body: try bytes.try_decode<Body>(spelled[head_size..]),
+    body,
+    status: try Status.of_mark(spelled[body_end..]),
   }
 }

@@ -9,7 +9,20 @@ test "a comment reads back from its cells" (comment: Comment) {
 }
 
 test "a comment reads back wherever its text ends in a cell" {
-  for size in 0..300 { expect join(cut(sample(size))) == sample(size) }
+  for size in 0..300 {
+    for comment in [sample(size), sample(0).edited("y".repeat(size))] {
+      expect join(cut(comment)) == comment
+    }
+  }
+}
+
+test "a removed comment takes one cell, which says nothing of its words" (
+  comment: Comment,
+  author: Text,
+  text: Text,
+) {
+  other = Comment { ..comment, body: Body { ..comment.body, author, text } }
+  expect cut(comment.removed()).size == 1 and cut(comment.removed()) == cut(other.removed())
 }
 
 test "part of a comment, or two comments, aren't a comment" {

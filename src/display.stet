@@ -10,10 +10,16 @@ const max_indent_levels = 20
 // Each line of the text gets a bar in front, so that no comment can pass for another's heading.
 pub fn add_comment(edit out: Text, comment: Comment, levels_below_root: Int) {
   indent = "  ".repeat(min(levels_below_root, max_indent_levels))
-  out.add("{indent}#{comment.id} ")
-  if comment.body.parent is some(parent) { out.add("(reply to #{parent}) ") }
-  out.add("{replace_control_chars(comment.body.author)}\n")
+  out.add("{indent}#{comment.id}")
+  if comment.body.parent is some(parent) { out.add(" (reply to #{parent})") }
+  if comment.status == :removed {
+    out.add("\n{indent}(removed)\n")
+    return
+  }
+
+  out.add(" {replace_control_chars(comment.body.author)}\n")
   for line in comment.body.text.lines() { out.add("{indent}| {replace_control_chars(line)}\n") }
+  if comment.status == :edited { out.add("{indent}(edited)\n") }
 }
 
 pub fn footer(comments: Int, array_reads: Int, index_reads: Int) -> Text {

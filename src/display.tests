@@ -22,5 +22,22 @@ test "whatever a comment says, it has one heading" (author: Text, text: Text) {
   expect shown(author, text, 0).lines().count(line => not line.starts_with("| ")) == 1
 }
 
+fn printed(comment: Comment) -> Text {
+  var out = ""
+  add_comment(edit out, comment, Int(comment.depth))
+  out
+}
+
+fn sample(parent: Id?, depth: u32) -> Comment {
+  Comment { id: 9, depth, body: Body { parent, author: "ann", text: "hello" } }
+}
+
+test printed {
+  sample(4, 1).edited("a\nb") => "  #9 (reply to #4) ann\n  | a\n  | b\n  (edited)\n"
+  sample(none, 0).edited("")  => "#9 ann\n(edited)\n"
+  sample(4, 1).removed()      => "  #9 (reply to #4)\n  (removed)\n"
+  sample(none, 0).removed()   => "#9\n(removed)\n"
+}
+
 expect page_map([0, 16, 47, 63]) == "      0 ▁▃▆█\n4 pages, 50% full\n"
 expect page_map(List.filled(65, 63)).ends_with("█\n     64 █\n65 pages, 100% full\n")
