@@ -241,7 +241,7 @@ spec fn Array.has_room(self, image: Image, spot: Cursor, added: [Cell], level: H
   count = windows.page_count(level)
   first = spot.page - spot.page % count
   cells_between(crowded(@layout(image), spot.page, spot.at, added), first, first + count).size
-    <= windows.density_limit(level, max(@height, level))
+    <= windows.upper_limit(level, max(@height, level))
 }
 
 spec fn Array.is_first_with_room(
@@ -258,7 +258,7 @@ spec fn Array.is_first_with_room(
 }
 
 fn Array.smallest_window(self, edit pager: Pager, spot: Cursor, added: [Cell]) -> Window {
-  claim if succeeds { result.meets_limit() and result.spot_page == spot.page }
+  claim if succeeds { result.meets_upper_limit() and result.spot_page == spot.page }
   claim if succeeds { result.height == max(@height, result.level) }
   claim every image: Image {
     if succeeds and holds(image) and spot.is_in(@layout(image)) {
@@ -268,7 +268,7 @@ fn Array.smallest_window(self, edit pager: Pager, spot: Cursor, added: [Cell]) -
   }
 
   var window = Window(@height, spot.page, spot.cells, spot.at, added)
-  while not window.meets_limit() {
+  while not window.meets_upper_limit() {
     invariant window.spot_page == spot.page and window.height == max(@height, window.level)
     invariant every image: Image {
       if holds(image) and spot.is_in(@layout(image)) {

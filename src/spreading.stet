@@ -1,10 +1,10 @@
 // Deals a window's cells out to its pages, leaving more of the gaps near busy threads.
 import ./cells { Cell, Id }
-import ./windows { Height, Window, capacity, density_limit, min_fill, page_capacity, page_count }
+import ./windows { Height, Window, capacity, upper_limit, min_fill, page_capacity, page_count }
 
 // Returns the new cells of each of the window's pages. `newest` is the comment being posted.
 pub fn spread(window: Window, newest: Id) -> List<List<Cell>> {
-  proved require window.meets_limit()
+  proved require window.meets_upper_limit()
   claim result.flat_map(page => page) == window.cells
   claim result.size == page_count(window.level)
   claim every page in result { page.size <= page_capacity }
@@ -56,7 +56,7 @@ fn deal(cells: [Cell], heat: [Int], level: Height, height: Height) -> List<List<
 fn most_for_a_half(count: Size, level: Height, height: Height) -> Int {
   require 1 <= level <= height
 
-  packed = max(density_limit(level, height) / 2, count.ceil_div(2))
+  packed = max(upper_limit(level, height) / 2, count.ceil_div(2))
   min(packed, count - min_fill * page_count(level - 1))
 }
 

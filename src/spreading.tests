@@ -3,7 +3,7 @@ import ./cells { Body, Comment }
 // The whole of an array that's just large enough for the cells.
 fn window_of(cells: [Cell]) -> Window {
   var window = Window(0, 0, [], 0, cells)
-  while not window.meets_limit() { window.double_array() }
+  while not window.meets_upper_limit() { window.double_array() }
   window
 }
 

@@ -20,7 +20,7 @@ pub data ArrayIsFull {}
 // The most cells that a window may hold and still be chosen. One page may be full, the whole array
 // may be three quarters full, and the limit falls evenly in between. So spreading out a window
 // leaves every smaller window inside it some room.
-pub fn density_limit(level: Height, height: Height) -> Size {
+pub fn upper_limit(level: Height, height: Height) -> Size {
   require level <= height
   claim 3 * capacity(level) / 4 <= result <= capacity(level)
   claim if level == 0 { result == page_capacity }
@@ -71,7 +71,7 @@ pub fn Window.first_page(self) -> Size {
   @spot_page - @spot_page % page_count(@level)
 }
 
-pub fn Window.meets_limit(self) -> Bool {
+pub fn Window.meets_upper_limit(self) -> Bool {
   // In fractions, the window is no fuller than 1 - level / (4 * height).
   claim result
     == if @level == 0 {
@@ -80,7 +80,7 @@ pub fn Window.meets_limit(self) -> Bool {
       @cells.size * 4 * @height <= 63 * (1 << @level) * (4 * @height - @level)
     }
 
-  @cells.size <= density_limit(@level, @height)
+  @cells.size <= upper_limit(@level, @height)
 }
 
 fn Window.is_second_half(self) -> Bool { @spot_page / page_count(@level) % 2 == 1 }
@@ -100,7 +100,7 @@ pub fn Window.neighbor(self) -> Int? {
 
 // Takes in the cells of the neighbor's pages.
 pub fn Window.widen(edit self, take neighbor_cells: List<Cell>) {
-  proved require not @meets_limit()
+  proved require not @meets_upper_limit()
   require @level < @height
   claim @level == old @level + 1 and @height == old @height and @spot_page == old @spot_page
   claim if (old self).neighbor() is some(neighbor) {
@@ -118,7 +118,7 @@ pub fn Window.widen(edit self, take neighbor_cells: List<Cell>) {
 
 // Adds as many empty pages to the end of the array as it has already, and takes them in.
 pub fn Window.double_array(edit self) {
-  proved require not @meets_limit()
+  proved require not @meets_upper_limit()
   require @level == @height
   claim @cells == old @cells and @spot_page == old @spot_page
   claim fails == (old @height == max_height)

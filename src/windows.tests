@@ -1,6 +1,6 @@
 fn filled(count: Int, mark: u8) -> List<Cell> { List.filled(count, Cell { bytes: [mark; 64] }) }
 
-test density_limit {
+test upper_limit {
   0, 0   => 63
   0, 4   => 63
   1, 4   => 118
@@ -12,8 +12,8 @@ test density_limit {
 }
 
 test "a page may be exactly full" {
-  expect Window(3, 5, filled(60, 1), 10, filled(3, 2)).meets_limit()
-  expect not Window(3, 5, filled(60, 1), 10, filled(4, 2)).meets_limit()
+  expect Window(3, 5, filled(60, 1), 10, filled(3, 2)).meets_upper_limit()
+  expect not Window(3, 5, filled(60, 1), 10, filled(4, 2)).meets_upper_limit()
 }
 
 test "a window takes in its neighbors on the correct side" {
@@ -24,13 +24,13 @@ test "a window takes in its neighbors on the correct side" {
   window.widen(filled(100, 6))
   expect window.first_page() == 4 and window.neighbor() == 0
   window.widen(filled(64, 0))
-  expect window.first_page() == 0 and window.neighbor() is none and window.meets_limit()
+  expect window.first_page() == 0 and window.neighbor() is none and window.meets_upper_limit()
   expect window.cells
     == filled(64, 0) + filled(63, 4) + filled(63, 5) + filled(1, 9) + filled(100, 6)
 }
 
 test "the array doubles until a long comment fits" {
   var window = Window(0, 0, [], 0, filled(400, 1))
-  while not window.meets_limit() { window.double_array() }
+  while not window.meets_upper_limit() { window.double_array() }
   expect window.height == 4 and window.first_page() == 0
 }
