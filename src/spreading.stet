@@ -4,7 +4,7 @@ import ./windows { Height, Window, capacity, upper_limit, min_fill, page_capacit
 
 // Returns the new cells of each of the window's pages. `newest` is the comment being posted.
 pub fn spread(window: Window, newest: Id) -> List<List<Cell>> {
-  proved require window.meets_upper_limit()
+  proved require window.meets_upper_limit(), window.level == 0 or window.meets_lower_limit()
   claim result.flat_map(page => page) == window.cells
   claim result.size == page_count(window.level)
   claim every page in result { page.size <= page_capacity }
@@ -14,6 +14,16 @@ pub fn spread(window: Window, newest: Id) -> List<List<Cell>> {
 
   if window.level == 0 { return [window.cells] }
   deal(window.cells, running_heat(window.cells, newest), window.level, window.height)
+}
+
+// This is for a window with a page that fell short. Leaving the gaps near busy threads would put
+// those pages back on the brink, and each removal there would spread the same window again.
+pub fn spread_evenly(window: Window) -> List<List<Cell>> {
+  proved require window.meets_limits()
+
+  if window.level == 0 { return [window.cells] }
+  same_heat = List.filled_by(window.cells.size + 1, count => Int(count))
+  deal(window.cells, same_heat, window.level, window.height)
 }
 
 // Heat is a guess at how likely a reply is to land after a cell. Every cell has 1, and the end of a

@@ -36,3 +36,9 @@ test "the page with a busy thread gets more gaps than the pages far from it" {
   farthest = if busy_page < 32 { pages[48..] } else { pages[..16] }
   expect farthest.all(page => page.size > 2010 / 64)
 }
+
+test "an even spread takes no notice of what's busy" {
+  cells = List.filled_by(2010, at => one_cell(Id(if at < 10 { 100_001 + at } else { at })))
+  pages = spread_evenly(window_of(cells))
+  expect pages.flat_map(page => page) == cells and pages.all(page => page.size is 31 | 32)
+}

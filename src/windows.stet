@@ -30,13 +30,27 @@ pub fn upper_limit(level: Height, height: Height) -> Size {
   capacity(level) * (4 * height - level) / (4 * height)
 }
 
+// Each page's share of a third of the array. That's less than half of the upper limit, so an array
+// that has just doubled isn't too empty, and one that has just halved isn't too full.
+const min_average_fill = page_capacity / 3
+
+// The fewest cells that a window may hold and still be chosen. One page needs `min_fill`, the whole
+// array needs a third of its cells, and the limit rises evenly in between. So spreading out a
+// window leaves every smaller window inside it some cells to spare.
+pub fn lower_limit(level: Height, height: Height) -> Size {
+  require level <= height
+
+  if height == 0 { return 0 }
+  (page_count(level) * (min_fill * height + (min_average_fill - min_fill) * level)).ceil_div(height)
+}
+
 pub fn page_count(level: Height) -> Size { 1 << level }
 
 pub fn capacity(level: Height) -> Size { page_capacity * page_count(level) }
 
-// The cells of a window in reading order, with the ones that are being inserted. It starts as the
-// page that they land in, and can only be widened while it's over its limit. So the first window
-// that meets its limit is also the smallest.
+// The cells of a window in reading order, with any that are being inserted. It starts as one page,
+// and can only be widened while it's outside its limits. So the first window that meets its limits
+// is also the smallest.
 pub type Window {
   pub readonly height: Height,
   pub readonly level: Height,
@@ -44,7 +58,6 @@ pub type Window {
   pub readonly cells: List<Cell>,
 }
   claim @level <= @height and @spot_page < page_count(@height)
-  claim @level == 0 or @cells.size >= min_fill * page_count(@level)
 
 // Starts from the page numbered `spot_page`, and puts `added` after the first `at` of its cells.
 pub fn Window.new(
@@ -83,6 +96,10 @@ pub fn Window.meets_upper_limit(self) -> Bool {
   @cells.size <= upper_limit(@level, @height)
 }
 
+pub fn Window.meets_lower_limit(self) -> Bool { @cells.size >= lower_limit(@level, @height) }
+
+pub spec fn Window.meets_limits(self) -> Bool { @meets_lower_limit() and @meets_upper_limit() }
+
 fn Window.is_second_half(self) -> Bool { @spot_page / page_count(@level) % 2 == 1 }
 
 // The first page of the other half of the next wider window, or none if this is the whole array.
@@ -100,7 +117,7 @@ pub fn Window.neighbor(self) -> Int? {
 
 // Takes in the cells of the neighbor's pages.
 pub fn Window.widen(edit self, take neighbor_cells: List<Cell>) {
-  proved require not @meets_upper_limit()
+  proved require not @meets_limits()
   require @level < @height
   claim @level == old @level + 1 and @height == old @height and @spot_page == old @spot_page
   claim if (old self).neighbor() is some(neighbor) {
@@ -127,4 +144,14 @@ pub fn Window.double_array(edit self) {
   if @height == max_height { fail ArrayIsFull {} }
   @height += 1
   @level += 1
+}
+
+// Gives up the second half of the array's pages, and keeps all of the cells.
+pub fn Window.halve_array(edit self) {
+  proved require not @meets_lower_limit()
+  require @level == @height
+
+  @height -= 1
+  @level -= 1
+  @spot_page = 0
 }
