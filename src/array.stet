@@ -142,7 +142,7 @@ fn decode_page(body: [u8]) -> List<Cell>? {
   })
 }
 
-// The pages of the window that an insertion chose.
+// The pages of the window that was chosen.
 pub data Rewritten { first_page: Size, page_count: Size }
 
 pub fn Rewritten.end(self) -> Int { @first_page + @page_count }
@@ -189,10 +189,7 @@ pub fn Array.insert(
   }
 
   window = @smallest_window(edit pager, spot, added)
-  if window.cells.any(cell => cell.head() is some(head) and not (1 <= head.id <= newest)) {
-    fail Damaged { what: "the array has a comment that the index doesn't know" }
-  }
-
+  check_ids(window.cells, newest)
   spread = spreading.spread(window, newest)
   rewritten = Rewritten { first_page: window.first_page(), page_count: spread.size }
   spec dealt = spread
@@ -221,6 +218,12 @@ pub fn Array.insert(
   }
 
   rewritten
+}
+
+fn check_ids(found: [Cell], newest: Id) {
+  if found.any(cell => cell.head() is some(head) and not (1 <= head.id <= newest)) {
+    fail Damaged { what: "the array has a comment that the index doesn't know" }
+  }
 }
 
 // The window has just the cells of its pages, and the added ones at the spot.
@@ -303,6 +306,72 @@ fn Array.smallest_window(self, edit pager: Pager, spot: Cursor, added: [Cell]) -
   window
 }
 
+// Puts fresh cells in the places of the `count` after the cursor, and gives up the places that are
+// left over. Returns the place after the fresh cells. No other cell changes pages, so some pages
+// may be left short.
+pub fn Array.overwrite(
+  edit self,
+  edit pager: Pager,
+  take cursor: Cursor,
+  count: Size,
+  fresh: [Cell],
+) -> Cursor {
+  require fresh.size <= count
+
+  var done = 0
+  while done < count {
+    _ = cursor.peek(self, edit pager) else panic("the caller has read these cells")
+    here = min(count - done, cursor.cells.size - cursor.at)
+    @splice(edit cursor, here, fresh[min(done, fresh.size)..min(done + here, fresh.size)])
+    done += here
+  }
+
+  cursor
+}
+
+// Does the part of `overwrite` that's in the cursor's page.
+fn Array.splice(edit self, edit cursor: Cursor, count: Size, fresh: [Cell]) {
+  require fresh.size <= count <= cursor.cells.size - cursor.at
+
+  page = cursor.cells[..cursor.at] + fresh + cursor.cells[cursor.at + count..]
+  @changed[cursor.page] = page
+  cursor = Cursor { page: cursor.page, cells: page, at: cursor.at + fresh.size }
+}
+
+// Only a page that has changed can have fallen short.
+pub fn Array.is_short(self, number: Size) -> Bool {
+  @height > 0 and @changed.get(number) is some(page) and page.size < min_fill
+}
+
+pub fn Array.short_pages(self) -> List<Size> {
+  @changed.keys().filter(number => @is_short(number)).sorted()
+}
+
+// Spreads out the smallest window around a short page that has enough cells. If not even the whole
+// array has, it's halved until it does.
+pub fn Array.refill(edit self, edit pager: Pager, short: Size, newest: Id) -> Rewritten {
+  window = @smallest_full_window(edit pager, short)
+  check_ids(window.cells, newest)
+  spread = spreading.spread_evenly(window)
+  rewritten = Rewritten { first_page: window.first_page(), page_count: spread.size }
+  if window.height < @height { self = Array.of_height(window.height) }  // Every page is replaced.
+  @replace_pages(window.height, rewritten.first_page, spread)
+  rewritten
+}
+
+fn Array.smallest_full_window(self, edit pager: Pager, short: Size) -> Window {
+  var window = Window(@height, short, @page(edit pager, short), 0, [])
+  while not window.meets_lower_limit() {
+    if window.neighbor() is some(first) {
+      window.widen(@read_pages(edit pager, first, first + windows.page_count(window.level)))
+    } else {
+      window.halve_array()
+    }
+  }
+
+  window
+}
+
 fn Array.read_pages(self, edit pager: Pager, first: Size, end: Size) -> List<Cell> {
   require first <= end <= @page_count()
   claim every image: Image {
@@ -339,7 +408,7 @@ fn Array.replace_pages(
   }
 }
 
-// A place between two cells, with the page that it's in. An insertion makes it out of date.
+// A place between two cells, with the page that it's in. A change makes it out of date.
 pub type Cursor { pub readonly page: Size, cells: List<Cell>, pub readonly at: Size }
   where at <= cells.size
 

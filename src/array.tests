@@ -50,3 +50,48 @@ test "a comment that's newer than the newest is damage" {
   _ = insert_first(edit array, edit files, sample(20, 60))
   expect insert_first(edit array, edit files, sample(4, 10)) fails Damaged { .. }
 }
+
+// An array whose pages have these numbers of cells. Each cell is a comment, and ids count up.
+fn array_of(height: Height, fills: [Int]) -> Array {
+  var array = Array.of_height(height)
+  for number, fill in fills {
+    first = 1 + fills[..number].sum()
+    array.changed[number] = List.filled_by(fill, at => cells.cut(sample(Id(first + at), 1))[0])
+  }
+
+  array
+}
+
+fn Array.fills(self) -> List<Int> {
+  List.filled_by(@page_count(), number => Int(@changed[number].size))
+}
+
+test "overwriting keeps cells in their pages, and gives up the places that are left over" {
+  var files = pager.create("db"), array = array_of(2, [20, 20, 20, 20])
+  before = array.read_pages(edit files, 0, 4)
+  fresh = cells.cut(sample(11, 13))
+  after = array.overwrite(edit files, array.find(edit files, 0, 11), 52, fresh)
+  expect array.read_pages(edit files, 0, 4) == before[..10] + fresh + before[62..]
+  expect array.fills() == [20, 3, 0, 18] and array.short_pages() == [1, 2]
+  expect (after.page, after.at) == (3, 0)
+}
+
+// The pages after refilling the second of four. Two pages need 37 cells, and all four need 84.
+fn refilled(fills: [Int]) -> List<Int> {
+  var files = pager.create("db"), array = array_of(2, fills)
+  before = array.read_pages(edit files, 0, 4)
+  _ = array.refill(edit files, 1, 999)
+  expect array.read_pages(edit files, 0, array.page_count()) == before
+  expect array.changed_pages().size == array.page_count()
+  array.fills()
+}
+
+test refilled {
+  [22, 15, 16, 16] => [19, 18, 16, 16]
+  [63, 0, 63, 63]  => [32, 31, 63, 63]
+  [21, 15, 16, 32] => [21, 21, 21, 21]
+  [21, 15, 16, 31] => [42, 41]
+  [21, 0, 0, 21]   => [21, 21]
+  [21, 0, 0, 20]   => [41]
+  [1, 0, 0, 0]     => [1]
+}
