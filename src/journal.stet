@@ -6,10 +6,14 @@
 import bytes { Bytes }
 import crc
 import io
-import ./pages { Damaged, PageId, header_id, page_size }
+import ./pages { Damaged, PageId, Region, header_id, page_size }
 
 // The files' sizes before the commit. Every page beyond them is in the journal.
 pub data OldSizes { index: Size, array: Size }
+
+pub fn OldSizes.of(self, region: Region) -> Size {
+  if region == :index { @index } else { @array }
+}
 
 // `old_header` is the checksum of the header that the commit replaces, or 0 for a new store.
 // Earlier releases didn't save it.

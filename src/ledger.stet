@@ -158,6 +158,15 @@ pub fn Ledger.grow_to(edit self, grown: Extent) {
   @extent = grown
 }
 
+// The sheets move when the array shrinks too. A dropped page's checksum isn't kept, since it could
+// confirm a guess at what the page said.
+pub fn Ledger.shrink_array_to(edit self, page_count: PageCount) {
+  for number in page_count..@extent.array { @record(PageId { region: :array, number }, 0) }
+  @extent.array = page_count
+  sheet_count = @extent.sheet_count()
+  @sheets.retain((sheet, _) => sheet == 0 or sheet < sheet_count)
+}
+
 pub fn Ledger.record(edit self, id: PageId, checksum: u32) {
   // No two pages share a slot.
   claim @checksum(id) == checksum and @extent == old @extent

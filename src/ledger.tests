@@ -49,5 +49,14 @@ test "checksums read back from the header and from a sheet" (near: u32, far: u32
   expect loaded.checksum(array_page(512)) == far
 }
 
+test "a shorter array keeps the sheets that the index needs, and no dropped page's checksum" {
+  var ledger = ledger_of(Extent { index: 241, array: 2048 })
+  for number in [255, 256, 512] { ledger.record(array_page(number), 7) }
+  ledger.shrink_array_to(256)
+  expect ledger.pages_to_save() == [array_page(256), header_id]
+  expect ledger.checksum(array_page(255)) == 7
+  expect ledger.sheets.values().sum(sheet => sheet.count(checksum => checksum != 0)) == 1
+}
+
 expect Ledger.in_header(List.filled(body_size, u8(0))) is some(ledger) and ledger.is_blank()
 expect Ledger.in_header(List.filled(body_size, u8(0xff))) is none

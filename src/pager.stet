@@ -1,7 +1,7 @@
 // A store's folder: its files of pages, their journal, and the locks that let many runs share them.
 import io
 import ./journal { Journal, OldSizes }
-import ./ledger { Extent, Ledger }
+import ./ledger { Extent, Ledger, PageCount }
 import ./pages { Damaged, Image, PageId, Region, header_id }
 
 pub type FolderError = not_a_store | already_a_store
@@ -106,9 +106,12 @@ fn Pager.load_ledger(edit self) {
   @ledger = Ledger.in_header(pages.body_of(@read_sealed(header_id)))
     else fail header_id.damaged("isn't a header")
 
-  // Nothing has the header's checksum, but files never shrink.
+  // Nothing has the header's checksum, but a file is only longer than it says until the journal
+  // that shortens it has been applied.
+  if @ledger.is_blank() { return }
   for region in Region.all {
-    if not @ledger.is_blank() and @file(region).size() > @ledger.extent.file_size(region) {
+    before_commit = @unapplied?.old_sizes.of(region) else 0
+    if @file(region).size() > max(@ledger.extent.file_size(region), before_commit) {
       fail header_id.damaged("is older than the rest of the store")
     }
   }
@@ -202,14 +205,22 @@ fn Pager.load_sheet(edit self, id: PageId) {
   @ledger.add_sheet(id, body)
 }
 
+fn Pager.load_all_sheets(edit self) {
+  for id in @ledger.unread_sheets() { @load_sheet(id) }
+}
+
+// Has the next commit drop any of the array's pages beyond these.
+pub fn Pager.end_array_at(edit self, page_count: PageCount) {
+  if page_count >= @ledger.extent.array { return }
+  @load_all_sheets()
+  @ledger.shrink_array_to(page_count)
+}
+
 // Has the ledger read or add the sheets that these pages' checksums go in.
 fn Pager.make_room_for(edit self, ids: [PageId]) {
   extent = @ledger.extent
   grown = extent.covering([header_id] + ids)
-  if grown.array > extent.array {
-    for id in @ledger.unread_sheets() { @load_sheet(id) }
-  }
-
+  if grown.array > extent.array { @load_all_sheets() }
   @ledger.grow_to(grown)
   for id in ids { @load_sheet_for(id) }
 }
@@ -285,9 +296,14 @@ pub fn Pager.apply_journal(edit self) {
   if @unapplied is not some(unapplied) { return }
 
   // If an earlier try's sync failed, the blocks that it added may never reach the disk, even when
-  // they're written again. So give them up first.
+  // they're written again. So give them up first, along with any pages that the commit dropped.
+  var array_size = unapplied.old_sizes.array
+  if not @ledger.is_blank() {
+    array_size = min(array_size, @ledger.extent.file_size(:array))
+  }
+
   @index.resize(unapplied.old_sizes.index)
-  @array.resize(unapplied.old_sizes.array)
+  @array.resize(array_size)
 
   unapplied.each_page((id, page) => @write_page(id, page))
   @index.sync()

@@ -172,6 +172,39 @@ test "a power cut leaves all of a commit or none of it, when the ledger's sheets
   }
 }
 
+test "a power cut leaves all of a commit or none of it, when the array gets shorter" {
+  make_store()
+  {
+    var pager = open("db", :writing)
+    pager.commit([1], [far_page, PageId { ..far_page, number: 514 }], _ => [1])
+    pager.apply_journal()
+  }
+
+  // The sheet that has the far page's checksum either moves up, or is dropped.
+  (page_count, file_pages) = each((513, 514), (2, 2))
+  Disk.power_loss_after = each(0..16)
+  var is_committed = false
+  {
+    var pager = open("db", :writing)
+    pager.end_array_at(page_count)
+    pager.commit([2], [ids[1]], _ => [2])
+    is_committed = true
+    pager.apply_journal()
+  } catch _ {}
+
+  Disk.restart(each(0..4))
+
+  version = read_page(header_id)[0]
+  expect version == 2 or (version == 1 and not is_committed)
+  for access in Access.all {
+    var pager = open("db", access)
+    expect ids.map(id => pager.read(id)[0]) == [version, version, 1]
+    if version == 1 or page_count == 513 { expect pager.read(far_page)[0] == 1 }
+  }
+
+  expect Fs.files["db/array"].size == page_size * if version == 2 { file_pages } else { 516 }
+}
+
 test "an old journal isn't applied to files that have grown since" {
   make_store()
   leave_journal(2)
@@ -209,7 +242,7 @@ test "an old journal doesn't undo a later commit" {
   expect versions() == [3, 3, 3]
 }
 
-// For each commit, how many of the array's pages it writes.
+// For each commit, how many pages the array has, all of which it writes.
 type Commits = List<FewPages> where it.size <= 5
 type FewPages = Int where 1 <= it <= 3
 
@@ -220,6 +253,7 @@ fn make_history(commits: Commits) -> List<Snapshot> {
   var pager = create("db"), history = List<Snapshot>()
   for version, count in commits {
     written = List.filled_by(count, number => PageId { region: :array, number })
+    pager.end_array_at(count)
     pager.commit([u8(version)], written, _ => [u8(version)])
     saved = io.read("db/journal")
     pager.apply_journal()

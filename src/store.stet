@@ -154,6 +154,7 @@ fn commit(take store: Store) -> Saved {
     }
   }
 
+  store.pager.end_array_at(store.array.page_count())
   store.pager.commit(
     store.index.encode_header(),
     store.index.changed_pages() + store.array.changed_pages(),
