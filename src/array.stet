@@ -518,6 +518,22 @@ pub fn Cursor.read_comment(edit self, array: Array, edit pager: Pager) -> Commen
     }
   }
 
+  @read_stored(array, edit pager).comment
+}
+
+// A comment, and how many cells it takes.
+pub data Stored { comment: Comment, cell_count: Size }
+
+pub fn Cursor.read_stored(edit self, array: Array, edit pager: Pager) -> Stored {
+  claim every image: Image {
+    layout = array.layout(image)
+    if succeeds and holds(image) and (old self).is_in(layout) {
+      start = (old self).position(layout)
+      @is_at(layout, start + result.cell_count)
+        and is_comment_at(in_order(layout), start, start + result.cell_count, result.comment)
+    }
+  }
+
   var parts = List<Cell>()
   while @peek(array, edit pager) is some(cell) {
     invariant every image: Image {
@@ -533,5 +549,6 @@ pub fn Cursor.read_comment(edit self, array: Array, edit pager: Pager) -> Commen
     if cell.is_last() { break }
   }
 
-  cells.join(parts) else fail page_id(@page).damaged("has a comment that can't be read")
+  comment = cells.join(parts) else fail page_id(@page).damaged("has a comment that can't be read")
+  Stored { comment, cell_count: parts.size }
 }

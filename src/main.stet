@@ -13,11 +13,13 @@ import ./pages { Damaged }
 import ./store { Saved }
 import ./windows { ArrayIsFull }
 
-// No id is printed until its comment has been saved.
+// No id or other receipt is printed until its change has been saved.
 claim before print_receipt(_) { journal.save returned _ }
 
-// A post that failed may be half made, so it's never saved.
-claim before store.commit(_) { store.Store.post never failed }
+// A change that failed may be half made, so it's never saved.
+claim before store.commit(_) {
+  store.Store.post never failed and store.Store.edit_text never failed
+}
 
 // Nothing but the pager and its journal changes a file.
 claim never uses files except [
@@ -38,9 +40,12 @@ type Command =
   | post(author: cli.AnyText, text: cli.AnyText)  // open a discussion, and print its id
   | reply(id: Id, author: cli.AnyText, text: cli.AnyText)  // answer a comment, and print the new id
   | load(file: cli.FileOrDash)  // post a file of JSON lines, all of it or none
+  | edit_text(id: Id, text: cli.AnyText)  // replace a comment's text
   | show(id: Id?)  // print a comment's thread, or every discussion
   | check  // read every page, and check the order and the links
   | map  // draw how full each page of the array is
+
+Command is cli.Cli { edit_text as "edit" }
 
 table Exit    | code: u8 {
   refused     | 1
@@ -81,6 +86,13 @@ fn load(folder: Path, file: Path?) {
   print_receipt(display.batch_receipt(ids))
 }
 
+fn edit_text(folder: Path, id: Id, text: cli.AnyText) {
+  claim never uses Stdout except [print_receipt]
+
+  warn_if_unapplied(store.change(folder, (edit comments) => comments.edit_text(id, text.text())))
+  print_receipt("edited #{id}")
+}
+
 // This returns the text instead of printing it, so that a slow reader doesn't hold the lock.
 fn thread_text(folder: Path, root: Id?) -> Text {
   var comments = store.open_to_read(folder), out = "", count = 0, root_depth = 0
@@ -99,6 +111,7 @@ fn run(folder: Path, command: Command) {
     :post(author, text) => post(folder, none, author, text)
     :reply(parent, author, text) => post(folder, parent, author, text)
     :load(file) => load(folder, file.path())
+    :edit_text(id, text) => edit_text(folder, id, text)
     :show(root) => print(thread_text(folder, root))
     :check => print(display.clean_bill(inspection.check(folder)))
     :map => print(display.page_map(inspection.page_fills(folder)))
@@ -115,7 +128,8 @@ fn report(exit: Exit, message: Str) -> u8 {
 fn read_options() -> Options {
   cli.read<Options>("comments", prints_help: false) catch e {
     count = Env.args().size
-    has_comment = (e.command == "post" and count >= 4) or (e.command == "reply" and count >= 5)
+    has_comment =
+      (e.command is "post" | "edit" and count >= 4) or (e.command == "reply" and count >= 5)
     if e.reason == :help and has_comment {
       fail cli.invalid("comments", "put -- before an author or a text that is -h or --help")
     }

@@ -97,9 +97,55 @@ test "whatever a comment says, it's posted or the command fails, and -- always w
   })
 }
 
+test "an edit keeps the comment's place, and is marked even if the text is the same"
+    with scenarios {
+  with_store(() => {
+    for command in ["post desk Budget", "reply 1 ann High", "reply 2 cy Why", "reply 1 bo Low"] {
+      _ = output_of("db {command}")
+    }
+
+    expect output_of("db edit 2 'Too high'") == "edited #2\n"
+    expect output_of("db edit 4 Low") == "edited #4\n"
+    expect run_command("db edit 5 Low") == failure(1, "there's no comment #5")
+    expect run_command("db edit 4").exit_code == 2
+    expect output_of("db show") == """
+      #1 desk
+      | Budget
+        #2 (reply to #1) ann
+        | Too high
+        (edited)
+          #3 (reply to #2) cy
+          | Why
+        #4 (reply to #1) bo
+        | Low
+        (edited)
+      4 comments, 2 pages read (1 of the array, 1 of the index)
+
+      """
+  })
+}
+
+test "edit reads its text as post does" with scenarios {
+  (dashes, text) = (each("", "--"), each(odd_words + ["--", "--thread", "''"]))
+  with_store(() => {
+    _ = output_of("db post ann Budget")
+    posted = run_command("db post {dashes} ann {text}")
+    edited = run_command("db edit {dashes} 1 {text}")
+    expect edited.exit_code == posted.exit_code
+    if posted.exit_code == 0 {
+      (as_posted, _) = output_of("db show 2").trim_prefix("#2").cut_text("1 comment")
+      expect output_of("db show 1").starts_with("#1{as_posted}(edited)\n")
+    } else {
+      expect edited.stdout == "" and output_of("db show 1").contains("Budget")
+    }
+  })
+}
+
 test "help can be asked for, with or without a command" with scenarios {
   with_store(() => {
-    for command in ["", "db", "db post", "db reply", "db reply 1", "db show", "db load"] {
+    for command in [
+      "", "db", "db post", "db reply", "db reply 1", "db show", "db load", "db edit",
+    ] {
       expect output_of("{command} --help").starts_with("usage")
     }
   })

@@ -1,6 +1,6 @@
-// The engine's face: posting comments, and reading threads.
+// The engine's face: posting, editing and removing comments, and reading threads.
 import io
-import ./array { Array, Cursor, Rewritten }
+import ./array { Array, Cursor, Rewritten, Stored }
 import ./cells { Body, Cell, Comment, Head, Id }
 import ./index { Index, have_same_replies, is_added, replies_are_newer }
 import ./inspection
@@ -81,7 +81,7 @@ fn Store.empty(take files: Pager) -> Store {
   Store { pager: files, index: Index.empty(), array: Array.empty() }
 }
 
-// Saves all that `work` posts, or if it fails, nothing.
+// Saves all that `work` changes, or if it fails, nothing.
 pub fn change<E>(folder: Path, work: fn(edit Store) fails E) -> Saved {
   var store = open(folder, :writing)
   store.index.check_count(edit store.pager)  // Otherwise an id could be given out twice.
@@ -408,6 +408,44 @@ fn Store.relink_page(edit self, page: Size) {
 
     proof permalinks.one_more_cell(page_cells, at)
     if cell.head() is some(head) { @index.relink(edit @pager, head.id, u32(page)) }
+  }
+}
+
+// Replaces a comment's text.
+pub fn Store.edit_text(edit self, id: Id, text: Str) {
+  (start, stored) = @fetch(id)
+  @rewrite(start, stored.cell_count, stored.comment.edited(text))
+  @refill_short_pages()
+}
+
+// Returns the place before a comment, and the whole comment.
+fn Store.fetch(edit self, id: Id) -> (Cursor, Stored) {
+  start = @find(id).0
+  var cursor = copy start
+  (start, cursor.read_stored(@array, edit @pager))
+}
+
+// Puts a comment's new version in the place of its old cells. That may leave pages short.
+fn Store.rewrite(edit self, take start: Cursor, cell_count: Size, comment: Comment) {
+  fresh = cells.cut(comment)
+  end = @array.overwrite(edit @pager, start, cell_count, fresh.first_items(cell_count))
+  if fresh.size > cell_count {
+    rewritten = @array.insert(edit @pager, end, fresh[cell_count..], @newest())
+    @index.set_array_height(@array.height)
+    if rewritten.page_count > 1 { @relink_all(rewritten) }
+  }
+}
+
+fn Store.newest(self) -> Id {
+  Id.of(@index.comment_count()) else panic("a comment has been found")
+}
+
+fn Store.refill_short_pages(edit self) {
+  for page in @array.short_pages() {
+    if not @array.is_short(page) { continue }  // It was in an earlier page's window.
+    rewritten = @array.refill(edit @pager, page, @newest())
+    @index.set_array_height(@array.height)
+    @relink_all(rewritten)
   }
 }
 

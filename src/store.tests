@@ -6,15 +6,24 @@ import ./tampering
 
 with Fs, Disk, FileInfo, FileControl = FakeDisk.new()
 
-// The model is the list of posts, whose ids count from 1. A thread is a comment, and then the
-// thread of each reply to it, oldest first.
-fn model_thread(posts: [Body], root: Id?, depth: u32 = 0) -> List<Comment> {
+// The model is the list of comments, whose ids count from 1.
+fn model_of(posts: [Body]) -> List<Comment> {
+  var model = List<Comment>()
+  for body in posts { add_to(edit model, body) }
+  model
+}
+
+fn add_to(edit model: List<Comment>, body: Body) {
+  depth = if body.parent is some(parent) { model[parent - 1].depth + 1 } else { 0 }
+  model.push(Comment { id: Id(model.size + 1), depth, body })
+}
+
+// A thread is a comment, and then the thread of each reply to it, oldest first.
+fn model_thread(model: [Comment], root: Id?) -> List<Comment> {
   var thread = List<Comment>()
-  if root is some(id) { thread.push(Comment { id, depth, body: posts[id - 1] }) }
-  for at, post in posts {
-    if post.parent == root {
-      thread.append(model_thread(posts, Id(at + 1), if root is none { 0 } else { depth + 1 }))
-    }
+  if root is some(id) { thread.push(model[id - 1]) }
+  for comment in model {
+    if comment.body.parent == root { thread.append(model_thread(model, comment.id)) }
   }
 
   thread
@@ -26,15 +35,17 @@ fn thread_of(edit store: Store, root: Id?) -> List<Comment> {
   thread
 }
 
-fn expect_same_as_model(posts: [Body]) {
-  expect inspection.check("db") == posts.size
+fn expect_same_as_model(posts: [Body]) { expect_store_is(model_of(posts)) }
+
+fn expect_store_is(model: [Comment]) {
+  expect inspection.check("db") == model.size
   var store = open_to_read("db")
-  everything = model_thread(posts, none)
+  everything = model_thread(model, none)
   expect thread_of(edit store, none) == everything
   for comment in everything {
     reads_before = store.pager.array_reads
     thread = thread_of(edit store, comment.id)
-    expect thread == model_thread(posts, comment.id, comment.depth)
+    expect thread == model_thread(model, comment.id)
 
     // Only the page at each end, and one to see that the thread is over, can be poor value.
     expect store.pager.array_reads - reads_before
@@ -100,6 +111,66 @@ test "the model agrees after many redistributions" {
   }))
 }
 
+// A number picks one of the comments so far.
+type Step = post(Post) | edit_text(u8, Length)
+
+// Makes the same change to the store and to the model. No two steps write the same words.
+fn Step.apply(self, edit model: List<Comment>, number: Int) {
+  match self {
+    :post(post) => {
+      body = Body { ..post.body(model.size), text: words(number, post.length) }
+      post_all([body])
+      add_to(edit model, body)
+    }
+    :edit_text(pick, length) => {
+      (id, text) = (Id(1 + Int(pick) % model.size), words(number, length))
+      expect change("db", (edit store) => store.edit_text(id, text)) == :in_place
+      model[id - 1].body.text = text
+      model[id - 1].status = :edited
+    }
+  }
+}
+
+fn words(number: Int, length: Length) -> Text { "<{number.zero_pad(4)}>".repeat(length.bytes / 6) }
+
+// Makes a store of one comment, and returns its model.
+fn start_model() -> List<Comment> {
+  _ = create("db")
+  post_all([reply_to(none)])
+  model_of([reply_to(none)])
+}
+
+fn run_steps(steps: [Step]) {
+  var model = start_model()
+  for number, step in steps {
+    step.apply(edit model, number)
+
+    // The cells are all that the comments need, and the file is all that the pages need.
+    fills = inspection.page_fills("db")
+    expect fills.sum() == model.sum(comment => cells.cut(comment).size)
+    expect fills.size == 1 or fills.all(fill => 4 * fill >= 63)
+    expect Fs.files["db/array"].size == 4096 * fills.size
+  }
+
+  expect_store_is(model)
+}
+
+test "posts and corrections leave what a plain model gives" (steps: List<Step>) { run_steps(steps) }
+
+test "the model agrees as the array grows and shrinks, again and again" {
+  var rng = random.new(each(1, 2, 3))
+  run_steps(List.filled_by(240, number => {
+    is_growing = number % 80 < 30
+    length = Length.all[rng.below(2) + if is_growing { 2 } else { 0 }]
+    pick = u8(rng.below(256))
+    if is_growing and rng.below(3) == 0 {
+      Step.post(Post { target: :any_of(pick), length, ends_run: true })
+    } else {
+      :edit_text(pick, length)
+    }
+  }))
+}
+
 fn reply_to(parent: Id?) -> Body { Body { parent, author: "ann", text: "hello" } }
 
 test "a change that fails saves none of its posts, and uses up no ids" {
@@ -158,16 +229,16 @@ fn next_id() -> Id? {
   given
 }
 
-// What has to hold of a damaged store that was given these posts.
-fn expect_right_or_refused(posts: [Body]) {
+// What has to hold of a damaged store that should have these comments.
+fn expect_right_or_refused(model: [Comment]) {
   expect inspection.check("db") fails Damaged { .. }
-  for comment in model_thread(posts, none) {
+  for comment in model {
     thread = thread_unless_damaged(comment.id)
-    expect thread is none or thread == model_thread(posts, comment.id, comment.depth)
+    expect thread is none or thread == model_thread(model, comment.id)
   }
 
   given = next_id() catch Damaged(_) { none }
-  expect given is none or given == Id(posts.size + 1)
+  expect given is none or given == Id(model.size + 1)
 }
 
 type ShortScript = List<Post> where it.size <= 6
@@ -187,7 +258,7 @@ test "with an old copy of any page, a thread is right or is refused, and no id i
   for id, stale in stale_pages {
     if stale == latest_pages[id] { continue }
     tampering.put_page(id, stale)
-    expect_right_or_refused(posts)
+    expect_right_or_refused(model_of(posts))
     tampering.put_page(id, latest_pages[id])
   }
 }
@@ -218,7 +289,7 @@ test "with an old copy of either file, a thread is right or is refused, and no i
     latest = copy Fs.files[name]
     for stale in history {
       Fs.files[name] = stale[name]
-      expect_right_or_refused(posts)
+      expect_right_or_refused(model_of(posts))
     }
 
     Fs.files[name] = latest
