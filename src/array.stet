@@ -508,6 +508,9 @@ pub fn Cursor.peek_head(edit self, array: Array, edit pager: Pager) -> Head? {
   cell.head() else fail page_id(@page).damaged("has a cell that's in no comment")
 }
 
+// Whether the comment that `peek_head` found has been removed.
+pub fn Cursor.is_at_removed(self) -> Bool { @cells[@at].is_removed_comment() }
+
 // Reads the next comment, and stops just after it, in the page that has its last cell.
 pub fn Cursor.read_comment(edit self, array: Array, edit pager: Pager) -> Comment {
   claim every image: Image {

@@ -2,7 +2,7 @@
 import json { Json }
 import ./cells { Body, Id }
 import ./index { NoSuchComment }
-import ./store { Store }
+import ./store { Store, WasRemoved }
 
 // A reply names either a comment that's in the store, or an earlier line of the batch.
 data Line { author: Text, text: Text, reply_to: Id?, reply_to_line: Int? }
@@ -39,8 +39,13 @@ pub fn post_all(edit comments: Store, batch: [u8]) -> List<Id> {
       continue
     }
 
-    id = comments.post(parse(encoded, ids)) catch NoSuchComment(e) {
-      fail BadLine { number: ids.size + 1, problem: "there's no comment #{e.id}" }
+    number = ids.size + 1
+    id = comments.post(parse(encoded, ids)) catch failure {
+      match failure {
+        NoSuchComment(e) => fail BadLine { number, problem: "there's no comment #{e.id}" }
+        WasRemoved(e) => fail BadLine { number, problem: "comment #{e.id} was removed" }
+        else => fail failure
+      }
     }
 
     ids.push(id)

@@ -63,6 +63,9 @@ pub fn Cell.head(self) -> Head? {
 
 pub fn Cell.is_last(self) -> Bool { (@bytes[0] & last_flag) != 0 }
 
+// A removed comment always fits in one cell, so the rest of a long comment needn't be read.
+pub fn Cell.is_removed_comment(self) -> Bool { join([self])?.status == Status.removed }
+
 fn Cell.payload(self) -> [u8] { @bytes[1..1 + Int(@bytes[0] & size_mask)] }
 
 // The first cell is marked as the first, the last as the last, and no others are.

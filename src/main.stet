@@ -10,7 +10,7 @@ import ./inspection
 import ./journal
 import ./pager { FolderError, MaybeSaved }
 import ./pages { Damaged }
-import ./store { Saved }
+import ./store { Saved, WasRemoved }
 import ./windows { ArrayIsFull }
 
 // No id or other receipt is printed until its change has been saved.
@@ -18,7 +18,9 @@ claim before print_receipt(_) { journal.save returned _ }
 
 // A change that failed may be half made, so it's never saved.
 claim before store.commit(_) {
-  store.Store.post never failed and store.Store.edit_text never failed
+  store.Store.post never failed
+    and store.Store.edit_text never failed
+    and store.Store.remove never failed
 }
 
 // Nothing but the pager and its journal changes a file.
@@ -41,11 +43,18 @@ type Command =
   | reply(id: Id, author: cli.AnyText, text: cli.AnyText)  // answer a comment, and print the new id
   | load(file: cli.FileOrDash)  // post a file of JSON lines, all of it or none
   | edit_text(id: Id, text: cli.AnyText)  // replace a comment's text
+  | remove(ids: Ids, Removal)  // erase the author and text of each of these comments
   | show(id: Id?)  // print a comment's thread, or every discussion
   | check  // read every page, and check the order and the links
   | map  // draw how full each page of the array is
 
 Command is cli.Cli { edit_text as "edit" }
+
+type Ids = List<Id> where it.size > 0
+
+data Removal {
+  thread: Bool,  // remove everything beneath them too
+}
 
 table Exit    | code: u8 {
   refused     | 1
@@ -93,6 +102,17 @@ fn edit_text(folder: Path, id: Id, text: cli.AnyText) {
   print_receipt("edited #{id}")
 }
 
+fn remove(folder: Path, ids: [Id], removal: Removal) {
+  claim never uses Stdout except [print_receipt]
+
+  var count = 0
+  warn_if_unapplied(store.change(folder, (edit comments) => {
+    count = comments.remove(if removal.thread { comments.with_replies(ids) } else { copy ids })
+  }))
+
+  print_receipt("removed {count.with_noun("comment", "comments")}")
+}
+
 // This returns the text instead of printing it, so that a slow reader doesn't hold the lock.
 fn thread_text(folder: Path, root: Id?) -> Text {
   var comments = store.open_to_read(folder), out = "", count = 0, root_depth = 0
@@ -112,6 +132,7 @@ fn run(folder: Path, command: Command) {
     :reply(parent, author, text) => post(folder, parent, author, text)
     :load(file) => load(folder, file.path())
     :edit_text(id, text) => edit_text(folder, id, text)
+    :remove(ids, removal) => remove(folder, ids, removal)
     :show(root) => print(thread_text(folder, root))
     :check => print(display.clean_bill(inspection.check(folder)))
     :map => print(display.page_map(inspection.page_fills(folder)))
@@ -146,6 +167,7 @@ fn main() -> u8 {
       FolderError(:not_a_store) => report(:refused, "{name} isn't a store; `init` makes one")
       FolderError(:already_a_store) => report(:refused, "{name} already has a store's files")
       NoSuchComment(e) => report(:refused, "there's no comment #{e.id}")
+      WasRemoved(e) => report(:refused, "comment #{e.id} was removed")
       BadLine(e) => report(:refused, "line {e.number}: {e.problem}")
       OutOfIds(_) | ArrayIsFull(_) => report(:refused, "the store is full")
       Damaged(e) => report(:file_error, "{e}")

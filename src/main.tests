@@ -125,6 +125,61 @@ test "an edit keeps the comment's place, and is marked even if the text is the s
   })
 }
 
+// The ticket's discussion.
+fn with_libel_and_spam(scene: fn()) {
+  batch = [
+    `{"author": "desk", "text": "The budget is out"}`,
+    `{"author": "ann", "text": "The minister is a thief", "reply_to": 1}`,
+    `{"author": "bo", "text": "Too low", "reply_to": 1}`,
+    `{"author": "cy", "text": "Prove it", "reply_to": 2}`,
+    `{"author": "pills4u", "text": "Buy pills", "reply_to": 1}`,
+    `{"author": "di", "text": "Go away", "reply_to": 5}`,
+    `{"author": "ed", "text": "Ring me at home", "reply_to": 3}`,
+    `{"author": "pills4u", "text": "Buy more pills", "reply_to": 6}`,
+  ]
+
+  with_store(() => {
+    expect run_command("db load -", input: batch.join("\n") + "\n").stdout == "posted #1 to #8\n"
+    scene()
+  })
+}
+
+test "remove counts each comment once, and only if it wasn't removed already" with scenarios {
+  with_libel_and_spam(() => {
+    expect output_of("db remove 6") == "removed 1 comment\n"
+    expect output_of("db remove 6 6") == "removed 0 comments\n"
+    expect output_of("db remove --thread 6") == "removed 1 comment\n"
+    expect output_of("db remove 4 1 2 --thread") == "removed 6 comments\n"
+    expect output_of("db check") == "ok: 8 comments in reading order, and every link is good\n"
+    expect output_of("db post desk Football") == "9\n"
+
+    _ = run_command("db load -", input: batch_of(1199, 9))
+    expect output_of("db remove --thread 9") == "removed 1,200 comments\n"
+  })
+}
+
+fn store_files() -> List<List<u8>?> {
+  ["db/index", "db/array", "db/journal"].map(path => read_file_bytes(path))
+}
+
+test "a refused edit, removal or reply changes nothing" with scenarios {
+  with_libel_and_spam(() => {
+    _ = output_of("db remove 2")
+    before = store_files()
+    expect run_command("db remove 3 9") == failure(1, "there's no comment #9")
+    expect run_command("db remove --thread 1 9") == failure(1, "there's no comment #9")
+    expect run_command("db remove").exit_code == 2
+    expect run_command("db remove --thread").exit_code == 2
+    expect run_command("db edit 2 Sorry") == failure(1, "comment #2 was removed")
+    expect run_command("db reply 2 fay 'I agree'") == failure(1, "comment #2 was removed")
+    expect run_command("db load -", input: batch_of(1, 1) + batch_of(1, 2))
+      == failure(1, "line 2: comment #2 was removed")
+    expect store_files() == before
+
+    expect output_of("db reply 4 fay 'I agree'") == "9\n"
+  })
+}
+
 test "edit reads its text as post does" with scenarios {
   (dashes, text) = (each("", "--"), each(odd_words + ["--", "--thread", "''"]))
   with_store(() => {
@@ -144,7 +199,7 @@ test "edit reads its text as post does" with scenarios {
 test "help can be asked for, with or without a command" with scenarios {
   with_store(() => {
     for command in [
-      "", "db", "db post", "db reply", "db reply 1", "db show", "db load", "db edit",
+      "", "db", "db post", "db reply", "db reply 1", "db show", "db load", "db edit", "db remove",
     ] {
       expect output_of("{command} --help").starts_with("usage")
     }

@@ -12,6 +12,8 @@ import ./pages { Damaged, Image, PageId, header_id }
 import ./permalinks { all_lead_home, is_relinked, lead_home_outside, page_has, some_page_has }
 import ./threads { has_each_once, is_depth_for, is_place_for, replies_are_in_threads, starts_at }
 
+pub data WasRemoved { id: Id }
+
 // It holds the store's lock until it's dropped.
 pub type Store { pub readonly pager: Pager, index: Index, array: Array }
 
@@ -271,12 +273,13 @@ pub fn Store.post(edit self, take body: Body) -> Id {
 
   var depth: u32 = 0
   if body.parent is some(parent) {
-    parent_depth = @find(parent).1.depth
-    if parent_depth >= parent {
+    (start, head) = @find(parent)
+    if start.is_at_removed() { fail WasRemoved { id: parent } }
+    if head.depth >= parent {
       fail Damaged { what: "comment #{parent} is too deep for its id" }
     }
 
-    depth = parent_depth + 1
+    depth = head.depth + 1
   }
 
   spot = @end_of_thread(body.parent, depth)
@@ -414,8 +417,35 @@ fn Store.relink_page(edit self, page: Size) {
 // Replaces a comment's text.
 pub fn Store.edit_text(edit self, id: Id, text: Str) {
   (start, stored) = @fetch(id)
+  if stored.comment.status == :removed { fail WasRemoved { id } }
   @rewrite(start, stored.cell_count, stored.comment.edited(text))
   @refill_short_pages()
+}
+
+// Erases these comments' authors and texts, and returns how many hadn't been removed already.
+pub fn Store.remove(edit self, ids: [Id]) -> Int {
+  var count = 0
+  for id in ids {
+    (start, stored) = @fetch(id)
+    if stored.comment.status == :removed { continue }
+    @rewrite(start, stored.cell_count, stored.comment.removed())
+    count += 1
+  }
+
+  @refill_short_pages()  // Doing this once, at the end, spreads a long thread's pages only once.
+  count
+}
+
+// These comments and everything beneath them, once each.
+pub fn Store.with_replies(edit self, roots: [Id]) -> List<Id> {
+  var found = Set<Id>()
+
+  // A reply is newer than its parent, so in this order no comment is read twice.
+  for root in roots.sorted() {
+    if not found.has(root) { @read_thread(root, comment => found.add(comment.id)) }
+  }
+
+  found.keys()
 }
 
 // Returns the place before a comment, and the whole comment.

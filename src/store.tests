@@ -112,23 +112,57 @@ test "the model agrees after many redistributions" {
 }
 
 // A number picks one of the comments so far.
-type Step = post(Post) | edit_text(u8, Length)
+type Step = post(Post) | edit_text(u8, Length) | remove(List<u8>) | remove_threads(List<u8>)
 
 // Makes the same change to the store and to the model. No two steps write the same words.
 fn Step.apply(self, edit model: List<Comment>, number: Int) {
   match self {
     :post(post) => {
       body = Body { ..post.body(model.size), text: words(number, post.length) }
+      if body.parent is some(parent) and model[parent - 1].status == :removed {
+        expect change("db", (edit store) => _ = store.post(body)) fails WasRemoved { .. }
+        return
+      }
+
       post_all([body])
       add_to(edit model, body)
     }
     :edit_text(pick, length) => {
-      (id, text) = (Id(1 + Int(pick) % model.size), words(number, length))
+      (id, text) = (picked(model, pick), words(number, length))
+      if model[id - 1].status == :removed {
+        expect change("db", (edit store) => store.edit_text(id, text)) fails WasRemoved { .. }
+        return
+      }
+
       expect change("db", (edit store) => store.edit_text(id, text)) == :in_place
       model[id - 1].body.text = text
       model[id - 1].status = :edited
     }
+    :remove(picks) => {
+      ids = picks.map(pick => picked(model, pick))
+      count = remove_from(edit model, ids)
+      expect change("db", (edit store) => expect store.remove(ids) == count) == :in_place
+    }
+    :remove_threads(picks) => {
+      roots = picks.map(pick => picked(model, pick))
+      ids = roots.flat_map(root => model_thread(model, root).map(comment => comment.id))
+      count = remove_from(edit model, ids)
+      saved = change("db", (edit store) => expect store.remove(store.with_replies(roots)) == count)
+      expect saved == :in_place
+    }
   }
+}
+
+fn picked(model: [Comment], pick: u8) -> Id { Id(1 + Int(pick) % model.size) }
+
+fn remove_from(edit model: List<Comment>, ids: [Id]) -> Int {
+  count = model.count(comment => ids.has(comment.id) and comment.status != :removed)
+  for id in ids {
+    edit comment = model[id - 1]
+    (comment.body.author, comment.body.text, comment.status) = ("", "", :removed)
+  }
+
+  count
 }
 
 fn words(number: Int, length: Length) -> Text { "<{number.zero_pad(4)}>".repeat(length.bytes / 6) }
@@ -155,7 +189,9 @@ fn run_steps(steps: [Step]) {
   expect_store_is(model)
 }
 
-test "posts and corrections leave what a plain model gives" (steps: List<Step>) { run_steps(steps) }
+test "posts, edits and removals leave what a plain model gives" (steps: List<Step>) {
+  run_steps(steps)
+}
 
 test "the model agrees as the array grows and shrinks, again and again" {
   var rng = random.new(each(1, 2, 3))
@@ -165,6 +201,8 @@ test "the model agrees as the array grows and shrinks, again and again" {
     pick = u8(rng.below(256))
     if is_growing and rng.below(3) == 0 {
       Step.post(Post { target: :any_of(pick), length, ends_run: true })
+    } else if not is_growing and rng.below(8) == 0 {
+      if rng.below(2) == 0 { :remove([pick, pick / 2]) } else { :remove_threads([pick]) }
     } else {
       :edit_text(pick, length)
     }
