@@ -7,8 +7,40 @@ import ./windows { page_capacity }
 // still say whom they answer.
 const max_indent_levels = 20
 
+// Takes a thread's comments in reading order. A removed one is only printed if it's the one that
+// was asked for, or something beneath it is printed.
+pub type Listing {
+  root: Id?,
+  root_depth: u32 = 0,
+  held_back: List<Comment> = [],  // These are removed, and each is the parent of the next.
+  text: Text = "",
+  pub readonly headings: Int = 0,
+}
+
+pub fn Listing.new(root: Id?) -> Listing { Listing { root } }
+
+pub fn Listing.add(edit self, comment: Comment) {
+  while @held_back.last() is some(ended) and ended.depth >= comment.depth { _ = @held_back.pop() }
+  if comment.id == @root {
+    @root_depth = comment.depth
+  } else if comment.status == :removed {
+    @held_back.push(comment)
+    return
+  }
+
+  for ancestor in replace(edit @held_back, []) { @print(ancestor) }
+  @print(comment)
+}
+
+pub fn Listing.into_text(take self) -> Text { @text }
+
+fn Listing.print(edit self, comment: Comment) {
+  add_comment(edit @text, comment, Int(comment.depth) - @root_depth)
+  @headings += 1
+}
+
 // Each line of the text gets a bar in front, so that no comment can pass for another's heading.
-pub fn add_comment(edit out: Text, comment: Comment, levels_below_root: Int) {
+fn add_comment(edit out: Text, comment: Comment, levels_below_root: Int) {
   indent = "  ".repeat(min(levels_below_root, max_indent_levels))
   out.add("{indent}#{comment.id}")
   if comment.body.parent is some(parent) { out.add(" (reply to #{parent})") }

@@ -115,14 +115,10 @@ fn remove(folder: Path, ids: [Id], removal: Removal) {
 
 // This returns the text instead of printing it, so that a slow reader doesn't hold the lock.
 fn thread_text(folder: Path, root: Id?) -> Text {
-  var comments = store.open_to_read(folder), out = "", count = 0, root_depth = 0
-  comments.read_thread(root, comment => {
-    if count == 0 { root_depth = comment.depth }
-    count += 1
-    display.add_comment(edit out, comment, Int(comment.depth) - root_depth)
-  })
-
-  out + display.footer(count, comments.pager.array_reads, comments.pager.index_reads)
+  var comments = store.open_to_read(folder), listing = display.Listing(root)
+  comments.read_thread(root, comment => listing.add(comment))
+  footer = display.footer(listing.headings, comments.pager.array_reads, comments.pager.index_reads)
+  listing.into_text() + footer
 }
 
 fn run(folder: Path, command: Command) {

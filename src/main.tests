@@ -144,6 +144,35 @@ fn with_libel_and_spam(scene: fn()) {
   })
 }
 
+test "a libel leaves a stub for its reply, and spam leaves only its links" with scenarios {
+  with_libel_and_spam(() => {
+    expect output_of("db remove 2 7 5 2") == "removed 3 comments\n"
+    expect output_of("db remove --thread 5 6") == "removed 2 comments\n"
+    expect output_of("db edit 3 'Far too low\nfor schools'") == "edited #3\n"
+    expect run_command("db reply 2 fay 'I agree'") == failure(1, "comment #2 was removed")
+    expect output_of("db show 1") == """
+      #1 desk
+      | The budget is out
+        #2 (reply to #1)
+        (removed)
+          #4 (reply to #2) cy
+          | Prove it
+        #3 (reply to #1) bo
+        | Far too low
+        | for schools
+        (edited)
+      4 comments, 3 pages read (1 of the array, 2 of the index)
+
+      """
+    expect output_of("db show 6")
+      == "#6 (reply to #5)\n(removed)\n1 comment, 3 pages read (1 of the array, 2 of the index)\n"
+
+    _ = output_of("db remove --thread 1")
+    expect output_of("db show") == "0 comments, 2 pages read (1 of the array, 1 of the index)\n"
+    expect output_of("db show 1").starts_with("#1\n(removed)\n1 comment, ")
+  })
+}
+
 test "remove counts each comment once, and only if it wasn't removed already" with scenarios {
   with_libel_and_spam(() => {
     expect output_of("db remove 6") == "removed 1 comment\n"
