@@ -92,13 +92,18 @@ pub fn Array.touch_first_page(edit self, edit pager: Pager) {
   @changed[0] = @page(edit pager, 0)
 }
 
-// The first page has the store's count of comments after its cells. That gives it a new checksum
-// with every post, which no older header expects.
-pub fn Array.encode_changed(self, number: Size, comment_count: u32) -> List<u8> {
+// The first page has the store's counts of comments and erasures after its cells. That gives it a
+// new checksum with every change, which no older header expects.
+pub fn Array.encode_changed(self, number: Size, comment_count: u32, erasures: u64) -> List<u8> {
   claim @is_saved_as(number, pages.padded(result))
 
   var contents = encode_page(@changed.get(number) else panic("the page is one of changed_pages"))
-  if number == 0 { contents.put_le32(comment_count) }
+  if number == 0 {
+    contents.put_le32(comment_count)
+    contents.grow_to(pages.erasures_offset, 0)
+    contents.put_le64(erasures)
+  }
+
   contents
 }
 

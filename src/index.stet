@@ -102,7 +102,7 @@ pub fn Index.check_count(self, edit pager: Pager) {
     _ = pager.read(PageId { region: :index, number: page_of(last) })
   }
 
-  _ = pager.read(PageId { region: :array, number: 0 })
+  _ = pager.read(pages.first_page_id)
 }
 
 pub fn Index.link(edit self, edit pager: Pager, id: Id) -> Link {

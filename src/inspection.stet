@@ -60,6 +60,10 @@ pub fn check_files(edit files: Pager) -> Int {
   while cursor.peek_head(array, edit files) is not none {
     page = cursor.page
     comment = cursor.read_comment(array, edit files)
+    if comment.status != :posted and files.ledger.is_blank() {
+      fail broken(comment.id, "has changed since the header was written")
+    }
+
     order.add(comment)
     link = index.link(edit files, comment.id) catch NoSuchComment(e) {
       fail broken(e.id, "has no link")

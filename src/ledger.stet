@@ -11,10 +11,11 @@ const index_slots = 240
 const sheet_slots = 240
 const slot_count = array_slots + index_slots + sheet_slots
 const sheet_size = 4 * slot_count
-const extent_size = 16
+const counts_size = 24
 
-// The header's page has this many bytes for the header itself, then the extent, and then sheet 0.
-pub const header_room = body_size - extent_size - sheet_size
+// The header's page has this many bytes for the header itself, then the counts of erasures and of
+// each file's pages, and then sheet 0.
+pub const header_room = body_size - counts_size - sheet_size
 
 type Sheet = List<u32> where it.size == slot_count
 
@@ -97,7 +98,14 @@ fn Extent.slot_of(self, id: PageId) -> Slot {
 }
 
 // `sheets` has those that are new or have been read, along with every sheet above them.
-pub type Ledger { pub readonly extent: Extent, sheets: Map<Size, Sheet> }
+//
+// `erasures` counts the comments that have been edited or removed. Without it, an edit that brought
+// back an earlier text would bring back an earlier header, and an old journal would fit again.
+pub type Ledger {
+  pub readonly extent: Extent,
+  pub readonly erasures: u64 = 0,
+  sheets: Map<Size, Sheet>,
+}
   claim @sheets.has(0)
 
 pub fn Ledger.blank() -> Ledger {
@@ -111,12 +119,15 @@ pub fn Ledger.in_header(body: [u8]) -> Ledger? {
   require body.size == body_size
 
   extent = Extent {
-    index: try PageCount.of(body.load_le64(header_room)),
-    array: try PageCount.of(body.load_le64(header_room + 8)),
+    index: try PageCount.of(body.load_le64(header_room + 8)),
+    array: try PageCount.of(body.load_le64(header_room + 16)),
   }
 
-  Ledger { extent, sheets: Map.of_pairs([(0, decode_sheet(body[header_room + extent_size..]))]) }
+  sheets: Map<Size, Sheet> = Map.of_pairs([(0, decode_sheet(body[header_room + counts_size..]))])
+  Ledger { extent, erasures: body.load_le64(header_room), sheets }
 }
+
+pub fn Ledger.count_erasure(edit self) { @erasures += 1 }
 
 // The checksum of the page's latest version, or none if its sheet hasn't been read.
 pub fn Ledger.checksum(self, id: PageId) -> u32? {
@@ -209,10 +220,12 @@ fn Ledger.after_header(self, header: [u8]) -> List<u8> {
   claim result.size == body_size and header.is_prefix_of(result)
   claim Ledger.in_header(result) is some(found)
     and found.extent == @extent
+    and found.erasures == @erasures
     and found.sheets.get(0) == @sheets.get(0)
 
   var contents = copy header
   contents.grow_to(header_room, 0)
+  contents.put_le64(@erasures)
   contents.put_le64(u64(@extent.index))
   contents.put_le64(u64(@extent.array))
   contents + @sheet_contents(0)

@@ -2,7 +2,7 @@
 import io
 import ./journal { Journal, OldSizes }
 import ./ledger { Extent, Ledger, PageCount }
-import ./pages { Damaged, Image, PageId, Region, header_id }
+import ./pages { Damaged, Image, PageId, Region, first_page_id, header_id }
 
 pub type FolderError = not_a_store | already_a_store
 
@@ -117,18 +117,24 @@ fn Pager.load_ledger(edit self) {
   }
 }
 
-// The checksum of the header in the index file, or none if a commit has yet to write all of it.
-fn Pager.header_in_place(self) -> u32? {
-  page = pages.read_sealed(@index, header_id.offset(), header_id) catch Damaged(_) { return none }
-  pages.checksum_in(page)
+// The page as its own file has it, or none if a commit has yet to write all of it.
+fn Pager.page_in_place(self, id: PageId) -> List<u8>? {
+  pages.read_sealed(@file(id.region), id.offset(), id) catch Damaged(_) { return none }
 }
+
+fn Pager.header_in_place(self) -> u32? { pages.checksum_in(try @page_in_place(header_id)) }
 
 // A journal from another time would undo the later commits, or skip the ones in between.
 fn Pager.check_journal_belongs(self) {
-  if @unapplied is some(unapplied)
-      and @header_in_place() is some(header)
-      and not unapplied.goes_with(header) {
+  if @unapplied is not some(unapplied) { return }
+  if @header_in_place() is some(header) and not unapplied.goes_with(header) {
     fail Damaged { what: "the journal wasn't written for this version of the index" }
+  }
+
+  // That can't be told if the header is torn, or if an earlier release wrote the journal.
+  if @page_in_place(first_page_id) is some(page)
+      and pages.body_of(page).load_le64(pages.erasures_offset) > @ledger.erasures {
+    fail Damaged { what: "the journal is from before a comment was edited or removed" }
   }
 }
 
@@ -204,6 +210,9 @@ fn Pager.load_sheet(edit self, id: PageId) {
   body = @read_latest(id)
   @ledger.add_sheet(id, body)
 }
+
+// Says that the next commit erases a comment's words.
+pub fn Pager.count_erasure(edit self) { @ledger.count_erasure() }
 
 fn Pager.load_all_sheets(edit self) {
   for id in @ledger.unread_sheets() { @load_sheet(id) }

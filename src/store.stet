@@ -156,13 +156,14 @@ fn commit(take store: Store) -> Saved {
     }
   }
 
+  erasures = store.pager.ledger.erasures
   store.pager.end_array_at(store.array.page_count())
   store.pager.commit(
     store.index.encode_header(),
     store.index.changed_pages() + store.array.changed_pages(),
     id => match id.region {
       :index => store.index.encode_changed(id.number)
-      :array => store.array.encode_changed(id.number, store.index.comment_count())
+      :array => store.array.encode_changed(id.number, store.index.comment_count(), erasures)
     },
   )
 
@@ -457,6 +458,7 @@ fn Store.fetch(edit self, id: Id) -> (Cursor, Stored) {
 
 // Puts a comment's new version in the place of its old cells. That may leave pages short.
 fn Store.rewrite(edit self, take start: Cursor, cell_count: Size, comment: Comment) {
+  @pager.count_erasure()
   fresh = cells.cut(comment)
   end = @array.overwrite(edit @pager, start, cell_count, fresh.first_items(cell_count))
   if fresh.size > cell_count {

@@ -334,6 +334,114 @@ test "with an old copy of either file, a thread is right or is refused, and no i
   }
 }
 
+type FewSteps = List<Step> where it.size <= 4
+
+test "after edits and removals, no old copy of a page or a file gives a wrong thread" (
+  steps: FewSteps,
+) {
+  set_time_limit(120s)
+  var model = model_of(make_history([]).0), history = List<Map<Text, List<u8>>>()
+  for number, step in steps {
+    history.push(Fs.files)
+    step.apply(edit model, number)
+  }
+
+  latest = copy Fs.files
+  for stale in history {
+    for name in ["db/index", "db/array"] {
+      // The whole file is put back, and then each of its pages alone.
+      var versions: List<List<u8>> = [stale[name]]
+      for at in 0..min(stale[name].size, latest[name].size) by 4096 {
+        versions.push(latest[name][..at] + stale[name][at..at + 4096] + latest[name][at + 4096..])
+      }
+
+      for version in versions.filter(file => file != latest[name]) {
+        Fs.files[name] = version
+        expect_right_or_refused(model)
+      }
+
+      Fs.files[name] = latest[name]
+    }
+  }
+}
+
+test "nothing is added to an old index, though the edit since was far from the first page" {
+  _ = make_history([])
+  stale = copy Fs.files["db/index"]
+  _ = change("db", (edit store) => store.edit_text(8, "y".repeat(890)))
+  Fs.files["db/index"] = stale
+  expect change("db", (edit store) => _ = store.post(reply_to(1))) fails Damaged {
+    what: "page 0 of the array isn't the version that the header expects",
+  }
+}
+
+// Makes the edit, and returns the journal that it had.
+fn journal_of_edit(text: Str) -> List<u8> {
+  for failing in 0..99 {
+    files = copy Fs.files
+    Fs.failing_changes = [failing]
+    saved = change("db", (edit store) => store.edit_text(1, text)) catch _ { Saved.in_place }
+    Fs.failing_changes = []
+    if saved is :in_journal(_) {
+      left = copy Fs.files["db/journal"]
+      _ = open("db", :writing)
+      return left
+    }
+
+    Fs.files = files
+  }
+
+  panic("some failure leaves the journal")
+}
+
+const from_before_erasure = "the journal is from before a comment was edited or removed"
+
+fn expect_journal_refused(stale: [u8], why: Str) {
+  io.save("db/journal", stale)
+  files = copy Fs.files
+  for access in Access.all {
+    var reported = ""
+    _ = open("db", access) catch Damaged(e) { reported = e.what }
+    expect reported == why
+  }
+
+  expect Fs.files == files
+}
+
+test "an old journal is refused, though a later edit brought back the text from before it" {
+  _ = start_model()
+  _ = journal_of_edit("fair comment")
+  stale = journal_of_edit("a libel")
+  _ = journal_of_edit("fair comment")
+  expect_journal_refused(stale, "the journal wasn't written for this version of the index")
+
+  Fs.files["db/index"][100] ^= 1  // This is how a torn header looks.
+  expect_journal_refused(stale, from_before_erasure)
+}
+
+test "an earlier release's journal is used until the first erasure, and is refused after it" {
+  var model = start_model()
+  if each(false, true) { tampering.drop_ledger() }
+  stale = tampering.earlier_journal(tampering.all_pages())
+  io.save("db/journal", stale)
+  expect_store_is(model)
+
+  each(Step.edit_text(0, :short), Step.remove([0])).apply(edit model, 0)
+  expect_store_is(model)
+  expect_journal_refused(stale, from_before_erasure)
+}
+
+test "an index from before the ledger is refused after an erasure" {
+  var model = start_model()
+  tampering.drop_ledger()
+  stale = copy Fs.files["db/index"]
+  each(Step.edit_text(0, :short), Step.remove([0])).apply(edit model, 0)
+  Fs.files["db/index"] = stale
+  expect open("db", each(Access.all)) fails Damaged {
+    what: "comment #1 has changed since the header was written",
+  }
+}
+
 test "an old header is noticed when the new links all went in a new page" {
   _ = create("db")
   post_all(List.filled(511, reply_to(none)))

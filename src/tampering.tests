@@ -1,5 +1,8 @@
 // Ways for tests to change the files of the store in db, behind the engine's back.
+import bytes { Bytes }
+import crc
 import io
+import ./journal { OldSizes }
 import ./ledger { Ledger, header_room }
 import ./pages { PageId, Region, header_id, page_size }
 
@@ -25,4 +28,15 @@ pub fn drop_ledger() {
   extent = (Ledger.in_header(body) else panic("the header is good")).extent
   io.open_to_write("db/array").resize(extent.array * page_size)
   put_page(header_id, pages.seal(header_id, body[..header_room]))
+}
+
+data EarlierDirectory { old_sizes: OldSizes, ids: List<PageId> }
+EarlierDirectory is Bytes
+
+// A journal of these pages, as a release that didn't name the old header would have left it.
+pub fn earlier_journal(saved: Map<PageId, List<u8>>) -> List<u8> {
+  old_sizes = OldSizes { index: io.read("db/index").size, array: io.read("db/array").size }
+  directory = bytes.encode(EarlierDirectory { old_sizes, ids: saved.keys() })
+  prefix = concat([u64(directory.size).le_bytes(), crc.crc32c(0, directory).le_bytes()])
+  prefix + directory + saved.values().flat_map(page => page)
 }
