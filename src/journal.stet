@@ -5,6 +5,7 @@
 // then the sealed pages in that order.
 import bytes { Bytes }
 import crc
+import file_trees
 import io
 import ./pages { Damaged, PageId, Region, header_id, page_size }
 
@@ -69,6 +70,16 @@ fn add_pages(ids: [PageId], sealed: fn(PageId) -> List<u8>, add: fn([u8]) fails 
 
 // This is a function so that claims can say which pages go in the journal.
 fn add_page(_id: PageId, page: [u8], add: fn([u8]) fails io.Error) { add(page) }
+
+// Removes the journals that killed writers left half made. A save tries that too, but carries on if
+// it can't. The next save's sync of the folder makes this durable.
+pub fn remove_unfinished(folder: Path) {
+  for name in io.list_names(folder) {
+    if name.starts_with(".journal.") and file_trees.is_unfinished(name) {
+      io.remove("{folder}/{name}", durable: false)
+    }
+  }
+}
 
 // Returns none if there's no journal.
 pub fn open(path: Path) -> Journal? {

@@ -30,6 +30,7 @@ claim never uses files except [
   pager.open,
   pager.Pager.apply_journal,
   journal.save,
+  journal.remove_unfinished,
 ]
 
 // Keeps threaded comments on disk in the order that they're read.
@@ -71,6 +72,13 @@ fn warn_if_unapplied(saved: Saved) {
   }
 }
 
+fn warn_if_unerased(saved: Saved) {
+  if saved is :in_journal(cause) {
+    warning = "the old words are still on disk until the next change"
+    io.print_error("comments: saved, but only in the journal so far, so {warning}: {cause}")
+  }
+}
+
 fn print_receipt(receipt: Str) {
   io.write_stdout("{receipt}\n") catch _ { fail ReceiptLost { receipt } }
 }
@@ -98,7 +106,7 @@ fn load(folder: Path, file: Path?) {
 fn edit_text(folder: Path, id: Id, text: cli.AnyText) {
   claim never uses Stdout except [print_receipt]
 
-  warn_if_unapplied(store.change(folder, (edit comments) => comments.edit_text(id, text.text())))
+  warn_if_unerased(store.change(folder, (edit comments) => comments.edit_text(id, text.text())))
   print_receipt("edited #{id}")
 }
 
@@ -106,7 +114,7 @@ fn remove(folder: Path, ids: [Id], removal: Removal) {
   claim never uses Stdout except [print_receipt]
 
   var count = 0
-  warn_if_unapplied(store.change(folder, (edit comments) => {
+  warn_if_unerased(store.change(folder, (edit comments) => {
     count = comments.remove(if removal.thread { comments.with_replies(ids) } else { copy ids })
   }))
 

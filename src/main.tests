@@ -4,8 +4,8 @@ import system { FakeDisk }
 import ./ledger
 import ./pages { PageId, Region }
 import server/scenarios {
-  CommandResult, check_all_or_nothing, check_concurrent, read_file_bytes, remove_file, run_command,
-  start_command, write_file,
+  CommandResult, check_all_or_nothing, check_concurrent, main_host, read_file_bytes, remove_file,
+  run_command, start_command, write_file,
 }
 
 fn output_of(command: Str) -> Text {
@@ -488,6 +488,60 @@ test "whatever fails, a reply and its moves are all made or not at all" with sce
   with_crowded_store(() => check_all_or_nothing(insertion.command(), reads: reads))
 }
 
+// A store of eight pages, where #33 is a long reply to #1, and #2 has many short ones.
+fn with_long_reply(scene: fn()) {
+  with_store(() => {
+    _ = run_command("db load -", input: batch_of(3, none) + batch_of(29, 2))
+    _ = output_of("db reply 1 bo {"libel,".repeat(900)}")
+    scene()
+  })
+}
+
+table Erasure | arguments: Str        | text_size: Int | pages_after: Int {
+  lengthening | "edit 9 "             | 12_000         | 16
+  shortening  | "edit 33 "            | 3000           | 8
+  removing    | "remove 9 33 10"      | 0              | 4
+  clearing    | "remove --thread 1 2" | 0              | 1
+}
+
+fn Erasure.command(self) -> Text { "db {@arguments}{"y".repeat(@text_size)}" }
+
+test "the erasures that are put through crashes resize the array as they're meant to"
+    with scenarios {
+  erasure = each(Erasure.all)
+  with_long_reply(() => {
+    expect array_pages().size == 8
+    _ = output_of(erasure.command())
+    expect array_pages().size == erasure.pages_after
+  })
+}
+
+test "whatever fails, an edit or a removal is all done or not at all" with scenarios {
+  set_time_limit(240s)
+  erasure = each(Erasure.all)
+  with_long_reply(() => check_all_or_nothing(erasure.command(), reads: reads))
+}
+
+fn has_libel() -> Bool {
+  store_files().any(file => file is some(saved) and saved.contains("libel"))
+}
+
+test "a warning says if erased words are still on disk, and the next change ends that"
+    with scenarios {
+  command = each("db edit 33 sorry", "db remove 33")
+  with_long_reply(() => {
+    // The journal's file and its folder are synced, and then the disk fails.
+    main_host().edit_disk(disk => disk.syncs_before_failure = 2)
+    result = run_command(command)
+    expect result.exit_code == 0 and result.stderr.contains("the old words are still on disk")
+
+    main_host().edit_disk(disk => disk.syncs_before_failure = none)
+    expect not output_of("db show").contains("libel")
+    _ = output_of(each("db post cy hello", "db remove 3", "db load -"))
+    expect not has_libel() and read_file_bytes("db/journal") is none
+  })
+}
+
 test "whatever fails, a batch is all posted or not at all" with scenarios {
   with_crowded_store(() => check_all_or_nothing("db load batch", reads: reads))
 }
@@ -508,6 +562,13 @@ test "two commands at once act as if one ran after the other" with scenarios {
   set_time_limit(120s)
   (first, second) = (each(Concurrent.all), each(Concurrent.all))
   with_crowded_store(() => check_concurrent(first.command, second.command, reads: reads))
+}
+
+test "an edit or a removal takes its turn with other commands" with scenarios {
+  set_time_limit(120s)
+  first = each("db edit 1 sorry", "db remove --thread 1")
+  second = each("db reply 1 di hello", "db edit 1 again", "db remove 1 33", "db show 1")
+  with_long_reply(() => check_concurrent(first, second, reads: reads))
 }
 
 test "of two inits at once, one makes the store, and a post can't slip in between" with scenarios {
@@ -557,5 +618,16 @@ test "nonsense under a good checksum causes no panic"
   for root in [Id.of(0), Id.of(1), Id.of(3)] {
     _ = thread_text("db", root) catch _ { expect not is_sound }
     reply_with(3000, root) catch _ { expect not is_sound }
+  }
+
+  for size in [9000, 0] {
+    _ = store.change("db", (edit comments) => comments.edit_text(3, "y".repeat(size))) catch _ {
+      expect not is_sound
+    }
+  }
+
+  _ = store.change("db", (edit comments) => _ =
+      comments.remove(comments.with_replies([1]))) catch _ {
+    expect not is_sound
   }
 }

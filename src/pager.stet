@@ -16,6 +16,7 @@ pub type Pager {
   array: io.File,
   unapplied: Journal? = none,  // A commit that may not have reached the two files yet.
   pub readonly ledger: Ledger = Ledger.blank(),
+  is_erasing: Bool = false,
   _turn: io.Lock?,
   pub readonly index_reads: Int = 0,
   pub readonly array_reads: Int = 0,
@@ -212,7 +213,10 @@ fn Pager.load_sheet(edit self, id: PageId) {
 }
 
 // Says that the next commit erases a comment's words.
-pub fn Pager.count_erasure(edit self) { @ledger.count_erasure() }
+pub fn Pager.count_erasure(edit self) {
+  @ledger.count_erasure()
+  @is_erasing = true
+}
 
 fn Pager.load_all_sheets(edit self) {
   for id in @ledger.unread_sheets() { @load_sheet(id) }
@@ -252,6 +256,7 @@ pub fn Pager.commit(edit self, header: [u8], ids: [PageId], contents_of: fn(Page
   }
 
   @make_room_for(ids)
+  if @is_erasing { journal.remove_unfinished(@folder) }  // They may have the words too.
   path: Path = "{@folder}/journal"
   old_sizes = OldSizes { index: @index.size(), array: @array.size() }
   old_header = @header_in_place() else 0
