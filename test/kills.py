@@ -1,5 +1,6 @@
 #!/usr/bin/env python3
 """Has several copies of the built program, $PROGRAM, post and read at once, and kills some of them.
+Then it kills edits and removals.
 
 It runs in an empty folder.
 """
@@ -9,6 +10,7 @@ import re
 import subprocess
 import time
 from concurrent.futures import ThreadPoolExecutor
+from pathlib import Path
 
 COMMAND = [os.environ["PROGRAM"], "db"]
 
@@ -60,3 +62,30 @@ run("check")
 for writer in writers:
     for id, (parent, text) in writer.result().items():
         assert run("show", str(id)).startswith(f"#{id} (reply to #{parent}) ann\n| {text}\n")
+
+
+def is_on_disk(word):
+    return any(word.encode() in path.read_bytes() for path in Path("db").iterdir())
+
+
+# Each comment is long enough that erasing it leaves pages short.
+rng = random.Random(0)
+for number in range(60):
+    word = f"<libel {number}>"
+    began = time.monotonic()
+    id = run("post", "ann", word * 10_000).strip()
+    lifetime = time.monotonic() - began
+    before = run("show", id).splitlines()[:-1]
+    erasure, after = rng.choice([
+        (["edit", id, "sorry"], [f"#{id} ann", "| sorry", "(edited)"]),
+        (["remove", id], [f"#{id}", "(removed)"]),
+    ])
+
+    child = subprocess.Popen([*COMMAND, *erasure], stdout=subprocess.PIPE)
+    time.sleep(rng.random() * lifetime)
+    child.kill()
+    printed = child.communicate()[0]
+    assert run("show", id).splitlines()[:-1] in ([after] if printed else [before, after])
+    run("check")
+    run(*erasure)
+    assert not is_on_disk(word)

@@ -47,14 +47,22 @@ def one_chain(rng):
     return (id - 1 or None for id in range(1, COUNT + 1))
 
 
-def expected_thread(root, parents, replies, texts):
+def expected_thread(root, parents, replies, texts, edited=()):
+    """A removed comment's text is None."""
+    survives = {}
+    for id in reversed(parents):
+        survives[id] = texts[id] is not None or any(survives[reply] for reply in replies.get(id, []))
+
     out = []
     stack = [(root, 0)] if root else [(id, 0) for id in reversed(replies[None])]
     while stack:
         id, depth = stack.pop()
         indent = "  " * min(depth, 20)
-        answers = f"(reply to #{parents[id]}) " if parents[id] else ""
-        out.append(f"{indent}#{id} {answers}ann\n{indent}| {texts[id]}\n")
+        heading = f"{indent}#{id}" + (f" (reply to #{parents[id]})" if parents[id] else "")
+        if texts[id] is not None:
+            out.append(f"{heading} ann\n{indent}| {texts[id]}\n" + (f"{indent}(edited)\n" if id in edited else ""))
+        elif id == root or survives[id]:
+            out.append(f"{heading}\n{indent}(removed)\n")
         stack.extend((reply, depth + 1) for reply in reversed(replies.get(id, [])))
     return out
 
@@ -85,6 +93,51 @@ def try_traffic(traffic):
         count, _, array_pages, index_pages = map(int, re.findall(r"\d+", footer.replace(",", "")))
         size = sum(len(comment.rsplit("| ", 1)[1]) + 128 for comment in expected)
         assert count == len(expected) and index_pages <= 2 and array_pages <= size // 1000 + 3 + SHEETS, footer
+
+    moderate(store, rng, parents, replies, texts)
+
+
+def beneath(roots, replies):
+    found, stack = set(), list(roots)
+    while stack:
+        id = stack.pop()
+        if id not in found:
+            found.add(id)
+            stack.extend(replies.get(id, []))
+    return found
+
+
+def moderate(store, rng, parents, replies, texts):
+    """Edits some comments, and then removes more and more of them."""
+    edited = {COUNT // 3, *rng.sample(range(1, COUNT + 1), 30)}
+    for id in edited:
+        texts[id] = "y" * rng.choice([1, 300, 100_000])
+        assert run(store, "edit", id, texts[id]) == f"edited #{id}\n"
+
+    def remove(options, named, reached):
+        count = sum(texts[id] is not None for id in reached)
+        began = time.monotonic()
+        assert run(store, "remove", *options, *named) == f"removed {count:,} comment{'s' * (count != 1)}\n"
+        print(f"{store}: {count} comments removed in {time.monotonic() - began:.1f} s")
+        texts.update(dict.fromkeys(reached))
+        assert run(store, "check").startswith(f"ok: {COUNT:,} comments")
+        for root in [None, named[0]]:
+            *shown, footer = run(store, "show", *([root] if root else [])).splitlines(keepends=True)
+            expected = expected_thread(root, parents, replies, texts, edited)
+            assert "".join(shown) == "".join(expected), f"{store}: thread {root} is wrong"
+            assert footer.startswith(f"{len(expected):,} comment")
+
+    size_before = os.path.getsize(f"{store}/array")
+    scattered_ids = rng.sample(range(1, COUNT + 1), 20_000)
+    remove([], scattered_ids, scattered_ids)
+    nested = [COUNT // 4, *scattered_ids]
+    remove(["--thread"], nested, beneath(nested, replies))
+    remove(["--thread"], replies[None][:50_000], beneath(replies[None][:50_000], replies))
+
+    assert os.path.getsize(f"{store}/array") < size_before * 0.6
+    if not any(texts.values()):
+        with open(f"{store}/array", "rb") as file:
+            assert not re.search(rb"x{8}|y{8}|long long|Cann", file.read())
 
 
 for traffic in newspaper, scattered, one_spot, one_chain:
