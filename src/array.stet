@@ -3,11 +3,11 @@
 import ./cells { Cell, Comment, Head, Id, cell_size }
 import ./layouts {
   cells_between, crowded, head_at, in_order, inserted, is_comment_at, is_filled, is_respread,
-  joins_neighbor, start_of,
+  joins_neighbor, replaced, start_of,
 }
 import ./pager { Pager, holds }
 import ./pages { Damaged, Image, PageId }
-import ./permalinks { page_has }
+import ./permalinks { keeps_heads, keeps_starts, page_has }
 import ./spreading
 import ./windows { Height, Window, min_fill, page_capacity }
 
@@ -41,7 +41,7 @@ pub spec fn Array.layout(self, image: Image) -> [List<Cell>] {
 }
 
 pub fn Array.page(self, edit pager: Pager, number: Size) -> List<Cell> {
-  claim if succeeds { number < @page_count() }
+  claim if succeeds { number < @page_count() and result.size <= page_capacity }
   claim every image: Image {
     if succeeds and holds(image) { result == @layout(image)[number] }
   }
@@ -193,6 +193,10 @@ pub fn Array.insert(
     if succeeds and holds(image) and spot.is_in(before) and is_filled(before) { is_filled(after) }
   }
 
+  claim every image: Image {
+    if succeeds and (old self).tracks_short_pages(image) { @tracks_short_pages(image) }
+  }
+
   window = @smallest_window(edit pager, spot, added)
   check_ids(window.cells, newest)
   spread = spreading.spread(window, newest)
@@ -268,6 +272,7 @@ spec fn Array.is_first_with_room(
 fn Array.smallest_window(self, edit pager: Pager, spot: Cursor, added: [Cell]) -> Window {
   claim if succeeds { result.meets_upper_limit() and result.spot_page == spot.page }
   claim if succeeds { result.height == max(@height, result.level) }
+  claim if succeeds { result.level == 0 or result.meets_lower_limit() }
   claim every image: Image {
     if succeeds and holds(image) and spot.is_in(@layout(image)) {
       is_window_on(result, @layout(image), spot, added)
@@ -278,6 +283,7 @@ fn Array.smallest_window(self, edit pager: Pager, spot: Cursor, added: [Cell]) -
   var window = Window(@height, spot.page, spot.cells, spot.at, added)
   while not window.meets_upper_limit() {
     invariant window.spot_page == spot.page and window.height == max(@height, window.level)
+    invariant window.level == 0 or window.meets_lower_limit()
     invariant every image: Image {
       if holds(image) and spot.is_in(@layout(image)) {
         is_window_on(window, @layout(image), spot, added)
@@ -322,9 +328,30 @@ pub fn Array.overwrite(
   fresh: [Cell],
 ) -> Cursor {
   require fresh.size <= count
+  claim @height == old @height
+  claim every image: Image {
+    if (old self).tracks_short_pages(image) { @tracks_short_pages(image) }
+  }
+
+  claim every image: Image {
+    if succeeds and holds(image) and (old cursor).is_in((old self).layout(image)) {
+      @is_overwritten(old self, image, old cursor, count, fresh, result)
+    }
+  }
 
   var done = 0
   while done < count {
+    invariant 0 <= done <= count and @height == old @height
+    invariant every image: Image {
+      if (old self).tracks_short_pages(image) { @tracks_short_pages(image) }
+    }
+
+    invariant every image: Image {
+      if holds(image) and (old cursor).is_in((old self).layout(image)) {
+        @is_overwritten(old self, image, old cursor, done, fresh[..min(done, fresh.size)], cursor)
+      }
+    }
+
     _ = cursor.peek(self, edit pager) else panic("the caller has read these cells")
     here = min(count - done, cursor.cells.size - cursor.at)
     @splice(edit cursor, here, fresh[min(done, fresh.size)..min(done + here, fresh.size)])
@@ -334,44 +361,219 @@ pub fn Array.overwrite(
   cursor
 }
 
+// The fresh cells have replaced the `count` after `start`, and they end at `end`. If they start the
+// same comments, then every comment still starts in the page where it did.
+pub spec fn Array.is_overwritten(
+  self,
+  earlier: Array,
+  image: Image,
+  start: Cursor,
+  count: Int,
+  fresh: [Cell],
+  end: Cursor,
+) -> Bool {
+  require start.is_in(earlier.layout(image)), count >= 0
+
+  (before, after) = (earlier.layout(image), @layout(image))
+  position = start.position(before)
+  position + count <= in_order(before).size
+    and in_order(after) == replaced(in_order(before), position, position + count, fresh)
+    and end.is_at(after, position + fresh.size)
+    and if keeps_heads(in_order(before)[position..position + count], fresh) {
+      keeps_starts(before, after)
+    }
+}
+
 // Does the part of `overwrite` that's in the cursor's page.
 fn Array.splice(edit self, edit cursor: Cursor, count: Size, fresh: [Cell]) {
   require fresh.size <= count <= cursor.cells.size - cursor.at
+  require cursor.page < @page_count(), cursor.cells.size <= page_capacity
+  claim @height == old @height
+  claim every image: Image {
+    if (old self).tracks_short_pages(image) { @tracks_short_pages(image) }
+  }
+
+  claim every image: Image {
+    if (old cursor).is_in((old self).layout(image)) {
+      @is_overwritten(old self, image, old cursor, count, fresh, cursor)
+    }
+  }
 
   page = cursor.cells[..cursor.at] + fresh + cursor.cells[cursor.at + count..]
   @changed[cursor.page] = page
   cursor = Cursor { page: cursor.page, cells: page, at: cursor.at + fresh.size }
+  prove every image: Image {
+    if (old cursor).is_in((old self).layout(image)) {
+      @is_overwritten(old self, image, old cursor, count, fresh, cursor)
+    }
+  } by {
+    (before, after) = ((old self).layout(image), @layout(image))
+    prove after == before.with_item_at(cursor.page, cursor.cells)
+    layouts.splicing_replaces(before, after, cursor.page, (old cursor).at, count, fresh)
+    permalinks.splicing_keeps_starts(before, after, cursor.page, (old cursor).at, count, fresh)
+  }
 }
 
 // Only a page that has changed can have fallen short.
+pub spec fn Array.tracks_short_pages(self, image: Image) -> Bool {
+  @height == 0
+    or every number, page in @layout(image) { page.size >= min_fill or @has_changed(number) }
+}
+
 pub fn Array.is_short(self, number: Size) -> Bool {
   @height > 0 and @changed.get(number) is some(page) and page.size < min_fill
 }
 
 pub fn Array.short_pages(self) -> List<Size> {
+  claim every number: Size { result.has(number) == @is_short(number) }
+
   @changed.keys().filter(number => @is_short(number)).sorted()
 }
 
 // Spreads out the smallest window around a short page that has enough cells. If not even the whole
 // array has, it's halved until it does.
 pub fn Array.refill(edit self, edit pager: Pager, short: Size, newest: Id) -> Rewritten {
-  window = @smallest_full_window(edit pager, short)
+  claim if succeeds {
+    every number: Size {
+      if @is_short(number) { (old self).is_short(number) and number != short }
+    }
+  }
+
+  // The whole array reads as it did, and unless it's halved, only the window changes.
+  claim every image: Image {
+    (before, after) = ((old self).layout(image), @layout(image))
+    if succeeds and holds(image) {
+      in_order(after) == in_order(before)
+        and if @height == old @height {
+          is_respread(before, after, result.first_page, result.end())
+        } else {
+          result.first_page == 0 and result.end() == after.size
+        }
+    }
+  }
+
+  // That window meets its limits, and no smaller one around the page does.
+  claim every image: Image {
+    if succeeds and holds(image) and @height == old @height {
+      any level: Height {
+        level <= @height
+          and result.page_count == windows.page_count(level)
+          and result.first_page == short - short % result.page_count
+          and (old self).has_enough(image, short, level)
+          and (old self).window_size(image, short, level) <= windows.upper_limit(level, @height)
+          and every smaller in 0..level { not (old self).has_enough(image, short, smaller) }
+      }
+    }
+  }
+
+  // It's only halved if no window has enough, and then just as often as it takes to meet its
+  // limits.
+  claim every image: Image {
+    count = in_order((old self).layout(image)).size
+    if succeeds and holds(image) and @height != old @height {
+      @height < old @height
+        and windows.lower_limit(@height, @height) <= count <= windows.upper_limit(@height, @height)
+        and count < windows.lower_limit(@height + 1, @height + 1)
+        and every level in 0..=old @height { not (old self).has_enough(image, short, level) }
+    }
+  }
+
+  claim every image: Image {
+    if succeeds and (old self).tracks_short_pages(image) { @tracks_short_pages(image) }
+  }
+
+  var window = @window_with_enough(edit pager, short)
+  spec widened = window
+  while not window.meets_lower_limit() {
+    invariant window.cells == widened.cells and window.meets_upper_limit()
+    invariant identical(window, widened)
+      or (not widened.meets_lower_limit()
+        and window.level == window.height < @height
+        and window.cells.size < windows.lower_limit(window.height + 1, window.height + 1))
+
+    window.halve_array()
+  }
+
   check_ids(window.cells, newest)
   spread = spreading.spread_evenly(window)
   rewritten = Rewritten { first_page: window.first_page(), page_count: spread.size }
   if window.height < @height { self = Array.of_height(window.height) }  // Every page is replaced.
+  spec dealt = spread
   @replace_pages(window.height, rewritten.first_page, spread)
+  prove every image: Image {
+    @layout(image)[rewritten.first_page..rewritten.end()] == dealt
+  }
+
+  prove every image: Image {
+    (before, after) = ((old self).layout(image), @layout(image))
+    if holds(image) and @height == old @height {
+      is_respread(before, after, rewritten.first_page, rewritten.end())
+        and in_order(after) == in_order(before)
+    }
+  } by {
+    layouts.spreading_keeps_order(
+      (old self).layout(image),
+      @layout(image),
+      rewritten.first_page,
+      rewritten.end(),
+    )
+  }
+
   rewritten
 }
 
-fn Array.smallest_full_window(self, edit pager: Pager, short: Size) -> Window {
-  var window = Window(@height, short, @page(edit pager, short), 0, [])
-  while not window.meets_lower_limit() {
-    if window.neighbor() is some(first) {
-      window.widen(@read_pages(edit pager, first, first + windows.page_count(window.level)))
-    } else {
-      window.halve_array()
+// The number of cells in the window of this level around the page.
+spec fn Array.window_size(self, image: Image, page: Size, level: Height) -> Int {
+  count = windows.page_count(level)
+  first = page - page % count
+  cells_between(@layout(image), first, first + count).size
+}
+
+spec fn Array.has_enough(self, image: Image, page: Size, level: Height) -> Bool {
+  level <= @height and @window_size(image, page, level) >= windows.lower_limit(level, @height)
+}
+
+// The smallest window around the page that has enough cells, or else the whole array.
+fn Array.window_with_enough(self, edit pager: Pager, short: Size) -> Window {
+  claim if succeeds { result.spot_page == short and result.height == @height }
+  claim if succeeds {
+    result.meets_upper_limit() and (result.meets_lower_limit() or result.level == @height)
+  }
+
+  claim every image: Image {
+    if succeeds and holds(image) {
+      first = result.first_page()
+      result.cells == cells_between(@layout(image), first, first + windows.page_count(result.level))
+        and every level in 0..result.level { not @has_enough(image, short, level) }
     }
+  }
+
+  var window = Window(@height, short, @page(edit pager, short), 0, [])
+  while not window.meets_lower_limit() and window.neighbor() is some(first) {
+    invariant window.spot_page == short and window.height == @height and window.meets_upper_limit()
+    invariant every image: Image {
+      own = window.first_page()
+      if holds(image) {
+        window.cells == cells_between(@layout(image), own, own + windows.page_count(window.level))
+      }
+    }
+
+    invariant every image: Image {
+      if holds(image) {
+        every level in 0..window.level { not @has_enough(image, short, level) }
+      }
+    }
+
+    count = windows.page_count(window.level)
+    spec own = window.first_page()
+    prove every image: Image {
+      joins_neighbor(@layout(image), @layout(image), own, first, count)
+    } by {
+      start = min(own, first)
+      layouts.splits(@layout(image), start, start + count, start + 2 * count)
+    }
+
+    window.widen(@read_pages(edit pager, first, first + count))
   }
 
   window
@@ -379,6 +581,7 @@ fn Array.smallest_full_window(self, edit pager: Pager, short: Size) -> Window {
 
 fn Array.read_pages(self, edit pager: Pager, first: Size, end: Size) -> List<Cell> {
   require first <= end <= @page_count()
+  claim if succeeds { result.size <= page_capacity * (end - first) }
   claim every image: Image {
     if succeeds and holds(image) { result == in_order(@layout(image)[first..end]) }
   }

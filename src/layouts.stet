@@ -11,6 +11,12 @@ pub spec fn inserted(cells: [Cell], position: Int, added: [Cell]) -> [Cell] {
   cells[..position] + added + cells[position..]
 }
 
+pub spec fn replaced(cells: [Cell], start: Int, end: Int, fresh: [Cell]) -> [Cell] {
+  require 0 <= start <= end <= cells.size
+
+  cells[..start] + fresh + cells[end..]
+}
+
 // The comment that starts at this position, if one does.
 pub spec fn head_at(cells: [Cell], position: Int) -> Head? { (try cells.get(position)).head() }
 
@@ -56,6 +62,41 @@ pub proof fn crowding_inserts(layout: [List<Cell>], page: Int, at: Int, added: [
 
   after = crowded(layout, page, at, added)
   splits_around(after, page)
+}
+
+// In one page, the fresh cells have replaced the `count` that were at `at`.
+pub spec fn is_spliced(
+  before: [List<Cell>],
+  after: [List<Cell>],
+  page: Int,
+  at: Int,
+  count: Int,
+  fresh: [Cell],
+) -> Bool {
+  0 <= page < before.size
+    and 0 <= at <= at + count <= before[page].size
+    and after == before.with_item_at(page, replaced(before[page], at, at + count, fresh))
+}
+
+pub proof fn splicing_replaces(
+  before: [List<Cell>],
+  after: [List<Cell>],
+  page: Int,
+  at: Int,
+  count: Int,
+  fresh: [Cell],
+) {
+  require is_spliced(before, after, page, at, count, fresh)
+
+  spec position = start_of(before, page) + at
+  claim start_of(after, page) == start_of(before, page)
+  claim position + count <= in_order(before).size
+    and in_order(before)[position..position + count] == before[page][at..at + count]
+    and in_order(after) == replaced(in_order(before), position, position + count, fresh)
+
+  splits_around(before, page)
+  splits_around(after, page)
+  prove after[..page] == before[..page] and after[page + 1..] == before[page + 1..]
 }
 
 // The cells of a run of pages. Any pages beyond the end are empty.

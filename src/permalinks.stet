@@ -1,7 +1,7 @@
 // Terms for claims about links, and why only those of a window's comments need to change.
 import ./cells { Cell }
 import ./index { Link, have_same_replies }
-import ./layouts { crowded, in_order, is_respread }
+import ./layouts { crowded, head_at, in_order, is_respread, is_spliced, replaced }
 import ./threads { has_comment, is_comment_with, starts_at }
 
 pub spec fn page_has(layout: [List<Cell>], page: Int, id: Int) -> Bool {
@@ -90,14 +90,17 @@ pub proof fn insertion_only_strands_its_window(
   end: Int,
 ) {
   require 0 <= page < before.size, 0 <= at <= before[page].size, first <= page < end
-  require all_lead_home(before, links), starts_at(added, 0, links.size + 1)
+  require all_lead_home(before, links)
   require is_respread(crowded(before, page, at, added), after, first, end)
   claim lead_home_outside(after, links, first, end)
-    and some_page_has(after, first, end, links.size + 1)
+  claim if starts_at(added, 0, links.size + 1) { some_page_has(after, first, end, links.size + 1) }
   claim if end == first + 1 { all_lead_home(after, links) }
 
   wanted = crowded(before, page, at, added)
-  spreading_keeps(wanted, after, first, end, page, links.size + 1)
+  if starts_at(added, 0, links.size + 1) {
+    spreading_keeps(wanted, after, first, end, page, links.size + 1)
+  }
+
   prove every number, link in links {
     if first <= link.page < end {
       some_page_has(after, first, end, number + 1)
@@ -107,5 +110,70 @@ pub proof fn insertion_only_strands_its_window(
   } by {
     crowding_keeps(before, page, at, added, number + 1)
     spreading_keeps(wanted, after, first, end, link.page, number + 1)
+  }
+}
+
+// Wherever the old cells start a comment, the fresh ones start the same one.
+pub spec fn keeps_heads(cells: [Cell], fresh: [Cell]) -> Bool {
+  every at in 0..cells.size {
+    head_at(cells, at) is none or head_at(fresh, at) == head_at(cells, at)
+  }
+}
+
+// Every comment starts in the page where it did.
+pub spec fn keeps_starts(before: [List<Cell>], after: [List<Cell>]) -> Bool {
+  every page in 0..before.size {
+    every id: Int {
+      if page_has(before, page, id) { page_has(after, page, id) }
+    }
+  }
+}
+
+pub proof fn splicing_keeps_starts(
+  before: [List<Cell>],
+  after: [List<Cell>],
+  page: Int,
+  at: Int,
+  count: Int,
+  fresh: [Cell],
+) {
+  require is_spliced(before, after, page, at, count, fresh)
+  claim if keeps_heads(before[page][at..at + count], fresh) { keeps_starts(before, after) }
+
+  cells = before[page]
+  prove every id: Int {
+    if keeps_heads(cells[at..at + count], fresh) and has_comment(cells, id) {
+      has_comment(after[page], id)
+    }
+  } by {
+    prove cells == cells[..at] + cells[at..at + count] + cells[at + count..]
+    joined_has(cells[..at], cells[at..at + count], id)
+    joined_has(cells[..at] + cells[at..at + count], cells[at + count..], id)
+    joined_has(cells[..at], fresh, id)
+    joined_has(cells[..at] + fresh, cells[at + count..], id)
+  }
+}
+
+// The window is either respread, or is all that's left of the array.
+pub proof fn refilling_only_strands_its_window(
+  before: [List<Cell>],
+  after: [List<Cell>],
+  links: [Link],
+  first: Int,
+  end: Int,
+) {
+  require all_lead_home(before, links), in_order(after) == in_order(before)
+  require is_respread(before, after, first, end) or (first == 0 and end == after.size)
+  claim lead_home_outside(after, links, first, end)
+
+  prove every number, link in links {
+    page_has(after, link.page, number + 1) or some_page_has(after, first, end, number + 1)
+  } by {
+    if is_respread(before, after, first, end) {
+      spreading_keeps(before, after, first, end, link.page, number + 1)
+    } else {
+      run_has(before, 0, before.size, number + 1)
+      run_has(after, 0, after.size, number + 1)
+    }
   }
 }

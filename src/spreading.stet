@@ -20,6 +20,12 @@ pub fn spread(window: Window, newest: Id) -> List<List<Cell>> {
 // those pages back on the brink, and each removal there would spread the same window again.
 pub fn spread_evenly(window: Window) -> List<List<Cell>> {
   proved require window.meets_limits()
+  claim result.flat_map(page => page) == window.cells
+  claim result.size == page_count(window.level)
+  claim every page in result { page.size <= page_capacity }
+  claim if window.height > 0 {
+    every page in result { page.size >= min_fill }
+  }
 
   if window.level == 0 { return [window.cells] }
   same_heat = List.filled_by(window.cells.size + 1, count => Int(count))

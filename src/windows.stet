@@ -39,6 +39,10 @@ const min_average_fill = page_capacity / 3
 // window leaves every smaller window inside it some cells to spare.
 pub fn lower_limit(level: Height, height: Height) -> Size {
   require level <= height
+  claim result <= capacity(level) / 3
+  claim if height > 0 { result >= min_fill * page_count(level) } else { result == 0 }
+  claim if level == 0 and height > 0 { result == min_fill }
+  claim if level == height and height > 0 { result == capacity(level) / 3 }
 
   if height == 0 { return 0 }
   (page_count(level) * (min_fill * height + (min_average_fill - min_fill) * level)).ceil_div(height)
@@ -96,7 +100,12 @@ pub fn Window.meets_upper_limit(self) -> Bool {
   @cells.size <= upper_limit(@level, @height)
 }
 
-pub fn Window.meets_lower_limit(self) -> Bool { @cells.size >= lower_limit(@level, @height) }
+pub fn Window.meets_lower_limit(self) -> Bool {
+  // In fractions, its pages have an average of at least 16 + 5 * level / height cells.
+  claim result == (@cells.size * @height >= (1 << @level) * (16 * @height + 5 * @level))
+
+  @cells.size >= lower_limit(@level, @height)
+}
 
 pub spec fn Window.meets_limits(self) -> Bool { @meets_lower_limit() and @meets_upper_limit() }
 
@@ -128,6 +137,13 @@ pub fn Window.widen(edit self, take neighbor_cells: List<Cell>) {
     }
   }
 
+  // One step never takes a window from beyond one limit to beyond the other.
+  claim if not (old self).meets_upper_limit() { @meets_lower_limit() }
+  claim if not (old self).meets_lower_limit()
+      and (old neighbor_cells).size <= capacity(old @level) {
+    @meets_upper_limit()
+  }
+
   if @is_second_half() { swap(edit @cells, edit neighbor_cells) }
   @cells.append(neighbor_cells)
   @level += 1
@@ -139,7 +155,9 @@ pub fn Window.double_array(edit self) {
   require @level == @height
   claim @cells == old @cells and @spot_page == old @spot_page
   claim fails == (old @height == max_height)
-  claim if succeeds { @height == old @height + 1 and @level == @height }
+  claim if succeeds {
+    @height == old @height + 1 and @level == @height and @meets_lower_limit()
+  }
 
   if @height == max_height { fail ArrayIsFull {} }
   @height += 1
@@ -150,6 +168,8 @@ pub fn Window.double_array(edit self) {
 pub fn Window.halve_array(edit self) {
   proved require not @meets_lower_limit()
   require @level == @height
+  claim @cells == old @cells and @meets_upper_limit()
+  claim @height == old @height - 1 and @level == @height
 
   @height -= 1
   @level -= 1
