@@ -40,6 +40,12 @@ pub spec fn Array.layout(self, image: Image) -> [List<Cell>] {
   range_list(0, @page_count()).map(number => @page_in(image, number))
 }
 
+pub proof fn fits_its_pages(array: Array, image: Image) {
+  claim in_order(array.layout(image)).size <= page_capacity * array.page_count()
+
+  layouts.is_within_capacity(array.layout(image))
+}
+
 pub fn Array.page(self, edit pager: Pager, number: Size) -> List<Cell> {
   claim if succeeds { number < @page_count() and result.size <= page_capacity }
   claim every image: Image {

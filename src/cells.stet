@@ -11,10 +11,16 @@ pub data Comment { id: Id, depth: u32, body: Body, status: Status = :posted }
 pub type Status = posted | edited | removed
 
 pub fn Comment.edited(self, text: Str) -> Comment {
+  claim result.id == @id and result.depth == @depth and result.body.parent == @body.parent
+  claim result.status == :edited and result.body.author == @body.author and result.body.text == text
+
   Comment { ..self, body: Body { ..@body, text }, status: :edited }
 }
 
 pub fn Comment.removed(self) -> Comment {
+  claim result.id == @id and result.depth == @depth and result.body.parent == @body.parent
+  claim result.status == :removed and result.body.author.is_empty() and result.body.text.is_empty()
+
   Comment { ..self, body: Body { ..@body, author: "", text: "" }, status: :removed }
 }
 
@@ -84,6 +90,7 @@ pub spec fn spells(cells: [Cell], comment: Comment) -> Bool {
   body_end = spelled.size - mark.size
   is_one_comment(cells)
     and body_end >= head_size
+    and cells[0].head() == Head { id: comment.id, depth: comment.depth }
     and little_endian(spelled[..4]) == comment.id
     and little_endian(spelled[4..head_size]) == comment.depth
     and bytes.spells(spelled[head_size..body_end], comment.body)
@@ -140,7 +147,10 @@ pub fn cut(comment: Comment) -> List<Cell> {
 
 // Returns none unless the cells are exactly one comment.
 pub fn join(cells: [Cell]) -> Comment? {
-  claim if result is not none { is_one_comment(cells) }
+  claim if result is some(comment) {
+    is_one_comment(cells) and cells[0].head() == Head { id: comment.id, depth: comment.depth }
+  }
+
   claim every comment: Comment {
     if spells(cells, comment) { result == comment }
   }
@@ -155,11 +165,12 @@ pub fn join(cells: [Cell]) -> Comment? {
   }
 
   if spelled.size < head_size { return none }
+  head = try cells[0].head()
   var body_end = head_size
   body = try bytes.try_decode_at<Body>(spelled, edit body_end)
   Comment {
-    id: try Id.of(spelled.load_le32(0)),
-    depth: spelled.load_le32(4),
+    id: try Id.of(head.id),
+    depth: head.depth,
     body,
     status: try Status.of_mark(spelled[body_end..]),
   }

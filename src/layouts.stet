@@ -1,6 +1,6 @@
 // Terms for claims about the array as a whole. A layout is the list of all its pages' cells.
 import ./cells { Cell, Comment, Head, is_one_comment, join }
-import ./windows { min_fill }
+import ./windows { min_fill, page_capacity }
 
 // The cells in reading order, without the gaps.
 pub spec fn in_order(layout: [List<Cell>]) -> [Cell] { layout.flat_map(page => page) }
@@ -45,6 +45,11 @@ pub proof fn splits_around(layout: [List<Cell>], page: Int) {
   require 0 <= page < layout.size
   claim in_order(layout) == in_order(layout[..page]) + layout[page] + in_order(layout[page + 1..])
   claim start_of(layout, page + 1) == start_of(layout, page) + layout[page].size
+}
+
+pub proof fn is_within_capacity(layout: [List<Cell>]) {
+  require every page in layout { page.size <= page_capacity }
+  claim in_order(layout).size <= page_capacity * layout.size
 }
 
 // The layout if the added cells all went in one page, however full that made it.

@@ -5,11 +5,14 @@ import ./cells { Body, Cell, Comment, Head, Id }
 import ./index { Index, have_same_replies, is_added, replies_are_newer }
 import ./inspection
 import ./journal
-import ./layouts { head_at, in_order, inserted, is_filled }
+import ./layouts { head_at, in_order, inserted, is_comment_at, is_filled, replaced }
 import ./ledger { Extent }
 import ./pager { Access, Pager, holds }
 import ./pages { Damaged, Image, PageId, header_id }
-import ./permalinks { all_lead_home, is_relinked, lead_home_outside, page_has, some_page_has }
+import ./permalinks {
+  all_lead_home, is_relinked, keeps_heads, lead_home_outside, page_has, some_page_has,
+}
+import ./revisions { are_removed, has_version, is_revised, is_revision }
 import ./threads { has_each_once, is_depth_for, is_place_for, replies_are_in_threads, starts_at }
 
 pub data WasRemoved { id: Id }
@@ -20,12 +23,20 @@ pub type Store { pub readonly pager: Pager, index: Index, array: Array }
 // The whole array in reading order, if the files hold this image.
 pub spec fn Store.cells(self, image: Image) -> [Cell] { in_order(@array.layout(image)) }
 
-// The rules that a new store meets, and that every post keeps.
+// The rules that a new store meets, and that every post, edit and removal keeps.
 pub spec fn Store.is_sound(self, image: Image) -> Bool {
+  @is_in_order(image) and is_filled(@array.layout(image))
+}
+
+// This is how an edit or a removal leaves it, until the short pages have been refilled.
+spec fn Store.is_sound_but_for_short_pages(self, image: Image) -> Bool {
+  @is_in_order(image) and @array.tracks_short_pages(image)
+}
+
+pub spec fn Store.is_in_order(self, image: Image) -> Bool {
   (layout, links) = (@array.layout(image), @index.links(image))
   all_lead_home(layout, links)
     and has_each_once(@cells(image), links.size)
-    and is_filled(layout)
     and replies_are_newer(links)
     and replies_are_in_threads(@cells(image), links)
     and (@index.has_discussion() or @cells(image).is_empty())
@@ -417,24 +428,97 @@ fn Store.relink_page(edit self, page: Size) {
 
 // Replaces a comment's text.
 pub fn Store.edit_text(edit self, id: Id, text: Str) {
+  // The comment gets the text, unless it was removed. The order and every other comment stay as
+  // they were, and every link still leads to its comment.
+  claim every image: Image {
+    before = (old self).cells(image)
+    if succeeds and holds(image) and (old self).is_sound(image) {
+      @is_sound(image) and any earlier: Comment {
+        has_version(before, earlier)
+          and earlier.id == id
+          and earlier.status != :removed
+          and is_revised(before, @cells(image), earlier.edited(text))
+      }
+    }
+  }
+
+  claim never uses files except [Pager.read]
+
   (start, stored) = @fetch(id)
+  prove every image: Image {
+    if holds(image) { has_version((old self).cells(image), stored.comment) }
+  } by {
+    position = start.position(@array.layout(image))
+    revisions.is_found(@cells(image), position, position + stored.cell_count, stored.comment)
+  }
+
   if stored.comment.status == :removed { fail WasRemoved { id } }
-  @rewrite(start, stored.cell_count, stored.comment.edited(text))
+  @rewrite(start, stored, stored.comment.edited(text))
   @refill_short_pages()
 }
 
 // Erases these comments' authors and texts, and returns how many hadn't been removed already.
 pub fn Store.remove(edit self, ids: [Id]) -> Int {
+  // Just these comments lose their words. The order and every other comment stay as they were, and
+  // every link still leads to its comment.
+  claim every image: Image {
+    if succeeds and holds(image) and (old self).is_sound(image) {
+      @is_sound(image) and are_removed((old self).cells(image), @cells(image), ids)
+    }
+  }
+
+  claim never uses files except [Pager.read]
+
   var count = 0
-  for id in ids {
-    (start, stored) = @fetch(id)
-    if stored.comment.status == :removed { continue }
-    @rewrite(start, stored.cell_count, stored.comment.removed())
-    count += 1
+  for at, id in ids {
+    invariant every image: Image {
+      if holds(image) and (old self).is_sound(image) {
+        @is_sound_but_for_short_pages(image)
+          and are_removed((old self).cells(image), @cells(image), ids[..at])
+      }
+    }
+
+    if @remove_one(id) { count += 1 }
   }
 
   @refill_short_pages()  // Doing this once, at the end, spreads a long thread's pages only once.
   count
+}
+
+// Returns false if it had been removed already.
+fn Store.remove_one(edit self, id: Id) -> Bool {
+  claim every image: Image {
+    if succeeds and holds(image) and (old self).is_sound_but_for_short_pages(image) {
+      @is_sound_but_for_short_pages(image)
+        and are_removed((old self).cells(image), @cells(image), [id])
+    }
+  }
+
+  (start, stored) = @fetch(id)
+  prove every image: Image {
+    every other: Comment {
+      if holds(image)
+          and (old self).is_in_order(image)
+          and has_version(@cells(image), other)
+          and other.id == id {
+        other == stored.comment
+      }
+    }
+  } by {
+    position = start.position(@array.layout(image))
+    revisions.has_one_version(
+      @cells(image),
+      @index.comment_count(),
+      position,
+      position + stored.cell_count,
+      stored.comment,
+      other,
+    )
+  }
+
+  if stored.comment.status == :removed { return false }
+  @rewrite(start, stored, stored.comment.removed())
+  true
 }
 
 // These comments and everything beneath them, once each.
@@ -451,21 +535,142 @@ pub fn Store.with_replies(edit self, roots: [Id]) -> List<Id> {
 
 // Returns the place before a comment, and the whole comment.
 fn Store.fetch(edit self, id: Id) -> (Cursor, Stored) {
+  claim @only_touched_links(old self)
+  claim every image: Image {
+    if succeeds and holds(image) {
+      @index.links(image) == (old @index).links(image)
+        and result.1.comment.id == id
+        and @has_at(image, result.0, result.1.cell_count, result.1.comment)
+    }
+  }
+
   start = @find(id).0
   var cursor = copy start
   (start, cursor.read_stored(@array, edit @pager))
 }
 
+spec fn Store.has_at(self, image: Image, start: Cursor, cell_count: Int, comment: Comment) -> Bool {
+  layout = @array.layout(image)
+  start.is_in(layout)
+    and is_comment_at(
+      @cells(image),
+      start.position(layout),
+      start.position(layout) + cell_count,
+      comment,
+    )
+}
+
 // Puts a comment's new version in the place of its old cells. That may leave pages short.
-fn Store.rewrite(edit self, take start: Cursor, cell_count: Size, comment: Comment) {
+fn Store.rewrite(edit self, start: Cursor, stored: Stored, comment: Comment) {
+  proved require comment.id == stored.comment.id, comment.depth == stored.comment.depth
+  claim every image: Image {
+    if succeeds and holds(image) and (old self).is_ready_to_rewrite(image, start, stored) {
+      @is_sound_but_for_short_pages(image)
+        and is_revised((old self).cells(image), @cells(image), comment)
+    }
+  }
+
   @pager.count_erasure()
   fresh = cells.cut(comment)
-  end = @array.overwrite(edit @pager, start, cell_count, fresh.first_items(cell_count))
-  if fresh.size > cell_count {
-    rewritten = @array.insert(edit @pager, end, fresh[cell_count..], @newest())
-    @index.set_array_height(@array.height)
-    if rewritten.page_count > 1 { @relink_all(rewritten) }
+  @replace_cells(start, stored.cell_count, fresh)
+  prove every image: Image {
+    if holds(image) and (old self).is_ready_to_rewrite(image, start, stored) {
+      @is_sound_but_for_short_pages(image)
+        and is_revised((old self).cells(image), @cells(image), comment)
+    }
+  } by {
+    (before, from) = ((old self).cells(image), start.position((old @array).layout(image)))
+    to = from + stored.cell_count
+    prove is_revision(before, from, to, fresh)
+    array.fits_its_pages(old @array, image)
+    revisions.revising_changes_one_comment(before, from, to, fresh, comment)
+    revisions.revising_keeps_threads(before, (old @index).links(image), from, to, fresh)
   }
+}
+
+fn Store.replace_cells(edit self, start: Cursor, count: Size, fresh: [Cell]) {
+  claim every image: Image {
+    layout = (old @array).layout(image)
+    if succeeds and holds(image) and start.is_in(layout) and (old self).is_in_order(image) {
+      (before, from) = ((old self).cells(image), start.position(layout))
+      if is_revision(before, from, from + count, fresh) {
+        @cells(image) == replaced(before, from, from + count, fresh)
+          and @follows_moves(old self, image)
+      }
+    }
+  }
+
+  claim every image: Image {
+    if succeeds and (old @array).tracks_short_pages(image) { @array.tracks_short_pages(image) }
+  }
+
+  end = @array.overwrite(edit @pager, start, count, fresh.first_items(count))
+  prove every image: Image {
+    layout = (old @array).layout(image)
+    if holds(image) and start.is_in(layout) and (old self).is_in_order(image) {
+      (before, from) = ((old self).cells(image), start.position(layout))
+      if is_revision(before, from, from + count, fresh) {
+        keeps_heads(before[from..from + count], fresh.first_items(count))
+          and all_lead_home(@array.layout(image), @index.links(image))
+      }
+    }
+  }
+
+  if fresh.size > count { @lengthen(end, fresh[count..]) }
+}
+
+spec fn Store.is_ready_to_rewrite(self, image: Image, start: Cursor, stored: Stored) -> Bool {
+  @is_sound_but_for_short_pages(image) and @has_at(image, start, stored.cell_count, stored.comment)
+}
+
+// Only the pages that the links name may differ from those of the earlier store, and they're right.
+spec fn Store.follows_moves(self, earlier: Store, image: Image) -> Bool {
+  all_lead_home(@array.layout(image), @index.links(image))
+    and have_same_replies(earlier.index.links(image), @index.links(image))
+    and @index.header == index.Header { ..earlier.index.header, array_height: @array.height }
+    and (@index.tracks_changes(image) or not earlier.index.tracks_changes(image))
+}
+
+// Inserts the cells that a comment's old ones had no room for.
+fn Store.lengthen(edit self, end: Cursor, rest: [Cell]) {
+  claim every image: Image {
+    layout = (old @array).layout(image)
+    if succeeds
+        and holds(image)
+        and end.is_in(layout)
+        and all_lead_home(layout, (old @index).links(image)) {
+      @cells(image) == inserted((old self).cells(image), end.position(layout), rest)
+        and @follows_moves(old self, image)
+    }
+  }
+
+  claim every image: Image {
+    if succeeds and (old @array).tracks_short_pages(image) { @array.tracks_short_pages(image) }
+  }
+
+  rewritten = @array.insert(edit @pager, end, rest, @newest())
+  @index.set_array_height(@array.height)
+  prove every image: Image {
+    (before, after, links) =
+      ((old @array).layout(image), @array.layout(image), (old @index).links(image))
+    if holds(image) and end.is_in(before) and all_lead_home(before, links) {
+      lead_home_outside(after, links, rewritten.first_page, rewritten.end())
+        and (rewritten.page_count > 1 or all_lead_home(after, links))
+    }
+  } by {
+    permalinks.insertion_only_strands_its_window(
+      (old @array).layout(image),
+      @array.layout(image),
+      (old @index).links(image),
+      end.page,
+      end.at,
+      rest,
+      rewritten.first_page,
+      rewritten.end(),
+    )
+  }
+
+  if rewritten.page_count > 1 { @relink_all(rewritten) }
 }
 
 fn Store.newest(self) -> Id {
@@ -473,12 +678,63 @@ fn Store.newest(self) -> Id {
 }
 
 fn Store.refill_short_pages(edit self) {
-  for page in @array.short_pages() {
-    if not @array.is_short(page) { continue }  // It was in an earlier page's window.
-    rewritten = @array.refill(edit @pager, page, @newest())
-    @index.set_array_height(@array.height)
-    @relink_all(rewritten)
+  claim every image: Image {
+    if succeeds and holds(image) and (old self).is_sound_but_for_short_pages(image) {
+      @is_sound(image) and @cells(image) == (old self).cells(image)
+    }
   }
+
+  short = @array.short_pages()
+  for at, page in short {
+    invariant every number: Size {
+      if @array.is_short(number) { short[at..].has(number) }
+    }
+
+    invariant every image: Image {
+      if holds(image) and (old self).is_sound_but_for_short_pages(image) {
+        @is_sound_but_for_short_pages(image) and @cells(image) == (old self).cells(image)
+      }
+    }
+
+    if @array.is_short(page) { @refill(page) }  // It may have been in an earlier page's window.
+  }
+}
+
+fn Store.refill(edit self, page: Size) {
+  claim if succeeds {
+    every number: Size {
+      if @array.is_short(number) { (old @array).is_short(number) and number != page }
+    }
+  }
+
+  claim every image: Image {
+    if succeeds and holds(image) and (old self).is_sound_but_for_short_pages(image) {
+      @is_sound_but_for_short_pages(image) and @cells(image) == (old self).cells(image)
+    }
+  }
+
+  rewritten = @array.refill(edit @pager, page, @newest())
+  @index.set_array_height(@array.height)
+  prove every image: Image {
+    if holds(image) and (old self).is_in_order(image) {
+      lead_home_outside(
+        @array.layout(image),
+        @index.links(image),
+        rewritten.first_page,
+        rewritten.end(),
+      )
+    }
+  } by {
+    permalinks.refilling_only_strands_its_window(
+      (old @array).layout(image),
+      @array.layout(image),
+      (old @index).links(image),
+      rewritten.first_page,
+      rewritten.end(),
+    )
+  }
+
+  @relink_all(rewritten)
 }
 
 // Passes on a comment and then all of its replies, in reading order. With no root, it passes on
