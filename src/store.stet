@@ -1,4 +1,6 @@
-// The engine's face: posting, editing and removing comments, and reading threads.
+// The engine's face: posting comments, and reading threads. Its other part edits and removes them.
+part moderation
+
 import io
 import ./array { Array, Cursor, Rewritten, Stored }
 import ./cells { Body, Cell, Comment, Head, Id }
@@ -424,317 +426,6 @@ fn Store.relink_page(edit self, page: Size) {
     proof permalinks.one_more_cell(page_cells, at)
     if cell.head() is some(head) { @index.relink(edit @pager, head.id, u32(page)) }
   }
-}
-
-// Replaces a comment's text.
-pub fn Store.edit_text(edit self, id: Id, text: Str) {
-  // The comment gets the text, unless it was removed. The order and every other comment stay as
-  // they were, and every link still leads to its comment.
-  claim every image: Image {
-    before = (old self).cells(image)
-    if succeeds and holds(image) and (old self).is_sound(image) {
-      @is_sound(image) and any earlier: Comment {
-        has_version(before, earlier)
-          and earlier.id == id
-          and earlier.status != :removed
-          and is_revised(before, @cells(image), earlier.edited(text))
-      }
-    }
-  }
-
-  claim never uses files except [Pager.read]
-
-  (start, stored) = @fetch(id)
-  prove every image: Image {
-    if holds(image) { has_version((old self).cells(image), stored.comment) }
-  } by {
-    position = start.position(@array.layout(image))
-    revisions.is_found(@cells(image), position, position + stored.cell_count, stored.comment)
-  }
-
-  if stored.comment.status == :removed { fail WasRemoved { id } }
-  @rewrite(start, stored, stored.comment.edited(text))
-  @refill_short_pages()
-}
-
-// Erases these comments' authors and texts, and returns how many hadn't been removed already.
-pub fn Store.remove(edit self, ids: [Id]) -> Int {
-  // Just these comments lose their words. The order and every other comment stay as they were, and
-  // every link still leads to its comment.
-  claim every image: Image {
-    if succeeds and holds(image) and (old self).is_sound(image) {
-      @is_sound(image) and are_removed((old self).cells(image), @cells(image), ids)
-    }
-  }
-
-  claim never uses files except [Pager.read]
-
-  var count = 0
-  for at, id in ids {
-    invariant every image: Image {
-      if holds(image) and (old self).is_sound(image) {
-        @is_sound_but_for_short_pages(image)
-          and are_removed((old self).cells(image), @cells(image), ids[..at])
-      }
-    }
-
-    if @remove_one(id) { count += 1 }
-  }
-
-  @refill_short_pages()  // Doing this once, at the end, spreads a long thread's pages only once.
-  count
-}
-
-// Returns false if it had been removed already.
-fn Store.remove_one(edit self, id: Id) -> Bool {
-  claim every image: Image {
-    if succeeds and holds(image) and (old self).is_sound_but_for_short_pages(image) {
-      @is_sound_but_for_short_pages(image)
-        and are_removed((old self).cells(image), @cells(image), [id])
-    }
-  }
-
-  (start, stored) = @fetch(id)
-  prove every image: Image {
-    every other: Comment {
-      if holds(image)
-          and (old self).is_in_order(image)
-          and has_version(@cells(image), other)
-          and other.id == id {
-        other == stored.comment
-      }
-    }
-  } by {
-    position = start.position(@array.layout(image))
-    revisions.has_one_version(
-      @cells(image),
-      @index.comment_count(),
-      position,
-      position + stored.cell_count,
-      stored.comment,
-      other,
-    )
-  }
-
-  if stored.comment.status == :removed { return false }
-  @rewrite(start, stored, stored.comment.removed())
-  true
-}
-
-// These comments and everything beneath them, once each.
-pub fn Store.with_replies(edit self, roots: [Id]) -> List<Id> {
-  var found = Set<Id>()
-
-  // A reply is newer than its parent, so in this order no comment is read twice.
-  for root in roots.sorted() {
-    if not found.has(root) { @read_thread(root, comment => found.add(comment.id)) }
-  }
-
-  found.keys()
-}
-
-// Returns the place before a comment, and the whole comment.
-fn Store.fetch(edit self, id: Id) -> (Cursor, Stored) {
-  claim @only_touched_links(old self)
-  claim every image: Image {
-    if succeeds and holds(image) {
-      @index.links(image) == (old @index).links(image)
-        and result.1.comment.id == id
-        and @has_at(image, result.0, result.1.cell_count, result.1.comment)
-    }
-  }
-
-  start = @find(id).0
-  var cursor = copy start
-  (start, cursor.read_stored(@array, edit @pager))
-}
-
-spec fn Store.has_at(self, image: Image, start: Cursor, cell_count: Int, comment: Comment) -> Bool {
-  layout = @array.layout(image)
-  start.is_in(layout)
-    and is_comment_at(
-      @cells(image),
-      start.position(layout),
-      start.position(layout) + cell_count,
-      comment,
-    )
-}
-
-// Puts a comment's new version in the place of its old cells. That may leave pages short.
-fn Store.rewrite(edit self, start: Cursor, stored: Stored, comment: Comment) {
-  proved require comment.id == stored.comment.id, comment.depth == stored.comment.depth
-  claim every image: Image {
-    if succeeds and holds(image) and (old self).is_ready_to_rewrite(image, start, stored) {
-      @is_sound_but_for_short_pages(image)
-        and is_revised((old self).cells(image), @cells(image), comment)
-    }
-  }
-
-  @pager.count_erasure()
-  fresh = cells.cut(comment)
-  @replace_cells(start, stored.cell_count, fresh)
-  prove every image: Image {
-    if holds(image) and (old self).is_ready_to_rewrite(image, start, stored) {
-      @is_sound_but_for_short_pages(image)
-        and is_revised((old self).cells(image), @cells(image), comment)
-    }
-  } by {
-    (before, from) = ((old self).cells(image), start.position((old @array).layout(image)))
-    to = from + stored.cell_count
-    prove is_revision(before, from, to, fresh)
-    array.fits_its_pages(old @array, image)
-    revisions.revising_changes_one_comment(before, from, to, fresh, comment)
-    revisions.revising_keeps_threads(before, (old @index).links(image), from, to, fresh)
-  }
-}
-
-fn Store.replace_cells(edit self, start: Cursor, count: Size, fresh: [Cell]) {
-  claim every image: Image {
-    layout = (old @array).layout(image)
-    if succeeds and holds(image) and start.is_in(layout) and (old self).is_in_order(image) {
-      (before, from) = ((old self).cells(image), start.position(layout))
-      if is_revision(before, from, from + count, fresh) {
-        @cells(image) == replaced(before, from, from + count, fresh)
-          and @follows_moves(old self, image)
-      }
-    }
-  }
-
-  claim every image: Image {
-    if succeeds and (old @array).tracks_short_pages(image) { @array.tracks_short_pages(image) }
-  }
-
-  end = @array.overwrite(edit @pager, start, count, fresh.first_items(count))
-  prove every image: Image {
-    layout = (old @array).layout(image)
-    if holds(image) and start.is_in(layout) and (old self).is_in_order(image) {
-      (before, from) = ((old self).cells(image), start.position(layout))
-      if is_revision(before, from, from + count, fresh) {
-        keeps_heads(before[from..from + count], fresh.first_items(count))
-          and all_lead_home(@array.layout(image), @index.links(image))
-      }
-    }
-  }
-
-  if fresh.size > count { @lengthen(end, fresh[count..]) }
-}
-
-spec fn Store.is_ready_to_rewrite(self, image: Image, start: Cursor, stored: Stored) -> Bool {
-  @is_sound_but_for_short_pages(image) and @has_at(image, start, stored.cell_count, stored.comment)
-}
-
-// Only the pages that the links name may differ from those of the earlier store, and they're right.
-spec fn Store.follows_moves(self, earlier: Store, image: Image) -> Bool {
-  all_lead_home(@array.layout(image), @index.links(image))
-    and have_same_replies(earlier.index.links(image), @index.links(image))
-    and @index.header == index.Header { ..earlier.index.header, array_height: @array.height }
-    and (@index.tracks_changes(image) or not earlier.index.tracks_changes(image))
-}
-
-// Inserts the cells that a comment's old ones had no room for.
-fn Store.lengthen(edit self, end: Cursor, rest: [Cell]) {
-  claim every image: Image {
-    layout = (old @array).layout(image)
-    if succeeds
-        and holds(image)
-        and end.is_in(layout)
-        and all_lead_home(layout, (old @index).links(image)) {
-      @cells(image) == inserted((old self).cells(image), end.position(layout), rest)
-        and @follows_moves(old self, image)
-    }
-  }
-
-  claim every image: Image {
-    if succeeds and (old @array).tracks_short_pages(image) { @array.tracks_short_pages(image) }
-  }
-
-  rewritten = @array.insert(edit @pager, end, rest, @newest())
-  @index.set_array_height(@array.height)
-  prove every image: Image {
-    (before, after, links) =
-      ((old @array).layout(image), @array.layout(image), (old @index).links(image))
-    if holds(image) and end.is_in(before) and all_lead_home(before, links) {
-      lead_home_outside(after, links, rewritten.first_page, rewritten.end())
-        and (rewritten.page_count > 1 or all_lead_home(after, links))
-    }
-  } by {
-    permalinks.insertion_only_strands_its_window(
-      (old @array).layout(image),
-      @array.layout(image),
-      (old @index).links(image),
-      end.page,
-      end.at,
-      rest,
-      rewritten.first_page,
-      rewritten.end(),
-    )
-  }
-
-  if rewritten.page_count > 1 { @relink_all(rewritten) }
-}
-
-fn Store.newest(self) -> Id {
-  Id.of(@index.comment_count()) else panic("a comment has been found")
-}
-
-fn Store.refill_short_pages(edit self) {
-  claim every image: Image {
-    if succeeds and holds(image) and (old self).is_sound_but_for_short_pages(image) {
-      @is_sound(image) and @cells(image) == (old self).cells(image)
-    }
-  }
-
-  short = @array.short_pages()
-  for at, page in short {
-    invariant every number: Size {
-      if @array.is_short(number) { short[at..].has(number) }
-    }
-
-    invariant every image: Image {
-      if holds(image) and (old self).is_sound_but_for_short_pages(image) {
-        @is_sound_but_for_short_pages(image) and @cells(image) == (old self).cells(image)
-      }
-    }
-
-    if @array.is_short(page) { @refill(page) }  // It may have been in an earlier page's window.
-  }
-}
-
-fn Store.refill(edit self, page: Size) {
-  claim if succeeds {
-    every number: Size {
-      if @array.is_short(number) { (old @array).is_short(number) and number != page }
-    }
-  }
-
-  claim every image: Image {
-    if succeeds and holds(image) and (old self).is_sound_but_for_short_pages(image) {
-      @is_sound_but_for_short_pages(image) and @cells(image) == (old self).cells(image)
-    }
-  }
-
-  rewritten = @array.refill(edit @pager, page, @newest())
-  @index.set_array_height(@array.height)
-  prove every image: Image {
-    if holds(image) and (old self).is_in_order(image) {
-      lead_home_outside(
-        @array.layout(image),
-        @index.links(image),
-        rewritten.first_page,
-        rewritten.end(),
-      )
-    }
-  } by {
-    permalinks.refilling_only_strands_its_window(
-      (old @array).layout(image),
-      @array.layout(image),
-      (old @index).links(image),
-      rewritten.first_page,
-      rewritten.end(),
-    )
-  }
-
-  @relink_all(rewritten)
 }
 
 // Passes on a comment and then all of its replies, in reading order. With no root, it passes on
