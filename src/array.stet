@@ -289,7 +289,6 @@ fn Array.smallest_window(self, edit pager: Pager, spot: Cursor, added: [Cell]) -
   var window = Window(@height, spot.page, spot.cells, spot.at, added)
   while not window.meets_upper_limit() {
     invariant window.spot_page == spot.page and window.height == max(@height, window.level)
-    invariant window.level == 0 or window.meets_lower_limit()
     invariant every image: Image {
       if holds(image) and spot.is_in(@layout(image)) {
         is_window_on(window, @layout(image), spot, added)
@@ -349,10 +348,6 @@ pub fn Array.overwrite(
   while done < count {
     invariant 0 <= done <= count and @height == old @height
     invariant every image: Image {
-      if (old self).tracks_short_pages(image) { @tracks_short_pages(image) }
-    }
-
-    invariant every image: Image {
       if holds(image) and (old cursor).is_in((old self).layout(image)) {
         @is_overwritten(old self, image, old cursor, done, fresh[..min(done, fresh.size)], cursor)
       }
@@ -360,7 +355,24 @@ pub fn Array.overwrite(
 
     _ = cursor.peek(self, edit pager) else panic("the caller has read these cells")
     here = min(count - done, cursor.cells.size - cursor.at)
-    @splice(edit cursor, here, fresh[min(done, fresh.size)..min(done + here, fresh.size)])
+    (from, to) = (min(done, fresh.size), min(done + here, fresh.size))
+    spec earlier = self
+    @splice(edit cursor, here, fresh[from..to])
+
+    // This page's part carries on from the earlier pages' parts.
+    prove every image: Image {
+      if holds(image) and (old cursor).is_in((old self).layout(image)) {
+        @is_overwritten(old self, image, old cursor, done + here, fresh[..to], cursor)
+      }
+    } by {
+      before = in_order((old self).layout(image))
+      start = (old cursor).position((old self).layout(image))
+      run = in_order(earlier.layout(image))[start + from..start + from + here]
+      prove run == before[start + done..start + done + here]
+      prove in_order(@layout(image)) == replaced(before, start, start + done + here, fresh[..to])
+      permalinks.keeps_heads_in_parts(before[start..start + done + here], fresh[..to], done)
+    }
+
     done += here
   }
 
@@ -414,7 +426,6 @@ fn Array.splice(edit self, edit cursor: Cursor, count: Size, fresh: [Cell]) {
     }
   } by {
     (before, after) = ((old self).layout(image), @layout(image))
-    prove after == before.with_item_at(cursor.page, cursor.cells)
     layouts.splicing_replaces(before, after, cursor.page, (old cursor).at, count, fresh)
     permalinks.splicing_keeps_starts(before, after, cursor.page, (old cursor).at, count, fresh)
   }

@@ -101,7 +101,6 @@ pub proof fn splicing_replaces(
 
   splits_around(before, page)
   splits_around(after, page)
-  prove after[..page] == before[..page] and after[page + 1..] == before[page + 1..]
 }
 
 // The cells of a run of pages. Any pages beyond the end are empty.

@@ -23,9 +23,6 @@ pub fn Store.edit_text(edit self, id: Id, text: Str) {
   (start, stored) = @fetch(id)
   prove every image: Image {
     if holds(image) { has_version((old self).cells(image), stored.comment) }
-  } by {
-    position = start.position(@array.layout(image))
-    revisions.is_found(@cells(image), position, position + stored.cell_count, stored.comment)
   }
 
   if stored.comment.status == :removed { fail WasRemoved { id } }
@@ -157,7 +154,6 @@ fn Store.rewrite(edit self, start: Cursor, stored: Stored, comment: Comment) {
   } by {
     (before, from) = ((old self).cells(image), start.position((old @array).layout(image)))
     to = from + stored.cell_count
-    prove is_revision(before, from, to, fresh)
     array.fits_its_pages(old @array, image)
     revisions.revising_changes_one_comment(before, from, to, fresh, comment)
     revisions.revising_keeps_threads(before, (old @index).links(image), from, to, fresh)
@@ -199,7 +195,7 @@ spec fn Store.is_ready_to_rewrite(self, image: Image, start: Cursor, stored: Sto
   @is_sound_but_for_short_pages(image) and @has_at(image, start, stored.cell_count, stored.comment)
 }
 
-// Only the pages that the links name may differ from those of the earlier store, and they're right.
+// The index has only changed to follow comments that moved, and every link leads to its comment.
 spec fn Store.follows_moves(self, earlier: Store, image: Image) -> Bool {
   all_lead_home(@array.layout(image), @index.links(image))
     and have_same_replies(earlier.index.links(image), @index.links(image))

@@ -120,6 +120,15 @@ pub spec fn keeps_heads(cells: [Cell], fresh: [Cell]) -> Bool {
   }
 }
 
+pub proof fn keeps_heads_in_parts(cells: [Cell], fresh: [Cell], cut: Int) {
+  require 0 <= cut <= cells.size
+
+  spec fresh_cut = min(cut, fresh.size)
+  claim if keeps_heads(cells, fresh) {
+    keeps_heads(cells[..cut], fresh[..fresh_cut]) and keeps_heads(cells[cut..], fresh[fresh_cut..])
+  }
+}
+
 // Every comment starts in the page where it did.
 pub spec fn keeps_starts(before: [List<Cell>], after: [List<Cell>]) -> Bool {
   every page in 0..before.size {
@@ -139,19 +148,6 @@ pub proof fn splicing_keeps_starts(
 ) {
   require is_spliced(before, after, page, at, count, fresh)
   claim if keeps_heads(before[page][at..at + count], fresh) { keeps_starts(before, after) }
-
-  cells = before[page]
-  prove every id: Int {
-    if keeps_heads(cells[at..at + count], fresh) and has_comment(cells, id) {
-      has_comment(after[page], id)
-    }
-  } by {
-    prove cells == cells[..at] + cells[at..at + count] + cells[at + count..]
-    joined_has(cells[..at], cells[at..at + count], id)
-    joined_has(cells[..at] + cells[at..at + count], cells[at + count..], id)
-    joined_has(cells[..at], fresh, id)
-    joined_has(cells[..at] + fresh, cells[at + count..], id)
-  }
 }
 
 // The window is either respread, or is all that's left of the array.
@@ -173,7 +169,7 @@ pub proof fn refilling_only_strands_its_window(
       spreading_keeps(before, after, first, end, link.page, number + 1)
     } else {
       run_has(before, 0, before.size, number + 1)
-      run_has(after, 0, after.size, number + 1)
+      run_has(after, 0, after.size, number + 1)  // It's still somewhere in the array.
     }
   }
 }

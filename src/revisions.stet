@@ -95,7 +95,6 @@ proof fn outline_of_comment(cells: [Cell]) {
   claim outline(cells) == heads_of(cells[0])
 
   outline_of_tail(cells[1..])
-  prove cells == [cells[0]] + cells[1..]
 }
 
 proof fn revising_keeps_outline(cells: [Cell], start: Int, end: Int, fresh: [Cell]) {
@@ -104,7 +103,6 @@ proof fn revising_keeps_outline(cells: [Cell], start: Int, end: Int, fresh: [Cel
 
   outline_of_comment(fresh)
   outline_of_comment(cells[start..end])
-  prove cells == cells[..start] + cells[start..end] + cells[end..]
 }
 
 // The harm that a misplaced edit would do: every other comment reads as it did.
@@ -142,19 +140,10 @@ pub proof fn has_one_version(
       if reads_as(run, other) and has_run_at(cells, from, run) { other == found }
     }
   } by {
-    prove starts_at(cells, from, found.id) and starts_at(cells, start, found.id)
-    prove from == start
+    // They start at the same cell, and neither can go on past the other's last.
     last = min(run.size, end - start) - 1
     prove cells[start..end][last] == run[last]
-    prove run == cells[start..end]
   }
-}
-
-pub proof fn is_found(cells: [Cell], start: Int, end: Int, comment: Comment) {
-  require is_comment_at(cells, start, end, comment)
-  claim has_version(cells, comment)
-
-  is_version(cells, start, cells[start..end], comment)
 }
 
 // This is now the version of its comment, and the order and every other comment are as they were.
@@ -179,7 +168,6 @@ pub proof fn revising_changes_one_comment(
   spec after = replaced(cells, start, end, fresh)
   revising_keeps_outline(cells, start, end, fresh)
   prove has_run_at(after, start, fresh) and reads_as(fresh, comment)
-  prove has_version(after, comment)
   prove every other: Comment {
     if other.id != comment.id and has_version(cells, other) { has_version(after, other) }
   } by {
