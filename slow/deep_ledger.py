@@ -1,5 +1,6 @@
 #!/usr/bin/env python3
 """Puts back old pages in a store that's large enough for its ledger to have three levels.
+Then it removes the comments that made it so large.
 
 Run it in an empty folder, with the built program's path in $PROGRAM. It takes about 1 GB of disk
 and 2 GB of memory.
@@ -48,3 +49,9 @@ for offset in changed:
     assert run("show", "3", exit_code=3) == ""
     put_page(offset, after[offset])
 run("check")
+
+# Each removal halves the array at least once, which moves the ledger's sheets or drops them.
+for id, array_pages in [("2", 65_536), ("1", 1)]:
+    assert run("remove", id) == "removed 1 comment\n"
+    assert os.path.getsize("db/array") == (array_pages + (array_pages - 1) // 512) * PAGE
+    assert run("check").startswith("ok: 4 comments")
