@@ -1,7 +1,8 @@
 # Notes
 
 ## Open questions about the spec
-None.
+- **When is the whole array "too empty"?** We only ask when a page falls short, just as we only ask
+  whether it's too full when a page overflows. So it can stay between a quarter and a third full.
 
 ## Rules that must always hold
 1. A reply always follows its parent, and every earlier sibling with all of that sibling's replies.
@@ -57,4 +58,5 @@ None.
   this one's journal damaged, so before going back to one, `load` an empty file to apply any journal.
 - Don't use an earlier release on a store after its first edit or removal. Until then, the format is
   as it was.
+- An edit or a removal deletes any half-made journals in the store's folder, and fails if it can't.
 - A store that has lost one of its two files is reported with exit code 3, and not as no store.

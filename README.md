@@ -30,10 +30,38 @@ Build it with `stet build -o tmp/comments`, and put that on your PATH. A store i
     ok: 4 comments in reading order, and every link is good
 
 A comment's id is its permanent link. `show` with no id prints every discussion. A script should
-put `--` before the author, as in `post -- "$author" "$text"`, or `-h`, `--help` and `--` are refused.
+put `--` first, as in `post -- "$author" "$text"` or `edit -- "$id" "$text"`, or `-h`,
+`--help` and `--` are refused.
 
 `load FILE` posts one comment for each line of JSON, all of them or none. A line has `author` and
 `text`. A reply also has `reply_to`, an id, or `reply_to_line`, the number of an earlier line.
+
+`edit ID TEXT` replaces a comment's text. `remove ID...` erases authors and texts, and with `--thread`
+everything beneath them too. A removed comment can't be edited or answered. Its link still works, but
+in a longer thread it's only shown if something beneath it survives.
+
+    $ comments talk edit 3 'Far too low'
+    edited #3
+    $ comments talk remove 2
+    removed 1 comment
+    $ comments talk show 1
+    #1 desk
+    | The budget is out
+      #2 (reply to #1)
+      (removed)
+        #4 (reply to #2) cy
+        | Which part?
+      #3 (reply to #1) bo
+      | Far too low
+      (edited)
+    4 comments, 3 pages read (1 of the array, 2 of the index)
+
+Once either exits with 0 and no warning, the erased words are in none of the store's files. After a
+warning, they're on disk until the next change, for which `load` of an empty file will do. The file
+system may still have them in blocks that it has freed.
+
+**Restoring a backup brings removed words back,** along with the old text of edited comments, and
+nothing notices. Repeat the edits and removals that were made since.
 
 `map` draws how full each page is. After a run of new discussions, the gaps are at the end:
 
@@ -45,30 +73,36 @@ put `--` before the author, as in `post -- "$author" "$text"`, or `-h`, `--help`
 
 | Exit code | Meaning |
 |-|-|
-| 1 | It was refused, as for an unknown id or a bad line. Nothing was posted |
+| 1 | It was refused, as for an unknown id, a removed comment or a bad line. Nothing was changed |
 | 2 | The command line is wrong |
-| 3 | A file couldn't be read or written, and nothing was posted. Or the store is damaged |
-| 4 | The post was saved, or may have been, but couldn't be confirmed. Look before you repeat it |
+| 3 | A file couldn't be read or written, and nothing was changed. Or the store is damaged |
+| 4 | The change was saved, or may have been, but couldn't be confirmed. Look before you repeat it |
 
 ## How it works
 | File | What it holds |
 |-|-|
 | array | Pages of 4,096 bytes, each with up to 63 cells. A comment takes as many cells as it needs. The rest of the ledger follows them |
 | index | A header with the top of the ledger, and each comment's link: the page where it starts, and its last reply |
-| journal | The new version of each page that a post changes, until they're all in place |
+| journal | The new version of each page that a command changes, until they're all in place |
 
-src/store.stet is the place to start reading. src/windows.stet chooses a window,
-src/spreading.stet places the gaps, and src/pager.stet commits and recovers. src/layouts.stet,
-src/threads.stet and src/permalinks.stet have no code, only the terms and lemmas that claims use.
+src/store.stet is the place to start reading, and src/moderation.stet is its part that edits and
+removes. src/windows.stet chooses a window, src/spreading.stet places the gaps, and src/pager.stet
+commits and recovers. src/layouts.stet, src/threads.stet, src/permalinks.stet and src/revisions.stet
+have no code, only the terms and lemmas that claims use.
+
+An edit or a removal writes over the comment's cells, and gives up those that it doesn't need. If that
+leaves a page with fewer than 16, the smallest window that has enough is spread evenly. The lower limit
+rises from a quarter for one page to a third for the whole array, which halves if even it falls short.
 
 The ledger, in src/ledger.stet, is a tree with the checksum of each page's latest version. It fits in
 the header's page while the array has up to 512 pages. Beyond that, a thread or a post usually costs
 one to three more pages.
 
 A million comments of about 200 bytes take 520 MB, and load in 10 to 20 seconds. In that store a
-reply usually takes a few milliseconds, and a thread of 2,000 comments reads 320 pages. A window is
-spread in memory, so the rare post that doubles such a store takes seconds and about 1 GB, and
-readers wait for it. `load` and `show` also hold their input or output in memory.
+reply, an edit or a removal usually takes a few milliseconds, removing a thread of 100,000 takes about
+a second, and a thread of 2,000 comments reads 320 pages. A window is spread in memory, so the rare
+change that doubles or halves such a store takes seconds and about 1 GB, and readers wait for it.
+`load` and `show` also hold their input or output in memory.
 
 ## What's proved
 **Posts.** These hold for a new store, and every post that succeeds keeps them (`Store.post`). They
@@ -83,13 +117,27 @@ suppose that the files don't change while a command holds the lock.
 
 That a valid post is accepted is only tested.
 
+**Edits and removals.** On the same terms, these hold for each one that succeeds (`Store.edit_text` and
+`Store.remove`), and it leaves a store in which the rules for posts still hold.
+- An edited comment has the new text, with its id, author and parent. It wasn't a removed one.
+- Each comment that `Store.remove` is given has no author or text, or was removed already.
+- Every comment keeps its place in the reading order and its depth, and every other comment reads as
+  it did.
+- Every link still leads to its comment, and once there's more than one page, each is at least a
+  quarter full.
+- The window around a short page meets both of its limits, and no smaller one does. The array halves
+  only if no window has enough, and just as often as it has to (`Array.refill`).
+
+That a valid one is accepted is only tested. So are finding the comments beneath one for `--thread`,
+the count that's printed, and refusing a reply to a removed comment.
+
 **Bytes.** A comment reads back from its cells, and a page of cells, a link, the header and a sheet
 of the ledger each read back from their bytes.
 
 **Commits.**
 - The journal is given the header and every changed page of links and of the array, as each then is.
-- No page is written in place, and no id is printed, until the journal is saved. Nothing is committed
-  after a post has failed.
+- No page is written in place, and no id or receipt is printed, until the journal is saved. Nothing is
+  committed after a post, an edit or a removal has failed.
 - The journal is only removed after each page that it lists has been written to its place, and both
   files have been synced.
 - If the files then have those pages, and the other links and pages of the array are as they were,
@@ -100,26 +148,33 @@ sheets staying clear of the array's pages, and the disk keeping what was synced.
 
 ## What's checked at run time
 - Every page that's read has to match its own checksum and, apart from the header, the ledger's. It's
-  proved that reading a thread and posting can't skip this, and that a read never changes a checksum in
-  the ledger. So an old copy of a page is reported as damage, unless its 32-bit checksum happens to
-  match. That the ledger is kept up to date is only tested.
-- Every post changes the array's first page. So an old header, or an old copy of either file, is
-  noticed before a post, before an id is called unknown, and when a page that has changed since is
-  read. A whole store that's put back is simply the earlier store.
+  proved that reading a thread, posting, editing and removing can't skip this, and that a read never
+  changes a checksum in the ledger. So an old copy of a page is reported as damage, unless its 32-bit
+  checksum happens to match. That the ledger is kept up to date is only tested.
+- Every post, edit and removal changes the array's first page. So an old header, or an old copy of
+  either file, is noticed before a change, before an id is called unknown, and when a page that has
+  changed since is read. A whole store that's put back is simply the earlier store.
 - A journal is only used if the index has the header from just before or just after its commit, or a
-  torn one. One that was left behind is checked whole before either file is changed.
+  torn one, and the array's first page doesn't show a later edit or removal. One that was left behind
+  is checked whole before either file is changed.
 - Each post checks that the thread really ends where the links say. The proof that a reply comes after
   all of its parent's thread relies on this check.
 
 ## What's only tested
 - `show` prints the whole of a thread and no more, and `load` gives each line the right parent. Both
   are compared with plain models, on stores of 100,000 comments, and threads on generated posts too.
-- A post is all there or not at all after a kill, a power cut or a disk error at any file operation,
-  on a simulated disk. The built program is also killed at random.
+- `show` hides just the removed comments that it should, and the store matches a plain model after
+  generated posts, edits and removals.
+- A post, an edit or a removal is all done or not at all after a kill, a power cut or a disk error at
+  any file operation, on a simulated disk. The built program is also killed at random.
+- Erased words leave the files, including the gaps and any journal that a killed writer left half made,
+  and a power cut doesn't bring them back. Nor does an old copy of a page, of a file or of a journal.
+- A removed comment takes one cell, and the array's file gets shorter when the array halves.
 - Commands that run at the same time act as if they took turns.
 - A checksum notices a changed byte or a misplaced page. With an old copy of any one page or of either
   file, a thread is either right or refused, and no id is given out twice. slow/deep_ledger.py, which
   the gate doesn't run, tries old pages in a store of 540 MB.
 - A journal that's damaged, or is from another time, changes no file.
-- The format on disk stays as it is, and a store from an earlier release can still be used.
+- The format on disk stays as it is until a store's first edit or removal, and a store from an earlier
+  release can still be used. Don't go back to an earlier release after that.
 - Busy threads get more gaps, and a thread reads few pages.
