@@ -1,8 +1,9 @@
 # Notes
 
 ## Open questions about the spec
-- **When is the whole array "too empty"?** We only ask when a page falls short, just as we only ask
-  whether it's too full when a page overflows. So it can stay between a quarter and a third full.
+- **Should a quotation say that its comment has been edited?** It's taken from the comment as that is
+  now, since a copy would keep erased words (rules 9 and 10). So an edit changes the line that's shown
+  above a reply, a removal takes it away, and nothing in the reply marks either.
 
 ## Rules that must always hold
 1. A reply always follows its parent, and every earlier sibling with all of that sibling's replies.
@@ -19,6 +20,10 @@
    of one file or of a journal.
 10. Once `edit` or `remove` exits with 0 and no warning, the erased words are in none of the store's
     files. After a warning, the next change finishes the job.
+11. A quotation has only words of the comment that its reply answers, and no author or text can pass
+    for one.
+12. A comment that doesn't quote is shown with no quotation, and costs no more pages to show. A whole
+    discussion reads each of its pages once, whatever it quotes.
 
 ## Other rules that a user would notice
 - The windows around a spot are its page, and then the aligned runs of 2, 4, 8 and more pages.
@@ -27,11 +32,16 @@
 - Lower limits: a page needs 16 of its 63 cells, the whole array needs a third of its cells, and the
   limit rises evenly with each doubling in between. An array of one page has none.
 - The array doubles when a page overflows and even the whole array is over its limit. It halves, as
-  often as needed, when a page falls short and even the whole array is under its limit.
+  often as needed, when a page falls short and even the whole array is under its limit. It's only
+  judged too empty then, so it can stay between a quarter and a third full.
 - A thread is busy if it has had comments lately, counted in posts to the whole store and not in time.
   A window that's spread because a page fell short is spread evenly, whatever is busy.
 - A removed comment keeps one cell for good, so `show` still reads the pages of those that it hides.
-- An edited comment takes one byte more than if it had been posted with that text.
+- An edited comment takes one byte more than if it had been posted with that text. So does a reply
+  that quotes, which keeps none of the quoted words.
+- A first line of only spaces isn't empty, so it's quoted.
+- If the id that's asked for quotes, `show` also reads the quoted comment's link and all of its pages,
+  and fails if one is damaged. They count as pages read, even one that the thread is in too.
 - Threads may be of any depth, but a reply takes a step for each level below its parent. So a batch that
   answers each comment of a chain of 50,000, from the top down, holds the lock for 20 seconds.
 - Ids count from 1 in the order of posting, and discussions and siblings are shown oldest first.
@@ -42,7 +52,8 @@
 - "Pages read" counts the header, the link's page, and a page that's only read to see that the thread
   has ended. The ledger's sheets count as pages of the array, whose file they're in. A page counts the
   same if it comes from the journal. The check of a store that has no ledger isn't counted.
-- `load` skips blank lines, though they count for `reply_to_line`, and refuses unknown fields.
+- `load` skips blank lines, though they count for `reply_to_line`. It refuses unknown fields, and a
+  `quote` that isn't `true` or `false`.
 - `init` refuses a folder that already has a store's files with anything in them.
 - Writers take turns and wait for readers, with no time limit. Readers never change a file.
 - If a change is in the journal but can't be copied into place, as on a full disk, it succeeds with a
@@ -56,7 +67,7 @@
 - A journal that an earlier release left doesn't name the header that it replaces, so it's only known
   to be old if the files have grown since, or a comment has been edited or removed. Such a release calls
   this one's journal damaged, so before going back to one, `load` an empty file to apply any journal.
-- Don't use an earlier release on a store after its first edit or removal. Until then, the format is
-  as it was.
+- Don't use an earlier release on a store after its first edit, removal or reply that quotes. Until
+  then, the format is as it was.
 - An edit or a removal deletes any half-made journals in the store's folder, and fails if it can't.
 - A store that has lost one of its two files is reported with exit code 3, and not as no store.
