@@ -5,7 +5,8 @@ import bytes { Bytes }
 // A comment's permanent link. Comments are numbered in the order that they're posted.
 pub type Id = u32 where it >= 1
 
-pub data Comment { id: Id, depth: u32, body: Body, status: Status = :posted }
+// A reply that quotes its parent has no copy of the words, which would outlive their erasure.
+pub data Comment { id: Id, depth: u32, body: Body, status: Status = :posted, quotes: Bool = false }
 
 // A removed comment stays in its place, so that its link and its replies still have one.
 pub type Status = posted | edited | removed
@@ -13,6 +14,7 @@ pub type Status = posted | edited | removed
 pub fn Comment.edited(self, text: Str) -> Comment {
   claim result.id == @id and result.depth == @depth and result.body.parent == @body.parent
   claim result.status == :edited and result.body.author == @body.author and result.body.text == text
+  claim result.quotes == @quotes
 
   Comment { ..self, body: Body { ..@body, text }, status: :edited }
 }
@@ -20,24 +22,30 @@ pub fn Comment.edited(self, text: Str) -> Comment {
 pub fn Comment.removed(self) -> Comment {
   claim result.id == @id and result.depth == @depth and result.body.parent == @body.parent
   claim result.status == :removed and result.body.author.is_empty() and result.body.text.is_empty()
+  claim not result.quotes
 
-  Comment { ..self, body: Body { ..@body, author: "", text: "" }, status: :removed }
+  Comment { ..self, body: Body { ..@body, author: "", text: "" }, status: :removed, quotes: false }
 }
 
-// A comment that's as it was posted has no mark, which is how earlier releases wrote them all.
-fn Status.mark(self) -> List<u8> {
-  match self {
-    :posted => []
-    :edited => [1]
-    :removed => [2]
-  }
+// A plain comment that's as it was posted has no mark, which is how the first releases wrote them.
+table mark_of(status: Status, quotes: Bool) -> List<u8> {
+  :posted  | false => []
+  :edited  | false => [1]
+  :removed | false => [2]
+  :posted  | true  => [3]
+  :edited  | true  => [4]
+  :removed | true  => [5]
 }
 
-fn Status.of_mark(mark: [u8]) -> Status? {
+// Returns a comment's status, and whether it quotes.
+fn read_mark(mark: [u8]) -> (Status, Bool)? {
   match mark {
-    [] => :posted
-    [1] => :edited
-    [2] => :removed
+    [] => (:posted, false)
+    [1] => (:edited, false)
+    [2] => (:removed, false)
+    [3] => (:posted, true)
+    [4] => (:edited, true)
+    [5] => (:removed, true)
     else => none
   }
 }
@@ -49,7 +57,7 @@ Body is Bytes { is_saved = true }
 pub const cell_size = 64
 
 // The first byte has two flags and the size of the payload that follows it. Together, a comment's
-// payloads spell its id, its depth, its body and then its status's mark.
+// payloads spell its id, its depth, its body and then its mark.
 pub data Cell { bytes: [u8; cell_size] }
 
 const first_flag: u8 = 0x80
@@ -86,7 +94,7 @@ spec fn payloads(cells: [Cell]) -> [u8] { cells.flat_map(cell => cell.payload())
 pub spec fn spells(cells: [Cell], comment: Comment) -> Bool {
   opaque
 
-  (spelled, mark) = (payloads(cells), comment.status.mark())
+  (spelled, mark) = (payloads(cells), mark_of(comment.status, comment.quotes))
   body_end = spelled.size - mark.size
   is_one_comment(cells)
     and body_end >= head_size
@@ -125,7 +133,7 @@ pub fn cut(comment: Comment) -> List<Cell> {
   spelled.put_le32(comment.id)
   spelled.put_le32(comment.depth)
   bytes.encode_to(comment.body, edit spelled)
-  spelled.extend(comment.status.mark())
+  spelled.extend(mark_of(comment.status, comment.quotes))
 
   var cells = List<Cell>(), start = 0
   while start < spelled.size {
@@ -168,10 +176,6 @@ pub fn join(cells: [Cell]) -> Comment? {
   head = try cells[0].head()
   var body_end = head_size
   body = try bytes.try_decode_at<Body>(spelled, edit body_end)
-  Comment {
-    id: try Id.of(head.id),
-    depth: head.depth,
-    body,
-    status: try Status.of_mark(spelled[body_end..]),
-  }
+  (status, quotes) = try read_mark(spelled[body_end..])
+  Comment { id: try Id.of(head.id), depth: head.depth, body, status, quotes }
 }

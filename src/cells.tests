@@ -11,9 +11,21 @@ test "a comment reads back from its cells" (comment: Comment) {
 test "a comment reads back wherever its text ends in a cell" {
   for size in 0..300 {
     for comment in [sample(size), sample(0).edited("y".repeat(size))] {
-      expect join(cut(comment)) == comment
+      quoting = Comment { ..comment, quotes: true }
+      expect join(cut(comment)) == comment and join(cut(quoting)) == quoting
     }
   }
+}
+
+// A round trip would still pass if the writer and the reader changed together.
+test "the marks stay as they are on disk" {
+  (plain, quoting) = (sample(0), Comment { ..sample(0), quotes: true })
+  unmarked = copy cut(plain)[0].payload()
+  expect cut(plain.edited(""))[0].payload() == concat([unmarked, "\u{1}"])
+  expect cut(quoting)[0].payload() == concat([unmarked, "\u{3}"])
+  expect cut(quoting.edited(""))[0].payload() == concat([unmarked, "\u{4}"])
+  expect cut(plain.removed())[0].payload().ends_with("\u{2}")
+  expect cut(quoting.removed()) == cut(plain.removed())
 }
 
 test "a removed comment takes one cell, which says nothing of its words" (

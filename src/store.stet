@@ -265,7 +265,7 @@ fn Store.end_of_thread(edit self, parent: Id?, depth: u32) -> Cursor {
 }
 
 // Adds a comment, and returns its permanent link.
-pub fn Store.post(edit self, take body: Body) -> Id {
+pub fn Store.post(edit self, take body: Body, quotes: Bool = false) -> Id {
   // The comment goes after all of its parent's thread, nothing else in the reading order changes,
   // and every link still leads to its comment.
   claim every image: Image {
@@ -275,7 +275,7 @@ pub fn Store.post(edit self, take body: Body) -> Id {
         any position in 0..=before.size {
           is_place_for(before, body.parent, position, depth)
             and @cells(image)
-              == inserted(before, position, cells.cut(Comment { id: result, depth, body }))
+              == inserted(before, position, cells.cut(Comment { id: result, depth, body, quotes }))
         }
       }
     }
@@ -297,7 +297,7 @@ pub fn Store.post(edit self, take body: Body) -> Id {
   }
 
   spot = @end_of_thread(body.parent, depth)
-  @add_at(spot, depth, body)
+  @add_at(spot, depth, body, quotes)
 }
 
 spec fn Store.is_ready_for(self, image: Image, spot: Cursor, parent: Id?, depth: Int) -> Bool {
@@ -307,21 +307,21 @@ spec fn Store.is_ready_for(self, image: Image, spot: Cursor, parent: Id?, depth:
     and is_place_for(@cells(image), parent, spot.position(layout), depth)
 }
 
-fn Store.add_at(edit self, spot: Cursor, depth: u32, take body: Body) -> Id {
+fn Store.add_at(edit self, spot: Cursor, depth: u32, take body: Body, quotes: Bool) -> Id {
   claim every image: Image {
     if succeeds and holds(image) and (old self).is_ready_for(image, spot, body.parent, depth) {
       @is_sound(image)
         and @cells(image) == inserted(
           (old self).cells(image),
           spot.position((old @array).layout(image)),
-          cells.cut(Comment { id: result, depth, body }),
+          cells.cut(Comment { id: result, depth, body, quotes }),
         )
     }
   }
 
   parent = body.parent
   id = @index.add(edit @pager, parent)
-  added = cells.cut(Comment { id, depth, body })
+  added = cells.cut(Comment { id, depth, body, quotes })
   rewritten = @array.insert(edit @pager, spot, added, id)
   @index.set_array_height(@array.height)
   spec (first, end) = (rewritten.first_page, rewritten.end())

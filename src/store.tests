@@ -112,7 +112,12 @@ test "the model agrees after many redistributions" {
 }
 
 // A number picks one of the comments so far.
-type Step = post(Post) | edit_text(u8, Length) | remove(List<u8>) | remove_threads(List<u8>)
+type Step =
+  | post(Post)
+  | quote(u8, Length)
+  | edit_text(u8, Length)
+  | remove(List<u8>)
+  | remove_threads(List<u8>)
 
 // Makes the same change to the store and to the model. No two steps write the same words.
 fn Step.apply(self, edit model: List<Comment>, number: Int) {
@@ -126,6 +131,21 @@ fn Step.apply(self, edit model: List<Comment>, number: Int) {
 
       post_all([body])
       add_to(edit model, body)
+    }
+    :quote(pick, length) => {
+      parent = picked(model, pick)
+      body = Body { parent, author: "quoter", text: words(number, length) }
+      if model[parent - 1].status == :removed {
+        expect change("db", (edit store) => _ = store.post(body, quotes: true)) fails WasRemoved {
+          ..,
+        }
+
+        return
+      }
+
+      expect change("db", (edit store) => _ = store.post(body, quotes: true)) == :in_place
+      add_to(edit model, body)
+      model[model.size - 1].quotes = true
     }
     :edit_text(pick, length) => {
       (id, text) = (picked(model, pick), words(number, length))
@@ -160,6 +180,7 @@ fn remove_from(edit model: List<Comment>, ids: [Id]) -> Int {
   for id in ids {
     edit comment = model[id - 1]
     (comment.body.author, comment.body.text, comment.status) = ("", "", :removed)
+    comment.quotes = false
   }
 
   count
@@ -217,7 +238,8 @@ test "the model agrees as the array grows and shrinks, again and again" {
     length = Length.all[rng.below(2) + if is_growing { 2 } else { 0 }]
     pick = u8(rng.below(256))
     if is_growing and rng.below(3) == 0 {
-      Step.post(Post { target: :any_of(pick), length, ends_run: true })
+      post = Post { target: :any_of(pick), length, ends_run: true }
+      if number % 2 == 0 { Step.post(post) } else { Step.quote(pick, length) }
     } else if not is_growing and rng.below(8) == 0 {
       if rng.below(2) == 0 { :remove([pick, pick / 2]) } else { :remove_threads([pick]) }
     } else {
