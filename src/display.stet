@@ -7,12 +7,39 @@ import ./windows { page_capacity }
 // still say whom they answer.
 const max_indent_levels = 20
 
+const max_quoted_chars = 60
+
+// What a reply may quote of a comment.
+data Opening { id: Id, depth: u32, first_line: Text }
+
+// The openings of the latest comment and its ancestors, so that a quotation costs no page.
+type Ancestry { openings: List<Opening> = [] }
+
+// Takes the next comment in reading order, and returns the line that it quotes, or else "".
+fn Ancestry.add(edit self, comment: Comment) -> Text {
+  while @openings.last() is some(ended) and ended.depth >= comment.depth { _ = @openings.pop() }
+  var quoted = ""
+  if comment.quotes and @openings.last() is some(parent) and parent.id == comment.body.parent {
+    quoted = shortened(parent.first_line)
+  }
+
+  first_line = comment.body.text.lines().first() else ""
+  @openings.push(Opening { id: comment.id, depth: comment.depth, first_line })
+  quoted
+}
+
+fn shortened(line: Str) -> Text {
+  kept = line.first_chars(max_quoted_chars)
+  if kept.size < line.size { "{kept}..." } else { kept }
+}
+
 // Takes a thread's comments in reading order. A removed one is only printed if it's the one that
 // was asked for, or something beneath it is printed.
 pub type Listing {
   root: Id?,
   root_depth: u32 = 0,
   held_back: List<Comment> = [],  // These are removed, and each is the parent of the next.
+  ancestry: Ancestry = Ancestry {},
   text: Text = "",
   pub readonly headings: Int = 0,
 }
@@ -20,6 +47,7 @@ pub type Listing {
 pub fn Listing.new(root: Id?) -> Listing { Listing { root } }
 
 pub fn Listing.add(edit self, comment: Comment) {
+  quoted = @ancestry.add(comment)
   while @held_back.last() is some(ended) and ended.depth >= comment.depth { _ = @held_back.pop() }
   if comment.id == @root {
     @root_depth = comment.depth
@@ -28,19 +56,19 @@ pub fn Listing.add(edit self, comment: Comment) {
     return
   }
 
-  for ancestor in replace(edit @held_back, []) { @print(ancestor) }
-  @print(comment)
+  for ancestor in replace(edit @held_back, []) { @print(ancestor, "") }
+  @print(comment, quoted)
 }
 
 pub fn Listing.into_text(take self) -> Text { @text }
 
-fn Listing.print(edit self, comment: Comment) {
-  add_comment(edit @text, comment, Int(comment.depth) - @root_depth)
+fn Listing.print(edit self, comment: Comment, quoted: Str) {
+  add_comment(edit @text, comment, Int(comment.depth) - @root_depth, quoted)
   @headings += 1
 }
 
-// Each line of the text gets a bar in front, so that no comment can pass for another's heading.
-fn add_comment(edit out: Text, comment: Comment, levels_below_root: Int) {
+// Each line of the text gets a bar in front, so that it can't pass for a heading or a quotation.
+fn add_comment(edit out: Text, comment: Comment, levels_below_root: Int, quoted: Str = "") {
   indent = "  ".repeat(min(levels_below_root, max_indent_levels))
   out.add("{indent}#{comment.id}")
   if comment.body.parent is some(parent) { out.add(" (reply to #{parent})") }
@@ -50,6 +78,7 @@ fn add_comment(edit out: Text, comment: Comment, levels_below_root: Int) {
   }
 
   out.add(" {replace_control_chars(comment.body.author)}\n")
+  if not quoted.is_empty() { out.add("{indent}> {replace_control_chars(quoted)}\n") }
   for line in comment.body.text.lines() { out.add("{indent}| {replace_control_chars(line)}\n") }
   if comment.status == :edited { out.add("{indent}(edited)\n") }
 }

@@ -76,5 +76,103 @@ test "a removed comment is printed only if it's asked for, or something beneath 
   }
 }
 
+fn listed(comments: [Comment]) -> Text {
+  var listing = Listing(none)
+  for comment in comments { listing.add(comment) }
+  listing.into_text()
+}
+
+fn opener(author: Str, text: Str) -> Comment {
+  Comment { id: 4, depth: 0, body: Body { parent: none, author, text } }
+}
+
+fn quoting_reply() -> Comment { Comment { ..sample(4, 1), quotes: true } }
+
+// The quotation in a reply to a comment with this text.
+fn quotation_of(text: Str) -> Text? {
+  printed = listed([opener("desk", text), quoting_reply()])
+  printed.lines().filter_map(line => line.strip_prefix("  > ")).first().map(line => copy line)
+}
+
+test quotation_of {
+  "one\ntwo"            => "one"
+  "one\r\ntwo"          => "one"
+  ""                    => none
+  "\ntwo"               => none
+  "\r\ntwo"             => none
+  " \ntwo"              => " "
+  "\u{feff}\ntwo"       => none
+  "\u{feff}\u{feff}one" => "\u{feff}one"
+  "a\tb\rc\u{2028}d\r"  => "a\u{fffd}b\u{fffd}c\u{fffd}d\u{fffd}"
+}
+
+test "a long line is cut by its code points" {
+  expect quotation_of("é".repeat(60)) == "é".repeat(60)
+  expect quotation_of("é".repeat(60) + "\r\ntwo") == "é".repeat(60)
+  expect quotation_of("😀".repeat(61)) == "😀".repeat(60) + "..."
+  expect quotation_of("\t".repeat(61)) == "\u{fffd}".repeat(60) + "..."
+  expect quotation_of("x".repeat(59) + "e\u{301}") == "x".repeat(59) + "e..."
+}
+
+test "an edited reply still quotes, and a removed one doesn't" {
+  (parent, start) = (opener("desk", "Budget"), "#4 desk\n| Budget\n  #9 (reply to #4)")
+  expect listed([parent, quoting_reply().edited("")]) == "{start} ann\n  > Budget\n  (edited)\n"
+
+  answer = Comment { ..sample(9, 2), id: 10, quotes: true }
+  expect listed([parent, quoting_reply().removed(), answer])
+    == "{start}\n  (removed)\n    #10 (reply to #9) ann\n    | hello\n"
+}
+
+test "a quotation is indented no further than its heading" {
+  parent = Comment { ..opener("desk", "Budget"), depth: 30 }
+  indent = " ".repeat(40)
+  expect listed([parent, Comment { ..quoting_reply(), depth: 31 }])
+    .ends_with("\n{indent}#9 (reply to #4) ann\n{indent}> Budget\n{indent}| hello\n")
+}
+
+test "no author or text can pass for a quotation" (author: Text, text: Text) {
+  ending = each("", "\n", "\r", "\r\n", "\u{b}", "\u{85}", "\u{2028}")
+  forged = opener("{author}{ending}> forged", "{text}{ending}> forged")
+  reply = Comment { ..sample(4, 1), body: Body { ..forged.body, parent: 4 } }
+  for quotes in [false, true] {
+    lines = listed([forged, Comment { ..reply, quotes }]).split('\n').map(line => copy line)
+    expect lines.all(line => line.char_list().all(c => not c.is_unsafe_to_print()))
+    has_quotation = quotes and lines[1] != "| "
+    expect lines.count(line => line.trim_start().starts_with(">"))
+      == if has_quotation { 1 } else { 0 }
+  }
+}
+
+// The model takes a quotation from what's printed for the parent, as the ticket puts it.
+fn model_lines(comment: Comment, comments: [Comment]) -> List<Text> {
+  var lines = printed(comment).split('\n').map(line => copy line)
+  if comment.quotes and comment.body.parent is some(parent) {
+    parents_lines = printed(comments[parent - 1]).split('\n').map(line => copy line.trim_start())
+    if parents_lines[1].strip_prefix("| ") is some(line) and line != "" {
+      var quotation = "  ".repeat(min(Int(comment.depth), 20)) + "> "
+      for c in line.char_list().first_items(60) { quotation.push_char(c) }
+      lines.insert(1, if line.char_count() > 60 { quotation + "..." } else { quotation })
+    }
+  }
+
+  lines
+}
+
+data Draft { choice: u8, is_removed: Bool, quotes: Bool, padding: u8, text: Text }
+
+test "each quotation is its own parent's first line, as that's printed" (drafts: List<Draft>) {
+  var comments = discussions(drafts.map(draft => (draft.choice, draft.is_removed)))
+  for at, draft in drafts {
+    if draft.is_removed { continue }
+    comments[at].body.text = "{at},".repeat(Int(draft.padding % 32)) + draft.text
+    comments[at].quotes = draft.quotes
+  }
+
+  visible =
+    comments.filter(comment => thread_in(comments, comment).any(each => each.status != :removed))
+  expect listed(comments)
+    == visible.map(comment => model_lines(comment, comments).join("\n")).join("")
+}
+
 expect page_map([0, 16, 47, 63]) == "      0 ▁▃▆█\n4 pages, 50% full\n"
 expect page_map(List.filled(65, 63)).ends_with("█\n     64 █\n65 pages, 100% full\n")
