@@ -33,8 +33,8 @@ fn shortened(line: Str) -> Text {
   if kept.size < line.size { "{kept}..." } else { kept }
 }
 
-// Takes a thread's comments in reading order. A removed one is only printed if it's the one that
-// was asked for, or something beneath it is printed.
+// Takes a thread's comments in reading order, after any comment that its root quotes. A removed one
+// is only printed if it's the one that was asked for, or something beneath it is printed.
 pub type Listing {
   root: Id?,
   root_depth: u32 = 0,
@@ -51,6 +51,8 @@ pub fn Listing.add(edit self, comment: Comment) {
   while @held_back.last() is some(ended) and ended.depth >= comment.depth { _ = @held_back.pop() }
   if comment.id == @root {
     @root_depth = comment.depth
+  } else if @root is not none and @headings == 0 {
+    return  // It comes before the root, so it's only here to be quoted.
   } else if comment.status == :removed {
     @held_back.push(comment)
     return

@@ -42,6 +42,7 @@ type Command =
   | init  // make an empty store in the folder STORE
   | post(author: cli.AnyText, text: cli.AnyText)  // open a discussion, and print its id
   | reply(id: Id, author: cli.AnyText, text: cli.AnyText)  // answer a comment, and print the new id
+  | quote(id: Id, author: cli.AnyText, text: cli.AnyText)  // reply, and quote the comment
   | load(file: cli.FileOrDash)  // post a file of JSON lines, all of it or none
   | edit_text(id: Id, text: cli.AnyText)  // replace a comment's text
   | remove(ids: Ids, Removal)  // erase the author and text of each of these comments
@@ -83,12 +84,14 @@ fn print_receipt(receipt: Str) {
   io.write_stdout("{receipt}\n") catch _ { fail ReceiptLost { receipt } }
 }
 
-fn post(folder: Path, parent: Id?, author: cli.AnyText, text: cli.AnyText) {
+fn post(folder: Path, parent: Id?, author: cli.AnyText, text: cli.AnyText, quotes: Bool = false) {
   claim never uses Stdout except [print_receipt]
 
   body = Body { parent, author: author.text(), text: text.text() }
   var receipt = ""
-  warn_if_unapplied(store.change(folder, (edit comments) => receipt = "{comments.post(body)}"))
+  warn_if_unapplied(
+    store.change(folder, (edit comments) => receipt = "{comments.post(body, quotes)}")
+  )
   print_receipt(receipt)
 }
 
@@ -124,7 +127,7 @@ fn remove(folder: Path, ids: [Id], removal: Removal) {
 // This returns the text instead of printing it, so that a slow reader doesn't hold the lock.
 fn thread_text(folder: Path, root: Id?) -> Text {
   var comments = store.open_to_read(folder), listing = display.Listing(root)
-  comments.read_thread(root, comment => listing.add(comment))
+  comments.read_thread(root, comment => listing.add(comment), with_quoted: true)
   footer = display.footer(listing.headings, comments.pager.array_reads, comments.pager.index_reads)
   listing.into_text() + footer
 }
@@ -134,6 +137,7 @@ fn run(folder: Path, command: Command) {
     :init => warn_if_unapplied(store.create(folder))
     :post(author, text) => post(folder, none, author, text)
     :reply(parent, author, text) => post(folder, parent, author, text)
+    :quote(parent, author, text) => post(folder, parent, author, text, quotes: true)
     :load(file) => load(folder, file.path())
     :edit_text(id, text) => edit_text(folder, id, text)
     :remove(ids, removal) => remove(folder, ids, removal)
@@ -153,8 +157,8 @@ fn report(exit: Exit, message: Str) -> u8 {
 fn read_options() -> Options {
   cli.read<Options>("comments", prints_help: false) catch e {
     count = Env.args().size
-    has_comment =
-      (e.command is "post" | "edit" and count >= 4) or (e.command == "reply" and count >= 5)
+    has_comment = (e.command is "post" | "edit" and count >= 4)
+      or (e.command is "reply" | "quote" and count >= 5)
     if e.reason == :help and has_comment {
       fail cli.invalid("comments", "put -- before an author or a text that is -h or --help")
     }

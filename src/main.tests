@@ -68,6 +68,8 @@ test "each refusal has its message and exit code" with scenarios {
     expect run_command("db show 1") == failure(1, "there's no comment #1")
     expect run_command("db reply 1 a b") == failure(1, "there's no comment #1")
     expect run_command("db reply 0 a b").exit_code == 2
+    expect run_command("db quote 1 a b") == failure(1, "there's no comment #1")
+    expect run_command("db quote 0 a b").exit_code == 2
     expect run_command("--help").stdout.contains("usage")
   })
 }
@@ -201,6 +203,7 @@ test "a refused edit, removal or reply changes nothing" with scenarios {
     expect run_command("db remove --thread").exit_code == 2
     expect run_command("db edit 2 Sorry") == failure(1, "comment #2 was removed")
     expect run_command("db reply 2 fay 'I agree'") == failure(1, "comment #2 was removed")
+    expect run_command("db quote 2 fay 'I agree'") == failure(1, "comment #2 was removed")
     expect run_command("db load -", input: batch_of(1, 1) + batch_of(1, 2))
       == failure(1, "line 2: comment #2 was removed")
     expect store_files() == before
@@ -225,10 +228,101 @@ test "edit reads its text as post does" with scenarios {
   })
 }
 
+test "quote reads its arguments as reply does" with scenarios {
+  (dashes, word) = (each("", "--"), each(odd_words + ["--", "''", ""]))
+  arguments = each("{dashes} 1 ann {word}", "{dashes} 1 {word} hello")
+  with_store(() => {
+    _ = output_of("db post desk Budget")
+    replied = run_command("db reply {arguments}")
+    quoted = run_command("db quote {arguments}")
+    expect quoted.exit_code == replied.exit_code
+    expect quoted.stderr == replied.stderr.replace("reply", "quote")
+    if replied.exit_code == 0 {
+      expect replied.stdout == "2\n" and quoted.stdout == "3\n"
+      expect shown("3") == shown("2").replace_first("#2", "#3").replace_first("\n", "\n> Budget\n")
+    } else {
+      expect quoted.stdout == ""
+      expect output_of("db check").starts_with("ok: 1 comment ")
+    }
+  })
+}
+
+// What `show` prints before its footer.
+fn shown(id: Str) -> Text { output_of("db show {id}").trim_end().cut_last('\n').0 + "\n" }
+
+// #2 is quoted by #4, which is pages away from it.
+fn with_distant_quotation(scene: fn()) {
+  with_store(() => {
+    _ = output_of("db post desk Budget")
+    _ = output_of("db reply 1 ann 'A libel\nand more'")
+    _ = output_of("db reply 2 bo {"y".repeat(20_000)}")
+    expect output_of("db quote 2 cy Really") == "4\n"
+    scene()
+  })
+}
+
+test "the reply that's asked for has its quotation, and its parent isn't shown or counted"
+    with scenarios {
+  with_distant_quotation(() => {
+    _ = output_of("db quote 4 di Yes")
+    expect output_of("db show 4") == """
+      #4 (reply to #2) cy
+      > A libel
+      | Really
+        #5 (reply to #4) di
+        > Really
+        | Yes
+      2 comments, 4 pages read (2 of the array, 2 of the index)
+
+      """
+  })
+}
+
+test "a whole discussion reads each of its pages once, whatever it quotes" with scenarios {
+  with_distant_quotation(() => {
+    for id in ["", "1", "2"] {
+      printed = output_of("db show {id}")
+      expect printed.contains("  > A libel\n")
+        and printed.contains("({array_pages().size} of the array")
+    }
+  })
+}
+
+test "a quotation follows its comment's edits, and keeps no erased words" with scenarios {
+  (command, quotation) = each(("edit 2 Sorry", "> Sorry\n"), ("edit 2 ''", ""), ("remove 2", ""))
+  with_distant_quotation(() => {
+    _ = output_of("db {command}")
+    expect shown("4") == "#4 (reply to #2) cy\n{quotation}| Really\n"
+    expect shown("").ends_with(shown("4").lines().map(line => "    {line}\n").join(""))
+    expect not has_libel()
+  })
+}
+
+test "an edited reply still quotes, and a removed one prints as any other" with scenarios {
+  with_distant_quotation(() => {
+    _ = output_of("db edit 4 Never")
+    expect shown("4") == "#4 (reply to #2) cy\n> A libel\n| Never\n(edited)\n"
+    _ = output_of("db remove 4")
+    expect output_of("db show 4")
+      == "#4 (reply to #2)\n(removed)\n1 comment, 3 pages read (1 of the array, 2 of the index)\n"
+  })
+}
+
+test "an old copy of the quoted comment's page is reported instead of quoted" with scenarios {
+  with_distant_quotation(() => {
+    stale = copy array_pages()[0]
+    _ = output_of("db edit 2 'A tribute'")
+    write_file("db/array", ([stale] + array_pages()[1..]).flat_map(page => page))
+    problem = "page 0 of the array isn't the version that the header expects"
+    expect run_command("db show 4") == failure(3, "the store is damaged: {problem}")
+  })
+}
+
 test "help can be asked for, with or without a command" with scenarios {
   with_store(() => {
     for command in [
       "", "db", "db post", "db reply", "db reply 1", "db show", "db load", "db edit", "db remove",
+      "db quote", "db quote 1",
     ] {
       expect output_of("{command} --help").starts_with("usage")
     }
@@ -571,6 +665,13 @@ test "an edit or a removal takes its turn with other commands" with scenarios {
   with_long_reply(() => check_concurrent(first, second, reads: reads))
 }
 
+test "a quotation takes its turn with a change to the comment that it quotes" with scenarios {
+  set_time_limit(120s)
+  first = each("db edit 2 sorry", "db remove 2")
+  second = each("db quote 2 di hello", "db show 4")
+  with_distant_quotation(() => check_concurrent(first, second, reads: ["db show", "db check"]))
+}
+
 test "of two inits at once, one makes the store, and a post can't slip in between" with scenarios {
   other = each("db init", "db post ann hello")
   scenarios.run(main, autostart: false, () => check_concurrent("db init", other, reads: [
@@ -592,9 +693,9 @@ fn forge(id: PageId, at: Int, flipped_bits: u8) {
   files.apply_journal()
 }
 
-fn reply_with(size: Int, parent: Id?) {
+fn reply_with(size: Int, parent: Id?, quotes: Bool = false) {
   _ = store.change("db", (edit comments) => {
-    _ = comments.post(Body { parent, author: "ann", text: "x".repeat(size) })
+    _ = comments.post(Body { parent, author: "ann", text: "x".repeat(size) }, quotes)
   })
 }
 
@@ -603,7 +704,7 @@ test "nonsense under a good checksum causes no panic"
   _ = store.create("db")
   reply_with(0, none)
   reply_with(0, 1)
-  reply_with(5000, 2)
+  reply_with(5000, 2, quotes: true)
   reply_with(0, none)
 
   // These bytes have the header, the links, a page's size and the start of each comment in it.

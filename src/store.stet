@@ -429,8 +429,14 @@ fn Store.relink_page(edit self, page: Size) {
 }
 
 // Passes on a comment and then all of its replies, in reading order. With no root, it passes on
-// every discussion.
-pub fn Store.read_thread<E>(edit self, root: Id?, visit: fn(Comment) fails E) {
+// every discussion. `with_quoted` starts with the comment that the root quotes, if it does, which
+// is the only one outside the thread that a reply in it can quote.
+pub fn Store.read_thread<E>(
+  edit self,
+  root: Id?,
+  visit: fn(Comment) fails E,
+  with_quoted: Bool = false,
+) {
   claim never uses files except [Pager.read, visit]
 
   var cursor = if root is some(id) { @find(id).0 } else { @array.start(edit @pager) }
@@ -438,6 +444,10 @@ pub fn Store.read_thread<E>(edit self, root: Id?, visit: fn(Comment) fails E) {
   if root is not none {
     first = cursor.read_comment(@array, edit @pager)
     reply_depth = Int(first.depth) + 1
+    if with_quoted and first.quotes and first.body.parent is some(parent) {
+      visit(@fetch(parent).1.comment)
+    }
+
     visit(first)
   }
 

@@ -50,6 +50,12 @@ fn expect_store_is(model: [Comment]) {
     // Only the page at each end, and one to see that the thread is over, can be poor value.
     expect store.pager.array_reads - reads_before
       <= thread.sum(each => cells.cut(each).size) / 16 + 3
+
+    if comment.quotes and comment.body.parent is some(parent) {
+      var found = List<Comment>()
+      store.read_thread(comment.id, each => found.push(each), with_quoted: true)
+      expect found == [model[parent - 1]] + thread
+    }
   }
 }
 
