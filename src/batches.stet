@@ -5,13 +5,14 @@ import ./index { NoSuchComment }
 import ./store { Store, WasRemoved }
 
 // A reply names either a comment that's in the store, or an earlier line of the batch.
-data Line { author: Text, text: Text, reply_to: Id?, reply_to_line: Int? }
+data Line { author: Text, text: Text, reply_to: Id?, reply_to_line: Int?, quote: Bool = false }
 Line is Json
 
 pub data BadLine { number: Int, problem: Text }
 
-// `earlier` has the id that each earlier line was given, or none if it was blank.
-fn parse(encoded: [u8], earlier: [Id?]) -> Body {
+// Returns a line's comment, and whether it quotes. `earlier` has the id that each earlier line was
+// given, or none if it was blank.
+fn parse(encoded: [u8], earlier: [Id?]) -> (Body, Bool) {
   number = earlier.size + 1
   line = json.decode_strict<Line>(encoded) catch e {
     // The decoder sees one line at a time, so it calls each of them line 1.
@@ -27,7 +28,11 @@ fn parse(encoded: [u8], earlier: [Id?]) -> Body {
     }
   }
 
-  Body { parent, author: line.author, text: line.text }
+  if line.quote and parent is none {
+    fail BadLine { number, problem: "it quotes, but answers nothing" }
+  }
+
+  (Body { parent, author: line.author, text: line.text }, line.quote)
 }
 
 // Posts each line's comment in turn, and returns their ids, which are consecutive.
@@ -40,7 +45,8 @@ pub fn post_all(edit comments: Store, batch: [u8]) -> List<Id> {
     }
 
     number = ids.size + 1
-    id = comments.post(parse(encoded, ids)) catch failure {
+    (body, quotes) = parse(encoded, ids)
+    id = comments.post(body, quotes) catch failure {
       match failure {
         NoSuchComment(e) => fail BadLine { number, problem: "there's no comment #{e.id}" }
         WasRemoved(e) => fail BadLine { number, problem: "comment #{e.id} was removed" }
