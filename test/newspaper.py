@@ -47,6 +47,15 @@ def one_chain(rng):
     return (id - 1 or None for id in range(1, COUNT + 1))
 
 
+def quotes(id, parents):
+    return id % 3 == 0 and parents[id] is not None
+
+
+def quotation(id, parents, texts, indent):
+    line = quotes(id, parents) and texts[parents[id]]
+    return f"{indent}> {line[:60]}{'...' * (len(line) > 60)}\n" if line else ""
+
+
 def expected_thread(root, parents, replies, texts, edited=()):
     """A removed comment's text is None."""
     survives = {}
@@ -60,7 +69,8 @@ def expected_thread(root, parents, replies, texts, edited=()):
         indent = "  " * min(depth, 20)
         heading = f"{indent}#{id}" + (f" (reply to #{parents[id]})" if parents[id] else "")
         if texts[id] is not None:
-            out.append(f"{heading} ann\n{indent}| {texts[id]}\n" + (f"{indent}(edited)\n" if id in edited else ""))
+            body = quotation(id, parents, texts, indent) + f"{indent}| {texts[id]}\n"
+            out.append(f"{heading} ann\n{body}" + (f"{indent}(edited)\n" if id in edited else ""))
         elif id == root or survives[id]:
             out.append(f"{heading}\n{indent}(removed)\n")
         stack.extend((reply, depth + 1) for reply in reversed(replies.get(id, [])))
@@ -77,14 +87,17 @@ def try_traffic(traffic):
         replies.setdefault(parent, []).append(id)
 
     run(store, "init")
-    lines = [json.dumps({"author": "ann", "text": texts[id], "reply_to": parents[id]}) for id in parents]
+    lines = [
+        json.dumps({"author": "ann", "text": texts[id], "reply_to": parents[id], "quote": quotes(id, parents)})
+        for id in parents
+    ]
     began = time.monotonic()
     for first in range(0, COUNT, COUNT // 4):
         run(store, "load", "-", input="\n".join(lines[first : first + COUNT // 4]))
     print(f"{store}: {COUNT} comments loaded in {time.monotonic() - began:.1f} s")
 
     assert run(store, "check").startswith(f"ok: {COUNT:,} comments")
-    for root in [None, 1, COUNT // 4, *rng.sample(range(1, COUNT + 1), 3), COUNT]:
+    for root in [None, 1, COUNT // 4, *rng.sample(range(1, COUNT + 1), 3), COUNT, COUNT - COUNT % 3]:
         *shown, footer = run(store, "show", *([root] if root else [])).splitlines(keepends=True)
         expected = expected_thread(root, parents, replies, texts)
         assert "".join(shown) == "".join(expected), f"{store}: thread {root} is wrong"
@@ -92,7 +105,11 @@ def try_traffic(traffic):
         # A page is at least a quarter full, and a comment wastes less than two cells.
         count, _, array_pages, index_pages = map(int, re.findall(r"\d+", footer.replace(",", "")))
         size = sum(len(comment.rsplit("| ", 1)[1]) + 128 for comment in expected)
-        assert count == len(expected) and index_pages <= 2 and array_pages <= size // 1000 + 3 + SHEETS, footer
+        max_index_pages, max_array_pages = 2, size // 1000 + 3 + SHEETS
+        if root and quotes(root, parents):  # The comment that it quotes is read too.
+            max_index_pages += 1
+            max_array_pages += (len(texts[parents[root]]) + 128) // 1000 + 2 + SHEETS
+        assert count == len(expected) and index_pages <= max_index_pages and array_pages <= max_array_pages, footer
 
     moderate(store, rng, parents, replies, texts)
 

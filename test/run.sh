@@ -20,3 +20,8 @@ code=0
 "$PROGRAM" db show 4 2> err || code=$?
 test "$code" = 1
 grep -qF "there's no comment #4" err
+
+# A byte that isn't UTF-8 is one of a quotation's 60 characters.
+test "$("$PROGRAM" db post desk "$(printf '\377%060d' 0)")" = 4
+test "$("$PROGRAM" db quote 4 bo Zeros)" = 5
+test "$("$PROGRAM" db show 5 | sed -n 2p)" = "$(printf '> \357\277\275%059d...' 0)"
