@@ -9,8 +9,11 @@ const max_indent_levels = 20
 
 const max_quoted_chars = 60
 
-// What a reply may quote of a comment.
-data Opening { id: Id, depth: u32, first_line: Text }
+// This has room for a byte order mark, the longest quotation, and what shows whether its line ends.
+const opening_bytes = 3 + 4 * (max_quoted_chars + 1)
+
+// The start of a comment's text, which is all that a reply can quote.
+data Opening { id: Id, depth: u32, text: Text }
 
 // The openings of the latest comment and its ancestors, so that a quotation costs no page.
 type Ancestry { openings: List<Opening> = [] }
@@ -20,15 +23,16 @@ fn Ancestry.add(edit self, comment: Comment) -> Text {
   while @openings.last() is some(ended) and ended.depth >= comment.depth { _ = @openings.pop() }
   var quoted = ""
   if comment.quotes and @openings.last() is some(parent) and parent.id == comment.body.parent {
-    quoted = shortened(parent.first_line)
+    quoted = quotation(parent.text)
   }
 
-  first_line = comment.body.text.lines().first() else ""
-  @openings.push(Opening { id: comment.id, depth: comment.depth, first_line })
+  text = comment.body.text.first_bytes(opening_bytes)
+  @openings.push(Opening { id: comment.id, depth: comment.depth, text })
   quoted
 }
 
-fn shortened(line: Str) -> Text {
+fn quotation(text: Str) -> Text {
+  line = text.lines().first() else return ""
   kept = line.first_chars(max_quoted_chars)
   if kept.size < line.size { "{kept}..." } else { kept }
 }

@@ -114,6 +114,13 @@ test "a long line is cut by its code points" {
   expect quotation_of("x".repeat(59) + "e\u{301}") == "x".repeat(59) + "e..."
 }
 
+test "a line of the widest characters is cut in the same place, whatever is around it" {
+  (start, count) = (each("", "\u{feff}"), each(59..=63))
+  text = start + "😀".repeat(count) + each("", "\n", "\r\n")
+  expected = if count <= 60 { "😀".repeat(count) } else { "😀".repeat(60) + "..." }
+  expect quotation_of(text) == expected
+}
+
 test "an edited reply still quotes, and a removed one doesn't" {
   (parent, start) = (opener("desk", "Budget"), "#4 desk\n| Budget\n  #9 (reply to #4)")
   expect listed([parent, quoting_reply().edited("")]) == "{start} ann\n  > Budget\n  (edited)\n"
