@@ -13,6 +13,8 @@ pub data BadLine { number: Int, problem: Text }
 // Returns a line's comment, and whether it quotes. `earlier` has the id that each earlier line was
 // given, or none if it was blank.
 fn parse(encoded: [u8], earlier: [Id?]) -> (Body, Bool) {
+  claim if succeeds and result.1 { result.0.parent is not none }
+
   number = earlier.size + 1
   line = json.decode_strict<Line>(encoded) catch e {
     // The decoder sees one line at a time, so it calls each of them line 1.

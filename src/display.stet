@@ -20,6 +20,18 @@ type Ancestry { openings: List<Opening> = [] }
 
 // Takes the next comment in reading order, and returns the line that it quotes, or else "".
 fn Ancestry.add(edit self, comment: Comment) -> Text {
+  // Only a reply that quotes gets a line, and it never comes from any comment but its parent.
+  claim result.is_empty()
+    or (comment.quotes and any opening in old @openings {
+      opening.id == comment.body.parent and result == quotation(opening.text)
+    })
+
+  // All that's kept under a comment's id is the start of its own text.
+  claim every opening in @openings {
+    (old @openings).has(opening)
+      or (opening.id == comment.id and comment.body.text.starts_with(opening.text))
+  }
+
   while @openings.last() is some(ended) and ended.depth >= comment.depth { _ = @openings.pop() }
   var quoted = ""
   if comment.quotes and @openings.last() is some(parent) and parent.id == comment.body.parent {
@@ -32,6 +44,15 @@ fn Ancestry.add(edit self, comment: Comment) -> Text {
 }
 
 fn quotation(text: Str) -> Text {
+  claim if text.lines().first() is some(line) {
+    if line.char_count() <= 60 { result == line } else { result == "{line.first_chars(60)}..." }
+  } else {
+    result.is_empty()
+  }
+
+  // However long the text is, a quotation is one short line.
+  claim not result.has('\n') and result.size <= 4 * 60 + 3
+
   line = text.lines().first() else return ""
   kept = line.first_chars(max_quoted_chars)
   if kept.size < line.size { "{kept}..." } else { kept }
