@@ -36,6 +36,19 @@ put `--` first, as in `post -- "$author" "$text"` or `edit -- "$id" "$text"`, or
 `load FILE` posts one comment for each line of JSON, all of them or none. A line has `author` and
 `text`. A reply also has `reply_to`, an id, or `reply_to_line`, the number of an earlier line.
 
+`quote ID AUTHOR TEXT` is a reply that opens with a quotation, and so is a reply in `load` that has
+`"quote": true`. The quotation is the first line of the parent's text, cut to 60 characters and `...`
+if it's longer. It's looked up each time, so it follows the parent's edits, and there's none if that
+line is empty or the parent has been removed.
+
+    $ comments talk quote 3 di 'For whom?'
+    5
+    $ comments talk show 5
+    #5 (reply to #3) di
+    > Too low
+    | For whom?
+    1 comment, 4 pages read (2 of the array, 2 of the index)
+
 `edit ID TEXT` replaces a comment's text. `remove ID...` erases authors and texts, and with `--thread`
 everything beneath them too. A removed comment can't be edited or answered. Its link still works, but
 in a longer thread it's only shown if something beneath it survives.
@@ -54,7 +67,10 @@ in a longer thread it's only shown if something beneath it survives.
       #3 (reply to #1) bo
       | Far too low
       (edited)
-    4 comments, 3 pages read (1 of the array, 2 of the index)
+        #5 (reply to #3) di
+        > Far too low
+        | For whom?
+    5 comments, 3 pages read (1 of the array, 2 of the index)
 
 Once either exits with 0 and no warning, the erased words are in none of the store's files. After a
 warning, they're on disk until the next change, for which `load` of an empty file will do. The file
@@ -66,7 +82,7 @@ nothing notices. Repeat the edits and removals that were made since.
 `map` draws how full each page is. After a run of new discussions, the gaps are at the end:
 
     $ yes '{"author": "ann", "text": "Hear, hear"}' | head -n 700 | comments talk load -
-    posted #5 to #704
+    posted #6 to #705
     $ comments talk map
           0 ▇▇▇▇▇▆▆▆▇▇▇▆▆▅▄▃
     16 pages, 69% full
@@ -93,6 +109,9 @@ have no code, only the terms and lemmas that claims use.
 An edit or a removal writes over the comment's cells, and gives up those that it doesn't need. If that
 leaves a page with fewer than 16, the smallest window that has enough is spread evenly. The lower limit
 rises from a quarter for one page to a third for the whole array, which halves if even it falls short.
+
+A reply that quotes only has a mark that says so. src/display.stet keeps the start of each ancestor's
+text as a thread goes by, so a quotation costs no page unless its reply is the id that was asked for.
 
 The ledger, in src/ledger.stet, is a tree with the checksum of each page's latest version. It fits in
 the header's page while the array has up to 512 pages. Beyond that, a thread or a post usually costs
@@ -131,6 +150,17 @@ That a valid post is accepted is only tested.
 That a valid one is accepted is only tested. So are finding the comments beneath one for `--thread`,
 the count that's printed, and refusing a reply to a removed comment.
 
+**Quotations.**
+- A reply that quotes is stored with a mark, and no words but its own. An edit keeps the mark, and a
+  removal drops it.
+- The line that's chosen for a reply comes from the start of its parent's text, and from no other
+  comment. None is chosen for a comment that doesn't quote (`Ancestry.add`).
+- It's the first line of that start, whole if it has up to 60 characters, and otherwise cut to 60 and
+  `...` (`quotation`).
+
+That the parent is always at hand, that enough of its text is kept, and how the line is printed are
+only tested. So is passing on the request to quote from the command or the batch.
+
 **Bytes.** A comment reads back from its cells, and a page of cells, a link, the header and a sheet
 of the ledger each read back from their bytes.
 
@@ -165,6 +195,8 @@ sheets staying clear of the array's pages, and the disk keeping what was synced.
   are compared with plain models, on stores of 100,000 comments, and threads on generated posts too.
 - `show` hides just the removed comments that it should, and the store matches a plain model after
   generated posts, edits and removals.
+- No author or text can pass for a quotation. A quotation follows its parent's edits and removal, and a
+  whole discussion reads each of its pages once.
 - A post, an edit or a removal is all done or not at all after a kill, a power cut or a disk error at
   any file operation, on a simulated disk. The built program is also killed at random.
 - Erased words leave the files, including the gaps and any journal that a killed writer left half made,
@@ -175,6 +207,6 @@ sheets staying clear of the array's pages, and the disk keeping what was synced.
   file, a thread is either right or refused, and no id is given out twice. slow/deep_ledger.py, which
   the gate doesn't run, tries old pages in a store of 540 MB.
 - A journal that's damaged, or is from another time, changes no file.
-- The format on disk stays as it is until a store's first edit or removal, and a store from an earlier
-  release can still be used. Don't go back to an earlier release after that.
+- The format on disk stays as it is until a store's first edit, removal or reply that quotes, and a
+  store from an earlier release can still be used. Don't go back to an earlier release after that.
 - Busy threads get more gaps, and a thread reads few pages.
