@@ -124,57 +124,57 @@ change that doubles or halves such a store takes seconds and about 1 GB, and rea
 `load` and `show` also hold their input or output in memory.
 
 ## What's proved
-**Posts.** These hold for a new store, and every post that succeeds keeps them (`Store.post`). They
-suppose that the files don't change while a command holds the lock.
+The rules for posts, edits and removals are proved of the change that a command makes in memory, if it
+succeeds. They suppose that the store met them beforehand, as a new one does, and that nothing else
+changes or moves its files meanwhile. It's only tested that a valid command is accepted, that it passes
+on the right id, words and request to quote, and that it prints the right id or count.
+
+**Posts** (`Store.post`)
 - A reply goes just after the whole of its parent's thread, one level deeper, and a discussion goes
-  after everything. No other comment enters or leaves a thread.
-- The rest of the array reads exactly as before, and each comment is in it once.
-- Every link names the page where its comment starts, and finds it there unless a page can't be read.
+  after everything. That the thread really ends there is checked on every post, which fails otherwise.
+- Every other comment reads as before, in the same order and the same threads. Each is there once.
+- Every link leads to its comment, unless a page can't be read.
 - No page is overfull, and once there's more than one, each is at least a quarter full.
-- The window that's spread meets its density limit, no smaller one around the spot does, and no page
-  of the array outside it changes (`Array.insert`).
+- The window that's spread is the smallest around the spot that meets its density limit. No comment
+  outside it moves (`Array.insert`).
 
-That a valid post is accepted is only tested.
+**Edits and removals** (`Store.edit_text` and `Store.remove`)
+- An edited comment has the new text, and keeps its id, author and parent. A removed one can't be
+  edited.
+- A comment that's removed reads back with no author or text.
+- Every comment keeps its depth and its place in the reading order, and every other comment reads as
+  before.
+- The rules above for links and for how full a page is still hold.
+- If a page falls short, the window that's spread is the smallest around it that meets both of its
+  limits. The array halves only if no window around that page has enough, and just as often as it has
+  to (`Array.refill`).
 
-**Edits and removals.** On the same terms, these hold for each one that succeeds (`Store.edit_text` and
-`Store.remove`), and it leaves a store in which the rules for posts still hold.
-- An edited comment has the new text, with its id, author and parent. It wasn't a removed one.
-- Each comment that `Store.remove` is given has no author or text, or was removed already.
-- Every comment keeps its place in the reading order and its depth, and every other comment reads as
-  it did.
-- Every link still leads to its comment, and once there's more than one page, each is at least a
-  quarter full.
-- The window around a short page meets both of its limits, and no smaller one does. The array halves
-  only if no window has enough, and just as often as it has to (`Array.refill`).
+That erased words leave the files is only tested. So are finding the comments beneath one for
+`--thread`, and refusing a reply to a removed comment.
 
-That a valid one is accepted is only tested. So are finding the comments beneath one for `--thread`,
-the count that's printed, and refusing a reply to a removed comment.
-
-**Quotations.**
+**Quotations**
 - A reply that quotes is stored with a mark, and no words but its own. An edit keeps the mark, and a
   removal drops it.
-- The line that's chosen for a reply comes from the start of its parent's text, and from no other
-  comment. None is chosen for a comment that doesn't quote (`Ancestry.add`).
-- It's the first line of that start, whole if it has up to 60 characters, and otherwise cut to 60 and
-  `...` (`quotation`).
+- A quotation can only come from the start of the parent's text, and a comment that doesn't quote gets
+  none (`Ancestry.add`).
+- It's a single line, and one of more than 60 characters is cut to 60 and `...` (`quotation`).
 
-That the parent is always at hand, that enough of its text is kept, and how the line is printed are
-only tested. So is passing on the request to quote from the command or the batch.
+It's only tested that a reply gets its quotation at all, that this has as much of the parent's first
+line as it should, and that it's printed properly.
 
-**Bytes.** A comment reads back from its cells, and a page of cells, a link, the header and a sheet
-of the ledger each read back from their bytes.
-
-**Commits.**
-- The journal is given the header and every changed page of links and of the array, as each then is.
+**Saving a change**
+- Comments, pages of cells, links, the header and the ledger's pages each read back from their bytes.
+- The journal is given the header, and the new version of every changed page of links or of the array.
 - No page is written in place, and no id or receipt is printed, until the journal is saved. Nothing is
-  committed after a post, an edit or a removal has failed.
-- The journal is only removed after each page that it lists has been written to its place, and both
+  saved after a post, an edit or a removal has failed.
+- Applying the journal only removes it after each of its pages has been written to its place, and both
   files have been synced.
-- If the files then have those pages, and the other links and pages of the array are as they were,
-  the store opens with the same comments, and the rules for posts still hold (`store_reads_back`).
+- If the files then have those pages, the others are as they were, and the store opens, it has the same
+  comments and still meets the rules above (`store_reads_back`).
 
-That the files do end up so is only tested. It takes the journal's own file reading back, the ledger's
-sheets staying clear of the array's pages, and the disk keeping what was synced.
+It's only tested that the files do end up so, and that the store opens again. So surviving a kill or a
+power cut is tested, and not proved. So is telling the latest journal from an old one, where REVIEWS.md
+has a bug.
 
 ## What's checked at run time
 - Every page that's read has to match its own checksum and, apart from the header, the ledger's. It's
@@ -187,8 +187,6 @@ sheets staying clear of the array's pages, and the disk keeping what was synced.
 - A journal is only used if the index has the header from just before or just after its commit, or a
   torn one, and the array's first page doesn't show a later edit or removal. One that was left behind
   is checked whole before either file is changed.
-- Each post checks that the thread really ends where the links say. The proof that a reply comes after
-  all of its parent's thread relies on this check.
 
 ## What's only tested
 - `show` prints the whole of a thread and no more, and `load` gives each line the right parent. Both
