@@ -61,3 +61,67 @@ Each of these was seen in the built program.
   callers at once.
 - A million comments as a tree, one flat thread and one chain, each loaded in under 20 seconds.
   Removing a thread of a million took under 4. A comment of 600 MB was loaded, quoted and edited.
+
+## 2027-01-08, a second review, of cc574e9
+The code is the same, so this one looked where the first didn't. It found one more bug, which is narrow.
+
+### Bug: if its warning can't be written, an unfinished erasure passes for a finished one
+Have writes fail both in the array and in the log that takes standard error. A limit on the size of
+files does both. In bash, with standard output on a terminal or a pipe:
+
+    comments t init
+    yes '{"author": "a", "text": "b"}' | head -n 2000 | comments t load -
+    comments t post ann 'Ring 555-0199'      # prints 2001
+    head -c 70000 /dev/zero > log
+    (ulimit -f 64; comments t remove 2001 2>>log; echo $?)
+    grep -c 555-0199 t/array
+
+**Right answer:** an exit code other than 0, as there is when a receipt can't be printed. README.md and
+rule 10 of NOTES.md say that after an exit with 0 and no warning, the words are in none of the files.
+
+**What it did:** it printed `removed 1 comment` and exited with 0, no warning appeared anywhere, and the
+phone number was still in the array's file. `show 2001` then said `(removed)` and `check` said ok. The
+number stayed until the next change. `edit` does the same. So do both with ENOSPC injected into the
+array's writes and `2>/dev/full`. If standard error can be written, the warning is right.
+
+### For the owner to decide
+Each of these was seen in the built program.
+- **A backup of a store that's in use is often damaged.** With 100,000 comments and under 20 replies a
+  second, 13 of 40 copies by `cp -r` failed `check`. `cp` complained of only one, and 11 of them still
+  took a post. All 40 by `flock -s STORE cp -r STORE COPY` were good. README.md speaks of restoring
+  backups, but not of how to make one.
+- **One post by an earlier release can make the whole store unreadable.** After an edit or a removal,
+  `post` by f4a9660 exits with 0. Then this release's `show`, `post` and `load` all report damage, even
+  for other threads, and nothing repairs it. NOTES.md says not to do this, but nothing stops it.
+- **A commenter can choose words that an old page brings back.** README.md allows for a checksum that
+  "happens to match", and rules 7 and 9 don't. But the match can be worked out at once. Load 200 of the
+  lines above, `post ann 'He is a thief ininllimmmhhhhhh'`, copy the array, and `remove 201`. Put back
+  the old page 3, and `show 201` prints the words and `check` says ok. With the whole old array,
+  `show 201` prints them too, though `check` fails. Without the last word, both are reported as damage.
+- **The first review's bug has a form with no damaged byte.** Copy the index along with the journal, and
+  put both back in place of the `dd`. `check` then passes with one comment, and the next post is #2
+  again. NOTES.md only excuses an index that's put back with the array's first page.
+- **The journal ignores the modes of the store's files.** After `chmod 600` of the index and the array,
+  it's still made 644 under the usual umask. It has whole pages of comments, and stays after a kill.
+- **Direction marks are shown as U+FFFD,** including U+200E, U+200F and U+061C, which ordinary Hebrew and
+  Arabic text can have. NOTES.md only names control characters.
+- **A reply costs more if the comment just before its place is long.** Answering each of a chain of 5,000
+  took 22 seconds with a last comment of 10 MB, and 0.2 with a short one. NOTES.md only gives the cost of
+  depth.
+- **A store's name can't end in `/.`.** `comments talk/. check` exits with 3 and calls the path invalid.
+  `.`, `talk/` and `talk/./` work.
+
+### What was tried, and held
+- 680 stores as a power cut could leave them while a journal is applied: the program's own journal, with
+  old, new and unwritten sectors mixed in both files. The array grew to 4,096 pages and halved again, so
+  the ledger's sheets moved. Half also got a signal or an I/O error aimed at recovery. Each read right,
+  was left alone by readers, and recovered byte for byte. No real power was cut.
+- Up to 100 writers and 100 readers at once. None failed, no id was repeated, and the slowest took
+  4 seconds.
+- 200,000 replies crowded into a store in each of six patterns, in under 3 seconds each. Removals that
+  name 100,000 ids or more, reversed, shuffled, repeated or overlapping, took under one.
+- "Pages read" against the real reads. They agree, but for the header, which is read twice.
+- Every Unicode character from U+00A0 up, every control character, and quotations of bytes that aren't
+  UTF-8. Repeated JSON names, half a surrogate pair, huge numbers, and a million brackets.
+- Odd spellings of ids and of `--thread`, 22 odd names for a store, `load` from a named pipe, and a link
+  that's switched to another store during a `load`.
