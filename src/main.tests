@@ -3,6 +3,7 @@ import codec
 import system { FakeDisk }
 import ./ledger
 import ./pages { PageId, Region }
+import ./tampering
 import server/scenarios {
   CommandResult, check_all_or_nothing, check_concurrent, main_host, read_file_bytes, remove_file,
   run_command, start_command, write_file,
@@ -589,6 +590,47 @@ test "an old copy of the whole index is reported, and doesn't give a link away" 
   })
 }
 
+fn contents_of(path: Str) -> List<u8> { read_file_bytes(path) else panic("the file is there") }
+
+// Runs a change that only gets as far as its journal.
+fn with_failing_disk(change: fn()) {
+  // The journal's file and its folder are synced, and then the disk fails.
+  main_host().edit_disk(disk => disk.syncs_before_failure = 2)
+  change()
+  main_host().edit_disk(disk => disk.syncs_before_failure = none)
+}
+
+type Disguise = damaged_header | old_index | earlier_release
+
+test "an old journal is reported by every command, though the header can't rule it out"
+    with scenarios {
+  disguise = each(Disguise.all)
+  with_store(() => {
+    old_index = contents_of("db/index")
+    with_failing_disk(() => _ = run_command("db post desk one"))
+    stale = contents_of("db/journal")
+    expect output_of("db post ann two") == "2\n" and output_of("db post bo three") == "3\n"
+
+    write_file("db/journal", stale)
+    index = contents_of("db/index")
+    match disguise {
+      :damaged_header => write_file("db/index", concat([index[..100], "X", index[101..]]))
+      :old_index => write_file("db/index", old_index)
+      :earlier_release => write_file("db/journal", tampering.without_old_header(stale))
+    }
+
+    before = store_files()
+    for command in [
+      "show", "show 1", "show 2", "check", "map", "post cy four", "reply 1 cy four",
+      "quote 1 cy four", "load -", "edit 1 four", "remove 1",
+    ] {
+      expect run_command("db {command}")
+        == failure(3, "the store is damaged: the journal is from before a comment was posted")
+      expect store_files() == before
+    }
+  })
+}
+
 test "the gaps gather at the busy end of the array, and then at a busy thread" with scenarios {
   with_store(() => {
     write_file("discussions", batch_of(200, none))
@@ -685,12 +727,11 @@ test "a warning says if erased words are still on disk, and the next change ends
     with scenarios {
   command = each("db edit 33 sorry", "db remove 33")
   with_long_reply(() => {
-    // The journal's file and its folder are synced, and then the disk fails.
-    main_host().edit_disk(disk => disk.syncs_before_failure = 2)
-    result = run_command(command)
-    expect result.exit_code == 0 and result.stderr.contains("the old words are still on disk")
+    with_failing_disk(() => {
+      result = run_command(command)
+      expect result.exit_code == 0 and result.stderr.contains("the old words are still on disk")
+    })
 
-    main_host().edit_disk(disk => disk.syncs_before_failure = none)
     expect not output_of("db show").contains("libel")
     _ = output_of(each("db post cy hello", "db remove 3", "db load -"))
     expect not has_libel() and read_file_bytes("db/journal") is none

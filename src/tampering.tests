@@ -33,10 +33,24 @@ pub fn drop_ledger() {
 data EarlierDirectory { old_sizes: OldSizes, ids: List<PageId> }
 EarlierDirectory is Bytes
 
+fn EarlierDirectory.journal(self, sealed_pages: [u8]) -> List<u8> {
+  directory = bytes.encode(self)
+  prefix = concat([u64(directory.size).le_bytes(), crc.crc32c(0, directory).le_bytes()])
+  prefix + directory + sealed_pages
+}
+
 // A journal of these pages, as a release that didn't name the old header would have left it.
 pub fn earlier_journal(saved: Map<PageId, List<u8>>) -> List<u8> {
   old_sizes = OldSizes { index: io.read("db/index").size, array: io.read("db/array").size }
-  directory = bytes.encode(EarlierDirectory { old_sizes, ids: saved.keys() })
-  prefix = concat([u64(directory.size).le_bytes(), crc.crc32c(0, directory).le_bytes()])
-  prefix + directory + saved.values().flat_map(page => page)
+  EarlierDirectory { old_sizes, ids: saved.keys() }.journal(saved.values().flat_map(page => page))
+}
+
+data Directory { old_sizes: OldSizes, ids: List<PageId>, old_header: u32? }
+Directory is Bytes
+
+// One of this release's journals, as such a release would have written it.
+pub fn without_old_header(saved: [u8]) -> List<u8> {
+  var at = 12
+  found = bytes.try_decode_at<Directory>(saved, edit at) else panic("the journal is good")
+  EarlierDirectory { old_sizes: found.old_sizes, ids: found.ids }.journal(saved[at..])
 }
