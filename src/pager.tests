@@ -1,5 +1,8 @@
 import system { FakeDisk }
+import ./cells { Body, Comment }
+import ./index { Index }
 import ./pages { Damaged, page_size }
+import ./tampering
 
 with Fs, Disk, FileInfo, FileControl = FakeDisk.new()
 
@@ -203,6 +206,29 @@ test "a power cut leaves all of a commit or none of it, when the array gets shor
   }
 
   expect Fs.files["db/array"].size == page_size * if version == 2 { file_pages } else { 516 }
+}
+
+test "a sheet of the ledger isn't taken for later comments, wherever the journal moves it" {
+  header = Index.empty().encode_header()
+  (page_count, last_sheet) = each((2048, 2050), (1024, 1024), (1, 1024))
+  {
+    var pager = create("db")
+    pager.commit(header, [ids[1], PageId { ..far_page, number: 1023 }], _ => [1])
+    pager.apply_journal()
+    pager.end_array_at(page_count)
+    pager.commit(header, [PageId { ..far_page, number: page_count - 1 }], _ => [2])
+  }
+
+  // Checksums could happen to spell this.
+  later = Comment { id: 99, depth: 0, body: Body { parent: none, author: "", text: "" } }
+  for number in [1024, last_sheet] {
+    id = PageId { ..far_page, number }
+    tampering.put_page(id, pages.seal(id, concat([[1], cells.cut(later)[0].bytes])))
+  }
+
+  Fs.files["db/index"][100] ^= 1  // This is how a torn header looks.
+  _ = open("db", :writing)
+  expect read_page(PageId { ..far_page, number: page_count - 1 })[0] == 2
 }
 
 test "an old journal isn't applied to files that have grown since" {

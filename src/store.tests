@@ -420,23 +420,16 @@ test "nothing is added to an old index, though the edit since was far from the f
   }
 }
 
-// Makes the edit, and returns the journal that it had.
-fn journal_of_edit(text: Str) -> List<u8> {
-  for failing in 0..99 {
-    files = copy Fs.files
-    Fs.failing_changes = [failing]
-    saved = change("db", (edit store) => store.edit_text(1, text)) catch _ { Saved.in_place }
-    Fs.failing_changes = []
-    if saved is :in_journal(_) {
-      left = copy Fs.files["db/journal"]
-      _ = open("db", :writing)
-      return left
-    }
+fn journal_of_edit(text: Str) -> List<u8> { journal_of((edit store) => store.edit_text(1, text)) }
 
-    Fs.files = files
-  }
-
-  panic("some failure leaves the journal")
+// Makes the change, and returns the journal that it had.
+fn journal_of<E>(work: fn(edit Store) fails E) -> List<u8> {
+  Fs.syncs_before_failure = 2  // These are of the journal's file and its folder.
+  expect change("db", work) is :in_journal(_)
+  Fs.syncs_before_failure = none
+  left = copy Fs.files["db/journal"]
+  _ = open("db", :writing)
+  left
 }
 
 const from_before_erasure = "the journal is from before a comment was edited or removed"
@@ -474,6 +467,157 @@ test "an earlier release's journal is used until the first erasure, and is refus
   each(Step.edit_text(0, :short), Step.remove([0])).apply(edit model, 0)
   expect_store_is(model)
   expect_journal_refused(stale, from_before_erasure)
+}
+
+// The earlier ones didn't name the old header in a journal, or count comments in the first page.
+type Release = current | before_counts | before_ledger
+
+// Posts as this release did, and returns the journal that it had.
+fn Release.post_all(self, bodies: [Body]) -> List<u8> {
+  if self == :current {
+    return journal_of((edit store) => for body in bodies { _ = store.post(body) })
+  }
+
+  var store = open("db", :writing)
+  for body in bodies { _ = store.post(body) }
+  changed = store.index.changed_pages() + store.array.changed_pages()
+  store.pager.commit(store.index.encode_header(), changed, id => match id.region {
+    :index => store.index.encode_changed(id.number)
+    :array => store.array.encode_changed(id.number, 0, 0)
+  })
+
+  saved = tampering.without_old_header(Fs.files["db/journal"])
+  store.pager.apply_journal()
+  if self == :before_ledger { tampering.drop_ledger() }
+  saved[..saved.size - 4096] + Fs.files["db/index"][..4096]  // The header is its last page.
+}
+
+// The files once a change is in place, the journal that it had, and the comments.
+data Version { index: List<u8>, array: List<u8>, journal: List<u8>, model: List<Comment> }
+
+fn Version.put_back(self) {
+  io.save("db/index", @index)
+  io.save("db/array", @array)
+  io.save("db/journal", @journal)
+}
+
+fn latest_version(saved: [u8], model: [Comment]) -> Version {
+  Version { index: io.read("db/index"), array: io.read("db/array"), journal: saved, model }
+}
+
+// The first version has this many long comments, and each of the others has one more post.
+fn Release.make_versions(self, first_count: Size, script: [Post]) -> List<Version> {
+  _ = create("db")
+  long = Post { target: :nobody, length: :long, ends_run: false }
+  var posts = List.filled(first_count, long.body(0))
+  var versions: List<Version> = [latest_version(@post_all(posts), model_of(posts))]
+  for post in script {
+    posts.push(post.body(posts.size))
+    versions.push(latest_version(@post_all(posts.last_items(1)), model_of(posts)))
+  }
+
+  versions
+}
+
+type Mishap = kept | torn_first_page | old_first_page | old_file
+
+fn Mishap.befall(self, file: [u8], stale: [u8]) -> List<u8> {
+  match self {
+    :kept => file
+    :torn_first_page => concat([file[..100], [~file[100]], file[101..]])
+    :old_first_page => stale[..4096] + file[4096..]
+    :old_file => stale
+  }
+}
+
+fn Version.expect_refused(self) {
+  @put_back()
+  files = copy Fs.files
+  for access in Access.all { expect pager.open("db", access) fails Damaged { .. } }
+  expect Fs.files == files
+}
+
+type FewPosts = List<Post> where it.size <= 3
+
+test "an old journal is refused if either file is as the later changes left it" (
+  release: Release,
+  is_large: Bool,
+  script: FewPosts,
+) {
+  var versions = release.make_versions(if is_large { 8 } else { 1 }, script)
+  var edited = copy versions[script.size].model
+  edited[0] = edited[0].edited("sorry")
+  versions.push(latest_version(journal_of_edit("sorry"), edited))
+
+  for at, latest in versions {
+    for age, stale in versions[..at] {
+      found = Version { ..latest, journal: stale.journal }
+
+      // The other file may be put back from just before the journal was applied, or just after.
+      for other in versions[..age + 1].last_items(2) {
+        for mishap in Mishap.all {
+          Version { ..found, index: mishap.befall(found.index, other.index) }.expect_refused()
+          Version { ..found, array: mishap.befall(found.array, other.array) }.expect_refused()
+        }
+      }
+    }
+  }
+}
+
+test "with both first pages torn, any other page that has a later id gives an old journal away" {
+  // The first shows only in the array's last page, and the second only in a link.
+  (first_count, target) = each((8, Target.nobody), (1, Target.first))
+  later = Post { target, length: :empty, ends_run: true }
+  versions = each(Release.all).make_versions(first_count, [Post { ..later, target: :first }, later])
+  index = versions[if target == :nobody { 1 } else { 2 }].index
+  Version {
+    ..versions[1],
+    index: Mishap.torn_first_page.befall(index, []),
+    array: Mishap.torn_first_page.befall(versions[2].array, []),
+  }.expect_refused()
+}
+
+test "an old journal isn't written over a later post, though the index and first page are as old" {
+  post = Post { target: :nobody, length: :empty, ends_run: true }
+  versions = each(Release.all).make_versions(8, [post, post])
+  array = Mishap.old_first_page.befall(versions[2].array, versions[1].array)
+  Version { ..versions[1], array }.expect_refused()
+}
+
+test "an earlier release's journal is refused once the first page has been given its count" {
+  post = Post { target: :nobody, length: :empty, ends_run: true }
+  stale = copy Release.before_counts.make_versions(8, [post])[1]
+  post_all([])
+  latest_version(stale.journal, stale.model).expect_refused()
+}
+
+// Each page that differs is as it was before, as it is after, or half of each.
+fn partly_written(before: [u8], after: [u8], edit rng: random.Rng) -> List<u8> {
+  var file = copy before
+  file.grow_to(after.size, 0)
+  for at in 0..after.size by 2048 {
+    if rng.below(2) == 0 { file[at..at + 2048].copy_from(after[at..at + 2048]) }
+  }
+
+  file
+}
+
+test "the latest journal is used, however much of it has been written in place" (
+  release: Release,
+  is_large: Bool,
+  script: FewPosts,
+  seed: u16,
+) {
+  var rng = random.new(seed)
+  versions = release.make_versions(if is_large { 8 } else { 1 }, script)
+  for at, after in versions[1..] {
+    index = partly_written(versions[at].index, after.index, edit rng)
+    array = partly_written(versions[at].array, after.array, edit rng)
+    Version { ..after, index, array }.put_back()
+    expect_store_is(after.model)
+    _ = open("db", :writing)
+    expect io.read("db/index") == after.index and io.read("db/array") == after.array
+  }
 }
 
 test "an index from before the ledger is refused after an erasure" {
