@@ -24,6 +24,8 @@
     for one.
 12. A comment that doesn't quote is shown with no quotation, and costs no more pages to show. A whole
     discussion reads each of its pages once, whatever it quotes.
+13. An old journal never silently undoes a confirmed change or has an id given out again, within the
+    limit that README.md gives.
 
 ## Other rules that a user would notice
 - The windows around a spot are its page, and then the aligned runs of 2, 4, 8 and more pages.
@@ -51,7 +53,8 @@
 - Bytes that aren't UTF-8 are accepted in an argument, and shown as U+FFFD. `load` refuses them.
 - "Pages read" counts the header, the link's page, and a page that's only read to see that the thread
   has ended. The ledger's sheets count as pages of the array, whose file they're in. A page counts the
-  same if it comes from the journal. The check of a store that has no ledger isn't counted.
+  same if it comes from the journal. The checks of a journal that was left behind, and of a store that
+  has no ledger, aren't counted.
 - `load` skips blank lines, though they count for `reply_to_line`. It refuses unknown fields, and a
   `quote` that isn't `true` or `false`.
 - `init` refuses a folder that already has a store's files with anything in them.
@@ -64,9 +67,10 @@
   array are put back together. It gives the later ids out again.
 - An old copy of the index may go unnoticed, except by `check`, if every post since was made by a
   release that didn't put the count of comments in the array's first page.
-- A journal that an earlier release left doesn't name the header that it replaces, so it's only known
-  to be old if the files have grown since, or a comment has been edited or removed. Such a release calls
-  this one's journal damaged, so before going back to one, `load` an empty file to apply any journal.
+- While an earlier release's journal is waiting, or any journal is beside a torn header or first page
+  of the array, each command first reads both files whole. The next change ends that.
+- An earlier release may call this one's journal damaged, so before going back to one, `load` an empty
+  file to apply any journal.
 - Don't use an earlier release on a store after its first edit, removal or reply that quotes. Until
   then, the format is as it was.
 - An edit or a removal deletes any half-made journals in the store's folder, and fails if it can't.

@@ -94,6 +94,18 @@ nothing notices. Repeat the edits and removals that were made since.
 | 3 | A file couldn't be read or written, and nothing was changed. Or the store is damaged |
 | 4 | The change was saved, or may have been, but couldn't be confirmed. Look before you repeat it |
 
+## Old journals
+A journal that a kill or a power cut left is applied by the next change. One from before a later change
+is damage: every command that reads or changes the store exits with 3, and changes no file. If nothing
+else is wrong, deleting that journal mends the store. Never delete one that isn't reported.
+
+**The limit:** that's only certain if the index's header or the array's first page is as the latest
+change left it. If both are damaged or old copies, the files can look just as they would after a power
+cut. The journal is then used, which can undo later changes and give their ids out again. It's still
+refused if a page that it would replace shows a later id, or, when one of those two is damaged, if any
+whole page does. Releases that didn't count the comments in the first page left no sign there, so for
+their posts, read "the page where the comment starts" for "the array's first page".
+
 ## How it works
 | File | What it holds |
 |-|-|
@@ -173,8 +185,8 @@ line as it should, and that it's printed properly.
   comments and still meets the rules above (`store_reads_back`).
 
 It's only tested that the files do end up so, and that the store opens again. So surviving a kill or a
-power cut is tested, and not proved. So is telling the latest journal from an old one, where REVIEWS.md
-has a bug.
+power cut is tested, and not proved. So is telling the latest journal from an old one, though it's
+proved that opening a store can't skip that check.
 
 ## What's checked at run time
 - Every page that's read has to match its own checksum and, apart from the header, the ledger's. It's
@@ -185,8 +197,8 @@ has a bug.
   either file, is noticed before a change, before an id is called unknown, and when a page that has
   changed since is read. A whole store that's put back is simply the earlier store.
 - A journal is only used if the index has the header from just before or just after its commit, or a
-  torn one, and the array's first page doesn't show a later edit or removal. One that was left behind
-  is checked whole before either file is changed.
+  torn one, and no page that it would replace shows a later id or counts a later edit or removal
+  (src/staleness.stet). One that was left behind is checked whole before either file is changed.
 
 ## What's only tested
 - `show` prints the whole of a thread and no more, and `load` gives each line the right parent. Both
@@ -204,7 +216,8 @@ has a bug.
 - A checksum notices a changed byte or a misplaced page. With an old copy of any one page or of either
   file, a thread is either right or refused, and no id is given out twice. slow/deep_ledger.py, which
   the gate doesn't run, tries old pages in a store of 540 MB.
-- A journal that's damaged, or is from another time, changes no file.
+- A journal that's damaged, or is from another time, changes no file, and the latest is recovered from
+  any mix of old, new and torn pages. Earlier releases' journals are tried too.
 - The format on disk stays as it is until a store's first edit, removal or reply that quotes, and a
   store from an earlier release can still be used. Don't go back to an earlier release after that.
 - Busy threads get more gaps, and a thread reads few pages.

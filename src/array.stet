@@ -113,6 +113,14 @@ pub fn Array.encode_changed(self, number: Size, comment_count: u32, erasures: u6
   contents
 }
 
+// The highest id that this page shows to have been given out, or 0. Earlier releases left zeros
+// where the first page now has its count.
+pub fn newest_id_in(number: Size, body: [u8]) -> Int {
+  page = decode_page(body) else return 0
+  count = if number == 0 { body.load_le32(1 + page.size * cell_size) } else { 0 }
+  max(count, page.filter_map(cell => cell.head()?.id).max() else 0)
+}
+
 // A page has the number of its cells, and then the cells.
 spec fn spells(body: [u8], page: [Cell]) -> Bool {
   page.size <= page_capacity

@@ -45,10 +45,13 @@ pub fn Index.load(edit pager: Pager) -> Index {
     }
   }
 
-  var at = 0
-  header = bytes.try_decode_at<Header>(pager.read(header_id), edit at)
-    else fail header_id.damaged("isn't a header")
+  header = decode_header(pager.read(header_id)) else fail header_id.damaged("isn't a header")
   Index { header }
+}
+
+fn decode_header(body: [u8]) -> Header? {
+  var at = 0
+  bytes.try_decode_at<Header>(body, edit at)
 }
 
 pub fn Index.comment_count(self) -> u32 { @header.comment_count }
@@ -72,6 +75,21 @@ fn decode_link(page: [u8], id: Id) -> Link {
   require page.size == body_size
 
   Link { page: page.load_le32(offset_of(id)), last_reply: Id.of(page.load_le32(offset_of(id) + 4)) }
+}
+
+// The highest id that this page shows to have been given out, or 0. An unused link is all zeros.
+pub fn newest_id_in(number: Size, body: [u8]) -> Int {
+  if number == 0 { return decode_header(body)?.comment_count else 0 }
+  var newest = 0
+  for slot in 1..=links_per_page {
+    id = Id.of((number - 1) * links_per_page + slot) else break
+    link = decode_link(body, id)
+    if link.page != 0 or link.last_reply is not none {
+      newest = max(newest, link.last_reply else id)
+    }
+  }
+
+  newest
 }
 
 spec fn Index.page_for(self, image: Image, id: Id) -> [u8] {

@@ -102,6 +102,8 @@ pub fn Journal.page(self, id: PageId) -> List<u8>? {
   pages.read_sealed(@file, try @offsets.get(id), id)
 }
 
+pub fn Journal.is_from_earlier_release(self) -> Bool { @old_header is none }
+
 // Whether the header with this checksum is from just before the commit, or just after it.
 pub fn Journal.goes_with(self, header: u32) -> Bool {
   old_header = @old_header else return true

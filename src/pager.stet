@@ -1,5 +1,9 @@
 // A store's folder: its files of pages, their journal, and the locks that let many runs share them.
+part staleness
+
 import io
+import ./array
+import ./index
 import ./journal { Journal, OldSizes }
 import ./ledger { Extent, Ledger, PageCount }
 import ./pages { Damaged, Image, PageId, Region, first_page_id, header_id }
@@ -65,6 +69,10 @@ pub fn open(folder: Path, access: Access) -> Pager {
   ]
   claim if access == :reading { Pager.apply_journal never called }
 
+  // No journal is read from or applied until it has been checked against the files.
+  claim if succeeds { Pager.check_journal_belongs returned _ }
+  claim before Pager.apply_journal(_) { Pager.check_journal_belongs returned _ }
+
   if not has_store(folder) { fail FolderError.not_a_store }
   is_reader = access == :reading
   turn = io.lock("{folder}/", shared: is_reader)
@@ -123,21 +131,7 @@ fn Pager.page_in_place(self, id: PageId) -> List<u8>? {
   pages.read_sealed(@file(id.region), id.offset(), id) catch Damaged(_) { return none }
 }
 
-fn Pager.header_in_place(self) -> u32? { pages.checksum_in(try @page_in_place(header_id)) }
-
-// A journal from another time would undo the later commits, or skip the ones in between.
-fn Pager.check_journal_belongs(self) {
-  if @unapplied is not some(unapplied) { return }
-  if @header_in_place() is some(header) and not unapplied.goes_with(header) {
-    fail Damaged { what: "the journal wasn't written for this version of the index" }
-  }
-
-  // That can't be told if the header is torn, or if an earlier release wrote the journal.
-  if @page_in_place(first_page_id) is some(page)
-      and pages.body_of(page).load_le64(pages.erasures_offset) > @ledger.erasures {
-    fail Damaged { what: "the journal is from before a comment was edited or removed" }
-  }
-}
+fn Pager.checksum_in_place(self, id: PageId) -> u32? { pages.checksum_in(try @page_in_place(id)) }
 
 // Gives a ledger to a store that has none, taking every page as it is. The next commit saves it,
 // and reads are counted from here.
@@ -259,7 +253,7 @@ pub fn Pager.commit(edit self, header: [u8], ids: [PageId], contents_of: fn(Page
   if @is_erasing { journal.remove_unfinished(@folder) }  // They may have the words too.
   path: Path = "{@folder}/journal"
   old_sizes = OldSizes { index: @index.size(), array: @array.size() }
-  old_header = @header_in_place() else 0
+  old_header = @checksum_in_place(header_id) else 0
   {
     journal.save(path, old_sizes, old_header, ids + @ledger.pages_to_save(), id => {
       @ledger.seal(id, @ledger.own_contents(id, header) else contents_of(id))
