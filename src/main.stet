@@ -2,6 +2,7 @@
 import cli
 import io
 import system
+import unix { Stderr }
 import ./batches { BadLine }
 import ./cells { Body, Id }
 import ./display
@@ -168,6 +169,12 @@ fn read_options() -> Options {
 }
 
 fn main() -> u8 {
+  // An erasure that didn't get into both files only exits with 0 once its warning has been written.
+  claim result != 0
+    or pager.Pager.count_erasure never called
+    or pager.Pager.apply_journal never failed
+    or Stderr.write returned :done
+
   options = read_options() catch e { return cli.report(e) }
   run(options.folder.path(), options.command) catch failure {
     name = options.folder.text()
