@@ -18,8 +18,8 @@
 8. Editing and removing never change the reading order, or any other comment.
 9. Short of restoring a backup, erased words are never shown again, even with an old copy of a page,
    of one file or of a journal.
-10. Once `edit` or `remove` exits with 0 and no warning, the erased words are in none of the store's
-    files. After a warning, the next change finishes the job.
+10. Once `edit` or `remove` exits with 0 and no warning, in a store that passes `check`, the erased
+    words are in none of its files. After a warning, the next change finishes the job.
 11. A quotation has only words of the comment that its reply answers, and no author or text can pass
     for one.
 12. A comment that doesn't quote is shown with no quotation, and costs no more pages to show. A whole
@@ -60,7 +60,8 @@
 - `init` refuses a folder that already has a store's files with anything in them.
 - Writers take turns and wait for readers, with no time limit. Readers never change a file.
 - If a change is in the journal but can't be copied into place, as on a full disk, it succeeds with a
-  warning. Readers see it, and later changes fail until it can be copied.
+  warning. Readers see it, and later changes fail until it can be copied. If the warning can't be
+  written, the receipt is still printed, and only `edit` and `remove` exit with 4.
 - A store from before the ledger is checked whole before it's shown or changed, which takes about a
   second for a million comments. Its next change, even a `load` of an empty file, ends that.
 - A store that's put back whole isn't noticed, and nor need one be whose index and first page of the

@@ -72,9 +72,11 @@ in a longer thread it's only shown if something beneath it survives.
         | For whom?
     5 comments, 3 pages read (1 of the array, 2 of the index)
 
-Once either exits with 0 and no warning, the erased words are in none of the store's files. After a
-warning, they're on disk until the next change, for which `load` of an empty file will do. The file
-system may still have them in blocks that it has freed.
+Once either exits with 0 and no warning, the erased words are in none of the store's files. That's only
+sure of a store that passes `check`, since an old copy of another page may have them too. After a
+warning, they're on disk until the next change, for which `load` of an empty file will do. If that
+warning can't be written, the change stands and the exit code is 4. The file system may still have the
+words in blocks that it has freed.
 
 **Restoring a backup brings removed words back,** along with the old text of edited comments, and
 nothing notices. Repeat the edits and removals that were made since.
@@ -92,7 +94,7 @@ nothing notices. Repeat the edits and removals that were made since.
 | 1 | It was refused, as for an unknown id, a removed comment or a bad line. Nothing was changed |
 | 2 | The command line is wrong |
 | 3 | A file couldn't be read or written, and nothing was changed. Or the store is damaged |
-| 4 | The change was saved, or may have been, but couldn't be confirmed. Look before you repeat it |
+| 4 | The change was saved, or may have been, but couldn't be confirmed. Look before you repeat it. Erased words may still be on disk |
 
 ## Old journals
 A journal that a kill or a power cut left is applied by the next change. One from before a later change
@@ -160,6 +162,8 @@ on the right id, words and request to quote, and that it prints the right id or 
 - If a page falls short, the window that's spread is the smallest around it that meets both of its
   limits. The array halves only if no window around that page has enough, and just as often as it has
   to (`Array.refill`).
+- If the change can't be copied from the journal to both files, the program only exits with 0 after a
+  write to standard error has succeeded (`main`). What that warning says is only tested.
 
 That erased words leave the files is only tested. So are finding the comments beneath one for
 `--thread`, and refusing a reply to a removed comment.

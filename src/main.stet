@@ -68,17 +68,27 @@ table Exit    | code: u8 {
 // A change was saved, but its receipt couldn't be printed.
 data ReceiptLost { receipt: Text }
 
+// An erasure is only in the journal, and the warning of that couldn't be written.
+data WarningLost {}
+
+const still_on_disk = "the old words are still on disk until the next change"
+
 fn warn_if_unapplied(saved: Saved) {
   if saved is :in_journal(cause) {
     io.print_error("comments: saved, but only in the journal so far: {cause}")
   }
 }
 
-fn warn_if_unerased(saved: Saved) {
+// With no warning, exiting with 0 says that the words are off the disk.
+fn confirm_erasure(saved: Saved, receipt: Str) {
+  var is_warning_lost = false
   if saved is :in_journal(cause) {
-    warning = "the old words are still on disk until the next change"
-    io.print_error("comments: saved, but only in the journal so far, so {warning}: {cause}")
+    warning = "comments: saved, but only in the journal so far, so {still_on_disk}: {cause}\n"
+    is_warning_lost = Stderr.write(warning) is not :done
   }
+
+  print_receipt(receipt)
+  if is_warning_lost { fail WarningLost {} }
 }
 
 fn print_receipt(receipt: Str) {
@@ -108,21 +118,29 @@ fn load(folder: Path, file: Path?) {
 }
 
 fn edit_text(folder: Path, id: Id, text: cli.AnyText) {
+  claim if succeeds {
+    pager.Pager.apply_journal never failed or Stderr.write returned :done
+  }
+
   claim never uses Stdout except [print_receipt]
 
-  warn_if_unerased(store.change(folder, (edit comments) => comments.edit_text(id, text.text())))
-  print_receipt("edited #{id}")
+  saved = store.change(folder, (edit comments) => comments.edit_text(id, text.text()))
+  confirm_erasure(saved, "edited #{id}")
 }
 
 fn remove(folder: Path, ids: [Id], removal: Removal) {
+  claim if succeeds {
+    pager.Pager.apply_journal never failed or Stderr.write returned :done
+  }
+
   claim never uses Stdout except [print_receipt]
 
   var count = 0
-  warn_if_unerased(store.change(folder, (edit comments) => {
+  saved = store.change(folder, (edit comments) => {
     count = comments.remove(if removal.thread { comments.with_replies(ids) } else { copy ids })
-  }))
+  })
 
-  print_receipt("removed {count.with_noun("comment", "comments")}")
+  confirm_erasure(saved, "removed {count.with_noun("comment", "comments")}")
 }
 
 // This returns the text instead of printing it, so that a slow reader doesn't hold the lock.
@@ -134,6 +152,11 @@ fn thread_text(folder: Path, root: Id?) -> Text {
 }
 
 fn run(folder: Path, command: Command) {
+  claim fails
+    or pager.Pager.count_erasure never called
+    or pager.Pager.apply_journal never failed
+    or Stderr.write returned :done
+
   match command {
     :init => warn_if_unapplied(store.create(folder))
     :post(author, text) => post(folder, none, author, text)
@@ -189,6 +212,7 @@ fn main() -> u8 {
       io.Error(e) => report(:file_error, "{e}")
       MaybeSaved(e) => report(:unconfirmed, "the change may have been saved: {e.cause}")
       ReceiptLost(e) => report(:unconfirmed, "saved, but couldn't print: {e.receipt}")
+      WarningLost(_) => report(:unconfirmed, "saved, but {still_on_disk}")
     }
   }
 

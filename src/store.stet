@@ -98,6 +98,8 @@ fn Store.empty(take files: Pager) -> Store {
 
 // Saves all that `work` changes, or if it fails, nothing.
 pub fn change<E>(folder: Path, work: fn(edit Store) fails E) -> Saved {
+  claim if succeeds and result is :in_place { Pager.apply_journal never failed }
+
   var store = open(folder, :writing)
   store.index.check_count(edit store.pager)  // Otherwise an id could be given out twice.
   work(edit store)
