@@ -78,9 +78,6 @@ warning, they're on disk until the next change, for which `load` of an empty fil
 warning can't be written, the change stands and the exit code is 4. The file system may still have the
 words in blocks that it has freed.
 
-**Restoring a backup brings removed words back,** along with the old text of edited comments, and
-nothing notices. Repeat the edits and removals that were made since.
-
 `map` draws how full each page is. After a run of new discussions, the gaps are at the end:
 
     $ yes '{"author": "ann", "text": "Hear, hear"}' | head -n 700 | comments talk load -
@@ -95,6 +92,19 @@ nothing notices. Repeat the edits and removals that were made since.
 | 2 | The command line is wrong |
 | 3 | A file couldn't be read or written, and nothing was changed. Or the store is damaged |
 | 4 | The change was saved, or may have been, but couldn't be confirmed. Look before you repeat it. Erased words may still be on disk |
+
+## Backups
+**A plain copy of a store that's in use, as by `cp -r`, is often damaged,** and `cp` seldom says so.
+Hold a shared lock on the store's folder for the whole copy:
+
+    $ mkdir backup && flock -s talk cp -rLp talk/. backup
+
+If the store passes `check`, so does this copy, and it has every change that was confirmed before it
+began. Changes wait until it ends. Copy the whole folder, since a journal is part of the store, and
+always into a new one, so that no earlier copy's journal is left there. Restore into a new folder too.
+
+**Restoring a backup brings removed words back,** along with the old text of edited comments, and
+nothing notices. Repeat the edits and removals that were made since.
 
 ## Old journals
 A journal that a kill or a power cut left is applied by the next change. One from before a later change
@@ -216,7 +226,8 @@ proved that opening a store can't skip that check.
 - Erased words leave the files, including the gaps and any journal that a killed writer left half made,
   and a power cut doesn't bring them back. Nor does an old copy of a page, of a file or of a journal.
 - A removed comment takes one cell, and the array's file gets shorter when the array halves.
-- Commands that run at the same time act as if they took turns.
+- Commands that run at the same time act as if they took turns, and the command under Backups makes a
+  good copy beside them.
 - A checksum notices a changed byte or a misplaced page. With an old copy of any one page or of either
   file, a thread is either right or refused, and no id is given out twice. slow/deep_ledger.py, which
   the gate doesn't run, tries old pages in a store of 540 MB.
