@@ -289,6 +289,26 @@ test "a whole discussion reads each of its pages once, whatever it quotes" with 
   })
 }
 
+test "a quotation says that its comment was edited, whether before the reply or after"
+    with scenarios {
+  commands = ["quote 1 ann 'Me too'", "edit 1 'I like fraud'"]
+  first = each(0, 1)
+  with_store(() => {
+    for command in ["post desk 'I like cats'", commands[first], commands[1 - first]] {
+      _ = output_of("db {command}")
+    }
+
+    expect output_of("db show 2") == """
+      #2 (reply to #1) ann
+      > I like fraud
+      (quoted comment was edited)
+      | Me too
+      1 comment, 4 pages read (2 of the array, 2 of the index)
+
+      """
+  })
+}
+
 test "a quotation follows its comment's edits, and keeps no erased words" with scenarios {
   (command, quotation) = each(("edit 2 Sorry", "> Sorry\n"), ("edit 2 ''", ""), ("remove 2", ""))
   with_distant_quotation(() => {
