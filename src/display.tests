@@ -135,6 +135,8 @@ test "a quotation is indented no further than its heading" {
   indent = " ".repeat(40)
   expect listed([parent, Comment { ..quoting_reply(), depth: 31 }])
     .ends_with("\n{indent}#9 (reply to #4) ann\n{indent}> Budget\n{indent}| hello\n")
+  expect listed([parent.edited("Cuts"), Comment { ..quoting_reply(), depth: 31 }])
+    .ends_with("\n{indent}> Cuts\n{indent}(quoted comment was edited)\n{indent}| hello\n")
 }
 
 test "no author or text can pass for a quotation" (author: Text, text: Text) {
@@ -150,22 +152,38 @@ test "no author or text can pass for a quotation" (author: Text, text: Text) {
   }
 }
 
+test "just the quotation of an edited comment is marked, whatever anyone writes" (words: Text) {
+  mark = "(quoted comment was edited)"
+  ending = each("", "\n", "\r", "\r\n", "\u{b}", "\u{85}", "\u{2028}")
+  forged = "{words}{ending}{mark}"
+  reply = Comment { ..quoting_reply(), body: Body { parent: 4, author: forged, text: forged } }
+  for parent in [opener(forged, forged), opener(forged, "").edited(forged)] {
+    lines = listed([parent, reply]).split('\n').map(line => copy line.trim_start())
+    for at in 1..lines.size {
+      expect lines[at].starts_with(mark)
+        == (parent.status == :edited and lines[at - 1].starts_with("> "))
+    }
+  }
+}
+
 // The model takes a quotation from what's printed for the parent, as the ticket puts it.
 fn model_lines(comment: Comment, comments: [Comment]) -> List<Text> {
   var lines = printed(comment).split('\n').map(line => copy line)
   if comment.quotes and comment.body.parent is some(parent) {
     parents_lines = printed(comments[parent - 1]).split('\n').map(line => copy line.trim_start())
     if parents_lines[1].strip_prefix("| ") is some(line) and line != "" {
-      var quotation = "  ".repeat(min(Int(comment.depth), 20)) + "> "
+      indent = "  ".repeat(min(Int(comment.depth), 20))
+      var quotation = indent + "> "
       for c in line.char_list().first_items(60) { quotation.push_char(c) }
       lines.insert(1, if line.char_count() > 60 { quotation + "..." } else { quotation })
+      if parents_lines.has("(edited)") { lines.insert(2, "{indent}(quoted comment was edited)") }
     }
   }
 
   lines
 }
 
-data Draft { choice: u8, is_removed: Bool, quotes: Bool, padding: u8, text: Text }
+data Draft { choice: u8, is_removed: Bool, is_edited: Bool, quotes: Bool, padding: u8, text: Text }
 
 test "each quotation is its own parent's first line, as that's printed" (drafts: List<Draft>) {
   var comments = discussions(drafts.map(draft => (draft.choice, draft.is_removed)))
@@ -173,6 +191,7 @@ test "each quotation is its own parent's first line, as that's printed" (drafts:
     if draft.is_removed { continue }
     comments[at].body.text = "{at},".repeat(Int(draft.padding % 32)) + draft.text
     comments[at].quotes = draft.quotes
+    if draft.is_edited { comments[at].status = :edited }
   }
 
   visible =

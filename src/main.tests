@@ -310,7 +310,11 @@ test "a quotation says that its comment was edited, whether before the reply or 
 }
 
 test "a quotation follows its comment's edits, and keeps no erased words" with scenarios {
-  (command, quotation) = each(("edit 2 Sorry", "> Sorry\n"), ("edit 2 ''", ""), ("remove 2", ""))
+  (command, quotation) = each(
+    ("edit 2 Sorry", "> Sorry\n(quoted comment was edited)\n"),
+    ("edit 2 ''", ""),
+    ("remove 2", ""),
+  )
   with_distant_quotation(() => {
     _ = output_of("db {command}")
     expect shown("4") == "#4 (reply to #2) cy\n{quotation}| Really\n"

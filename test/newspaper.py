@@ -51,9 +51,10 @@ def quotes(id, parents):
     return id % 3 == 0 and parents[id] is not None
 
 
-def quotation(id, parents, texts, indent):
+def quotation(id, parents, texts, edited, indent):
     line = quotes(id, parents) and texts[parents[id]]
-    return f"{indent}> {line[:60]}{'...' * (len(line) > 60)}\n" if line else ""
+    mark = f"{indent}(quoted comment was edited)\n" if parents[id] in edited else ""
+    return f"{indent}> {line[:60]}{'...' * (len(line) > 60)}\n{mark}" if line else ""
 
 
 def expected_thread(root, parents, replies, texts, edited=()):
@@ -69,7 +70,7 @@ def expected_thread(root, parents, replies, texts, edited=()):
         indent = "  " * min(depth, 20)
         heading = f"{indent}#{id}" + (f" (reply to #{parents[id]})" if parents[id] else "")
         if texts[id] is not None:
-            body = quotation(id, parents, texts, indent) + f"{indent}| {texts[id]}\n"
+            body = quotation(id, parents, texts, edited, indent) + f"{indent}| {texts[id]}\n"
             out.append(f"{heading} ann\n{body}" + (f"{indent}(edited)\n" if id in edited else ""))
         elif id == root or survives[id]:
             out.append(f"{heading}\n{indent}(removed)\n")
