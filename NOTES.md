@@ -1,9 +1,7 @@
 # Notes
 
 ## Open questions about the spec
-- **Should a quotation say that its comment has been edited?** It's taken from the comment as that is
-  now, since a copy would keep erased words (rules 9 and 10). So an edit changes the line that's shown
-  above a reply, a removal takes it away, and nothing in the reply marks either.
+None.
 
 ## Rules that must always hold
 1. A reply always follows its parent, and every earlier sibling with all of that sibling's replies.
@@ -26,6 +24,7 @@
     discussion reads each of its pages once, whatever it quotes.
 13. An old journal never silently undoes a confirmed change or has an id given out again, within the
     limit that README.md gives.
+14. Every quotation of an edited comment is marked, and no author or text can pass for that mark.
 
 ## Other rules that a user would notice
 - The windows around a spot are its page, and then the aligned runs of 2, 4, 8 and more pages.

@@ -39,7 +39,8 @@ put `--` first, as in `post -- "$author" "$text"` or `edit -- "$id" "$text"`, or
 `quote ID AUTHOR TEXT` is a reply that opens with a quotation, and so is a reply in `load` that has
 `"quote": true`. The quotation is the first line of the parent's text, cut to 60 characters and `...`
 if it's longer. It's looked up each time, so it follows the parent's edits, and there's none if that
-line is empty or the parent has been removed.
+line is empty or the parent has been removed. If the parent has been edited, before the reply or after
+it, the quotation is followed by `(quoted comment was edited)`.
 
     $ comments talk quote 3 di 'For whom?'
     5
@@ -69,6 +70,7 @@ in a longer thread it's only shown if something beneath it survives.
       (edited)
         #5 (reply to #3) di
         > Far too low
+        (quoted comment was edited)
         | For whom?
     5 comments, 3 pages read (1 of the array, 2 of the index)
 
@@ -182,11 +184,11 @@ That erased words leave the files is only tested. So are finding the comments be
 - A reply that quotes is stored with a mark, and no words but its own. An edit keeps the mark, and a
   removal drops it.
 - A quotation can only come from the start of the parent's text, and a comment that doesn't quote gets
-  none (`Ancestry.add`).
+  none. It counts as edited just if the parent has been (`Ancestry.add`).
 - It's a single line, and one of more than 60 characters is cut to 60 and `...` (`quotation`).
 
 It's only tested that a reply gets its quotation at all, that this has as much of the parent's first
-line as it should, and that it's printed properly.
+line as it should, and that it's printed properly, with the line that says it was edited.
 
 **Saving a change**
 - Comments, pages of cells, links, the header and the ledger's pages each read back from their bytes.
@@ -219,8 +221,8 @@ proved that opening a store can't skip that check.
   are compared with plain models, on stores of 100,000 comments, and threads on generated posts too.
 - `show` hides just the removed comments that it should, and the store matches a plain model after
   generated posts, edits and removals.
-- No author or text can pass for a quotation. A quotation follows its parent's edits and removal, and a
-  whole discussion reads each of its pages once.
+- No author or text can pass for a quotation, or for the line that marks one as edited. A quotation
+  follows its parent's edits and removal, and a whole discussion reads each of its pages once.
 - A post, an edit or a removal is all done or not at all after a kill, a power cut or a disk error at
   any file operation, on a simulated disk. The built program is also killed at random.
 - Erased words leave the files, including the gaps and any journal that a killed writer left half made,

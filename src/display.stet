@@ -13,33 +13,41 @@ const max_quoted_chars = 60
 const opening_bytes = 3 + 4 * (max_quoted_chars + 1)
 
 // The start of a comment's text, which is all that a reply can quote.
-data Opening { id: Id, depth: u32, text: Text }
+data Opening { id: Id, depth: u32, text: Text, is_edited: Bool }
+
+// The line is empty if there's nothing to quote.
+data Quoted { line: Text = "", is_edited: Bool = false }
 
 // The openings of the latest comment and its ancestors, so that a quotation costs no page.
 type Ancestry { openings: List<Opening> = [] }
 
-// Takes the next comment in reading order, and returns the line that it quotes, or else "".
-fn Ancestry.add(edit self, comment: Comment) -> Text {
-  // Only a reply that quotes gets a line, and it never comes from any comment but its parent.
-  claim result.is_empty()
+// Takes the next comment in reading order, and returns what it quotes.
+fn Ancestry.add(edit self, comment: Comment) -> Quoted {
+  // Only a reply that quotes gets a line, and it never comes from any comment but its parent. It's
+  // marked just if that has been edited.
+  claim result.line.is_empty()
     or (comment.quotes and any opening in old @openings {
-      opening.id == comment.body.parent and result == quotation(opening.text)
+      opening.id == comment.body.parent
+        and result.line == quotation(opening.text)
+        and result.is_edited == opening.is_edited
     })
 
-  // All that's kept under a comment's id is the start of its own text.
+  // All that's kept under a comment's id is the start of its own text, and whether it was edited.
   claim every opening in @openings {
     (old @openings).has(opening)
-      or (opening.id == comment.id and comment.body.text.starts_with(opening.text))
+      or (opening.id == comment.id
+        and comment.body.text.starts_with(opening.text)
+        and opening.is_edited == (comment.status == :edited))
   }
 
   while @openings.last() is some(ended) and ended.depth >= comment.depth { _ = @openings.pop() }
-  var quoted = ""
+  var quoted = Quoted {}
   if comment.quotes and @openings.last() is some(parent) and parent.id == comment.body.parent {
-    quoted = quotation(parent.text)
+    quoted = Quoted { line: quotation(parent.text), is_edited: parent.is_edited }
   }
 
-  text = comment.body.text.first_bytes(opening_bytes)
-  @openings.push(Opening { id: comment.id, depth: comment.depth, text })
+  (text, is_edited) = (comment.body.text.first_bytes(opening_bytes), comment.status == :edited)
+  @openings.push(Opening { id: comment.id, depth: comment.depth, text, is_edited })
   quoted
 }
 
@@ -83,19 +91,24 @@ pub fn Listing.add(edit self, comment: Comment) {
     return
   }
 
-  for ancestor in replace(edit @held_back, []) { @print(ancestor, "") }
+  for ancestor in replace(edit @held_back, []) { @print(ancestor, Quoted {}) }
   @print(comment, quoted)
 }
 
 pub fn Listing.into_text(take self) -> Text { @text }
 
-fn Listing.print(edit self, comment: Comment, quoted: Str) {
+fn Listing.print(edit self, comment: Comment, quoted: Quoted) {
   add_comment(edit @text, comment, Int(comment.depth) - @root_depth, quoted)
   @headings += 1
 }
 
-// Each line of the text gets a bar in front, so that it can't pass for a heading or a quotation.
-fn add_comment(edit out: Text, comment: Comment, levels_below_root: Int, quoted: Str = "") {
+// Each line of the text gets a bar in front, so that it can't pass for any other kind of line.
+fn add_comment(
+  edit out: Text,
+  comment: Comment,
+  levels_below_root: Int,
+  quoted: Quoted = Quoted {},
+) {
   indent = "  ".repeat(min(levels_below_root, max_indent_levels))
   out.add("{indent}#{comment.id}")
   if comment.body.parent is some(parent) { out.add(" (reply to #{parent})") }
@@ -105,7 +118,11 @@ fn add_comment(edit out: Text, comment: Comment, levels_below_root: Int, quoted:
   }
 
   out.add(" {replace_control_chars(comment.body.author)}\n")
-  if not quoted.is_empty() { out.add("{indent}> {replace_control_chars(quoted)}\n") }
+  if not quoted.line.is_empty() {
+    out.add("{indent}> {replace_control_chars(quoted.line)}\n")
+    if quoted.is_edited { out.add("{indent}(quoted comment was edited)\n") }
+  }
+
   for line in comment.body.text.lines() { out.add("{indent}| {replace_control_chars(line)}\n") }
   if comment.status == :edited { out.add("{indent}(edited)\n") }
 }
