@@ -114,6 +114,12 @@ test "a long line is cut by its code points" {
   expect quotation_of("x".repeat(59) + "e\u{301}") == "x".repeat(59) + "e..."
 }
 
+test "direction marks are printed as they are, and count in the cut" {
+  mark = each("\u{200e}", "\u{200f}", "\u{61c}")
+  expect shown("ann{mark}", "hi!{mark}\t", 0) == "#9 (reply to #4) ann{mark}\n| hi!{mark}\u{fffd}\n"
+  expect quotation_of(mark + "x".repeat(60)) == mark + "x".repeat(59) + "..."
+}
+
 test "a line of the widest characters is cut in the same place, whatever is around it" {
   (start, count) = (each("", "\u{feff}"), each(59..=63))
   text = start + "😀".repeat(count) + each("", "\n", "\r\n")
