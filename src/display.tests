@@ -120,6 +120,22 @@ test "direction marks are printed as they are, and count in the cut" {
   expect quotation_of(mark + "x".repeat(60)) == mark + "x".repeat(59) + "..."
 }
 
+// Controls, separators, embeddings, overrides, isolates, and what stands for bytes that aren't
+// UTF-8.
+fn is_replaced(code: Int) -> Bool {
+  code is 0..=0x1f | 0x7f..=0x9f | 0x2028..=0x202e | 0x2066..=0x2069 | 0x10fe80..=0x10feff
+}
+
+test "just the characters that could disturb other text are replaced, wherever they're printed" {
+  (first, end) = each((0, 0x2100), (0x10fe00, 0x110000))
+  for code in first..end {
+    if code == 0xa { continue }  // This ends a line.
+    written = "\u{200f}{Char.of(u32(code)) else panic("it's no surrogate")}x"
+    expected = if is_replaced(code) { "\u{200f}\u{fffd}x" } else { written }
+    expect shown(written, written, 0).count(expected) == 2 and quotation_of(written) == expected
+  }
+}
+
 test "a line of the widest characters is cut in the same place, whatever is around it" {
   (start, count) = (each("", "\u{feff}"), each(59..=63))
   text = start + "😀".repeat(count) + each("", "\n", "\r\n")
