@@ -1,5 +1,4 @@
 // What the command prints.
-import printf { replace_control_chars }
 import ./cells { Comment, Id }
 import ./windows { page_capacity }
 
@@ -117,14 +116,38 @@ fn add_comment(
     return
   }
 
-  out.add(" {replace_control_chars(comment.body.author)}\n")
+  out.add(" ")
+  finish_line(edit out, comment.body.author)
   if not quoted.line.is_empty() {
-    out.add("{indent}> {replace_control_chars(quoted.line)}\n")
+    out.add("{indent}> ")
+    finish_line(edit out, quoted.line)
     if quoted.is_edited { out.add("{indent}(quoted comment was edited)\n") }
   }
 
-  for line in comment.body.text.lines() { out.add("{indent}| {replace_control_chars(line)}\n") }
+  for line in comment.body.text.lines() {
+    out.add("{indent}| ")
+    finish_line(edit out, line)
+  }
+
   if comment.status == :edited { out.add("{indent}(edited)\n") }
+}
+
+// Ends a line with a commenter's words, made safe to print.
+fn finish_line(edit out: Text, words: Str) {
+  if words.chars.all(is_printable) {
+    out.add(words)
+  } else {
+    for c in words.chars {
+      out.push_char(if is_printable(c) { c } else { '\u{fffd}' })
+    }
+  }
+
+  out.add("\n")
+}
+
+// Hebrew and Arabic need the three direction marks, which reorder no more than their letters do.
+fn is_printable(c: Char) -> Bool {
+  not c.is_unsafe_to_print() or c is '\u{200e}' | '\u{200f}' | '\u{61c}'
 }
 
 pub fn footer(comments: Int, array_reads: Int, index_reads: Int) -> Text {

@@ -128,10 +128,11 @@ fn is_replaced(code: Int) -> Bool {
 
 test "just the characters that could disturb other text are replaced, wherever they're printed" {
   (first, end) = each((0, 0x2100), (0x10fe00, 0x110000))
+  mark = each("", "\u{200f}")
   for code in first..end {
     if code == 0xa { continue }  // This ends a line.
-    written = "\u{200f}{Char.of(u32(code)) else panic("it's no surrogate")}x"
-    expected = if is_replaced(code) { "\u{200f}\u{fffd}x" } else { written }
+    written = "{mark}{Char.of(u32(code)) else panic("it's no surrogate")}x"
+    expected = if is_replaced(code) { "{mark}\u{fffd}x" } else { written }
     expect shown(written, written, 0).count(expected) == 2 and quotation_of(written) == expected
   }
 }
@@ -167,7 +168,7 @@ test "no author or text can pass for a quotation" (author: Text, text: Text) {
   reply = Comment { ..sample(4, 1), body: Body { ..forged.body, parent: 4 } }
   for quotes in [false, true] {
     lines = listed([forged, Comment { ..reply, quotes }]).split('\n').map(line => copy line)
-    expect lines.all(line => line.char_list().all(c => not c.is_unsafe_to_print()))
+    expect lines.all(line => line.char_list().all(c => not is_replaced(Int(c))))
     has_quotation = quotes and lines[1] != "| "
     expect lines.count(line => line.trim_start().starts_with(">"))
       == if has_quotation { 1 } else { 0 }
