@@ -86,6 +86,12 @@ fn opener(author: Str, text: Str) -> Comment {
   Comment { id: 4, depth: 0, body: Body { parent: none, author, text } }
 }
 
+test "an author with a # is between quotes, and nothing in it is escaped" {
+  expect printed(opener("(reply to #1) ann", "hi")) == `#4 "(reply to #1) ann"` + "\n| hi\n"
+  expect shown(`the "#1" \ fan`, "", 0) == `#9 (reply to #4) "the "#1" \ fan"` + "\n"
+  expect shown(`"bo" (Leeds)`, "#1", 0) == `#9 (reply to #4) "bo" (Leeds)` + "\n| #1\n"
+}
+
 fn quoting_reply() -> Comment { Comment { ..sample(4, 1), quotes: true } }
 
 // The quotation in a reply to a comment with this text.
