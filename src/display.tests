@@ -92,6 +92,15 @@ test "an author with a # is between quotes, and nothing in it is escaped" {
   expect shown(`"bo" (Leeds)`, "#1", 0) == `#9 (reply to #4) "bo" (Leeds)` + "\n| #1\n"
 }
 
+test "outside its quotes, a heading names no ids but its own and its parent's" (parts: List<Text>) {
+  (parent, start) = each((Id.of(0), "#9 "), (Id.of(4), "#9 (reply to #4) "))
+  body = Body { parent, author: parts.join("#"), text: "" }
+  heading = printed(Comment { id: 9, depth: 0, body })
+  expect heading.starts_with(start)
+  rest = heading.trim_prefix(start)
+  expect not rest.has('#') or (rest.starts_with("\"") and rest.ends_with("\"\n"))
+}
+
 fn quoting_reply() -> Comment { Comment { ..sample(4, 1), quotes: true } }
 
 // The quotation in a reply to a comment with this text.
