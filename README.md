@@ -33,6 +33,9 @@ A comment's id is its permanent link. `show` with no id prints every discussion.
 put `--` first, as in `post -- "$author" "$text"` or `edit -- "$id" "$text"`, or `-h`,
 `--help` and `--` are refused.
 
+An author that contains `#` is printed between double quotes, with nothing escaped, so that
+`#3 "(reply to #1) ann"` isn't taken for a reply. Look-alikes of `#`, such as `＃`, aren't caught.
+
 `load FILE` posts one comment for each line of JSON, all of them or none. A line has `author` and
 `text`. A reply also has `reply_to`, an id, or `reply_to_line`, the number of an earlier line.
 

@@ -116,8 +116,9 @@ fn add_comment(
     return
   }
 
-  out.add(" ")
-  finish_line(edit out, comment.body.author)
+  // The quotes keep an author from passing for "(reply to #1)".
+  author = comment.body.author
+  finish_line(edit out, if author.has('#') { " \"{author}\"" } else { " {author}" })
   if not quoted.line.is_empty() {
     out.add("{indent}> ")
     finish_line(edit out, quoted.line)
