@@ -75,6 +75,22 @@ test "each refusal has its message and exit code" with scenarios {
   })
 }
 
+test "an id that's out of range is told the range that ids really have" with scenarios {
+  id = each("4294967296", "-1")
+  range = "must be from 1 to 4294967295"
+  with_store(() => {
+    for command in ["show {id}", "reply {id} a b", "quote {id} a b", "edit {id} b"] {
+      expect run_command("db {command}") == failure(2, "ID {range} (see --help)")
+    }
+
+    expect run_command("db remove 1 {id}") == failure(2, "IDS {range} (see --help)")
+    expect run_command("db load -", input: batch_of(1, 7).replace("7", id))
+      == failure(1, "line 1: \"reply_to\": {range}")
+    expect run_command("db show 0") == failure(2, "ID must be at least 1 (see --help)")
+    expect run_command("db show 4294967295") == failure(1, "there's no comment #4294967295")
+  })
+}
+
 test "a comment that says -h isn't taken as a request for help" with scenarios {
   with_store(() => {
     expect run_command("db post ann -h")
