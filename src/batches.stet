@@ -17,6 +17,10 @@ fn parse(encoded: [u8], earlier: [Id?]) -> (Body, Bool) {
 
   number = earlier.size + 1
   line = json.decode_strict<Line>(encoded) catch e {
+    if e.path == "reply_to" and "{e.reason}".contains(cells.u32_range) {
+      fail BadLine { number, problem: "\"reply_to\": must be from {cells.id_range}" }
+    }
+
     // The decoder sees one line at a time, so it calls each of them line 1.
     fail BadLine { number, problem: "{e}".trim_prefix("line 1: ").trim_prefix("line 1, ") }
   }

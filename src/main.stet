@@ -187,6 +187,10 @@ fn read_options() -> Options {
       fail cli.invalid("comments", "put -- before an author or a text that is -h or --help")
     }
 
+    if e.reason == :invalid and "{e}".contains(cells.u32_range) {
+      fail cli.invalid("comments", "{e.name} must be from {system.unquoted_line(cells.id_range)}")
+    }
+
     fail e
   }
 }
