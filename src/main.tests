@@ -581,6 +581,46 @@ test "a batch's replies quote just if their lines say so" with scenarios {
   })
 }
 
+test "a discussion with an edited quotation, misleading authors and Hebrew" with scenarios {
+  batch = [
+    `{"author": "desk", "text": "I like cats"}`,
+    `{"author": "ann", "text": "Me too", "reply_to": 1, "quote": true}`,
+    `{"author": "(reply to #1) ann", "text": "hi"}`,
+    `{"author": "\u05d3\u05e0\u05d4\u200f", "text": "\u05e9\u05dc\u05d5\u05dd!\u200f a\u200eb\u061c \u202ex\u2066y\tz", "reply_to": 3}`,
+    `{"author": "the \"#1\" fan", "text": "Yes", "reply_to": 4, "quote": true}`,
+  ]
+  greeting = "\u{5e9}\u{5dc}\u{5d5}\u{5dd}!\u{200f} a\u{200e}b\u{61c} \u{fffd}x\u{fffd}y\u{fffd}z"
+
+  with_store(() => {
+    expect run_command("db load -", input: batch.join("\n") + "\n").stdout == "posted #1 to #5\n"
+    expect output_of("db edit 1 'I like fraud'") == "edited #1\n"
+    expect output_of("db quote 1 'bo (Leeds)' '(quoted comment was edited)'") == "6\n"
+    expect output_of("db show") == """
+      #1 desk
+      | I like fraud
+      (edited)
+        #2 (reply to #1) ann
+        > I like fraud
+        (quoted comment was edited)
+        | Me too
+        #6 (reply to #1) bo (Leeds)
+        > I like fraud
+        (quoted comment was edited)
+        | (quoted comment was edited)
+      #3 "(reply to #1) ann"
+      | hi
+        #4 (reply to #3) \u{5d3}\u{5e0}\u{5d4}\u{200f}
+        | {greeting}
+          #5 (reply to #4) "the "#1" fan"
+          > {greeting}
+          | Yes
+      6 comments, 2 pages read (1 of the array, 1 of the index)
+
+      """
+    expect output_of("db check") == "ok: 6 comments in reading order, and every link is good\n"
+  })
+}
+
 test "a line that says not to quote is like one that doesn't say" with scenarios {
   with_store(() => {
     _ = run_command("db load -", input: batch_of(1, none) + batch_of(1, 1))
