@@ -12,10 +12,11 @@ None.
    receipt was printed is done.
 5. A window is chosen only if it meets its density limits, and it's the smallest one that does.
 6. A thread is read from neighboring pages. If there are several, each is at least a quarter full.
-7. A damaged page is reported, and is never shown as comments. An old copy of a page is damaged.
+7. A damaged page is reported, and is never shown as comments. An old copy of a page is damaged, but
+   it goes unnoticed if its checksum matches, which chosen words can bring about.
 8. Editing and removing never change the reading order, or any other comment.
 9. Short of restoring a backup, erased words are never shown again, even with an old copy of a page,
-   of one file or of a journal.
+   of one file or of a journal, within the limits of rules 7 and 13.
 10. Once `edit` or `remove` exits with 0 and no warning, in a store that passes `check`, the erased
     words are in none of its files. After a warning, the next change finishes the job.
 11. A quotation has only words of the comment that its reply answers, and no author or text can pass
@@ -25,6 +26,8 @@ None.
 13. An old journal never silently undoes a confirmed change or has an id given out again, within the
     limit that README.md gives.
 14. Every quotation of an edited comment is marked, and no author or text can pass for that mark.
+15. A copy of a sound store that's made as README.md says passes `check`, and has every change that was
+    confirmed before it began. So a writer holds the folder's `flock` for as long as it changes files.
 
 ## Other rules that a user would notice
 - The windows around a spot are its page, and then the aligned runs of 2, 4, 8 and more pages.
@@ -69,8 +72,9 @@ None.
   array are put back together. It gives the later ids out again.
 - An old copy of the index may go unnoticed, except by `check`, if every post since was made by a
   release that didn't put the count of comments in the array's first page.
-- While an earlier release's journal is waiting, or any journal is beside a torn header or first page
-  of the array, each command first reads both files whole. The next change ends that.
+- While a journal is waiting, each command first reads the pages that it would replace. If it's an
+  earlier release's, or the header or the array's first page is torn, that's both files whole, which
+  takes about half a second for a million comments. The next change ends that.
 - An earlier release may call this one's journal damaged, so before going back to one, `load` an empty
   file to apply any journal.
 - Don't use an earlier release on a store after its first edit, removal or reply that quotes. Until

@@ -114,14 +114,14 @@ nothing notices. Repeat the edits and removals that were made since.
 ## Old journals
 A journal that a kill or a power cut left is applied by the next change. One from before a later change
 is damage: every command that reads or changes the store exits with 3, and changes no file. If nothing
-else is wrong, deleting that journal mends the store. Never delete one that isn't reported.
+else is wrong, moving that journal out of the folder mends the store. Leave any other journal alone.
 
-**The limit:** that's only certain if the index's header or the array's first page is as the latest
-change left it. If both are damaged or old copies, the files can look just as they would after a power
-cut. The journal is then used, which can undo later changes and give their ids out again. It's still
-refused if a page that it would replace shows a later id, or, when one of those two is damaged, if any
-whole page does. Releases that didn't count the comments in the first page left no sign there, so for
-their posts, read "the page where the comment starts" for "the array's first page".
+**The limit:** an old journal is only sure to be noticed if the index's header or the array's first
+page is whole, and shows a later change. Every change shows in both, though a post by one of the first
+releases may show only in the header. If both are damaged or old, the files can look just as they would
+after a power cut. The journal may then be used, which can undo later changes and give their ids out
+again. It's still refused if a page that it would replace shows a later id, or if any whole page does
+while one of those two is damaged.
 
 ## How it works
 | File | What it holds |
@@ -211,7 +211,8 @@ proved that opening a store can't skip that check.
 - Every page that's read has to match its own checksum and, apart from the header, the ledger's. It's
   proved that reading a thread, posting, editing and removing can't skip this, and that a read never
   changes a checksum in the ledger. So an old copy of a page is reported as damage, unless its 32-bit
-  checksum happens to match. That the ledger is kept up to date is only tested.
+  checksum matches. A commenter can choose words that make it match, and an old page can then bring
+  those words back unnoticed, even by `check`. That the ledger is kept up to date is only tested.
 - Every post, edit and removal changes the array's first page. So an old header, or an old copy of
   either file, is noticed before a change, before an id is called unknown, and when a page that has
   changed since is read. A whole store that's put back is simply the earlier store.
@@ -229,7 +230,8 @@ proved that opening a store can't skip that check.
 - A post, an edit or a removal is all done or not at all after a kill, a power cut or a disk error at
   any file operation, on a simulated disk. The built program is also killed at random.
 - Erased words leave the files, including the gaps and any journal that a killed writer left half made,
-  and a power cut doesn't bring them back. Nor does an old copy of a page, of a file or of a journal.
+  and a power cut doesn't bring them back. Nor does an old copy of a page, of a file or of a journal,
+  within the limits above.
 - A removed comment takes one cell, and the array's file gets shorter when the array halves.
 - Commands that run at the same time act as if they took turns, and the command under Backups makes a
   good copy beside them.
