@@ -51,9 +51,9 @@ None.
 - Ids count from 1 in the order of posting, and discussions and siblings are shown oldest first.
 - An author or a text may be empty, and neither has a limit on its length.
 - The format has room for 4,294,967,295 comments and 2^32 pages. A post beyond that is refused.
-- `show` indents at most 20 levels, and prints control characters, including tabs, as U+FFFD. So it
-  does U+2028 to U+202E and U+2066 to U+2069, but not the direction marks U+200E, U+200F and U+061C,
-  each of which counts as one of a quotation's 60 characters.
+- `show` indents at most 20 levels, and prints control characters, including tabs, as U+FFFD. The same
+  goes for U+2028 to U+202E and U+2066 to U+2069. The direction marks U+200E, U+200F and U+061C are
+  printed as they are, and each counts as one of a quotation's 60 characters.
 - Bytes that aren't UTF-8 are accepted in an argument, and shown as U+FFFD. `load` refuses them.
 - "Pages read" counts the header, the link's page, and a page that's only read to see that the thread
   has ended. The ledger's sheets count as pages of the array, whose file they're in. A page counts the

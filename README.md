@@ -121,7 +121,8 @@ page is whole, and shows a later change. Every change shows in both, though a po
 releases may show only in the header. If both are damaged or old, the files can look just as they would
 after a power cut. The journal may then be used, which can undo later changes and give their ids out
 again. It's still refused if a page that it would replace shows a later id, or if any whole page does
-while one of those two is damaged.
+while one of those two is damaged. A change that's only in its journal so far, as after a warning, may
+show in neither, so it can also be lost unnoticed if an old journal is copied over that one.
 
 ## How it works
 | File | What it holds |

@@ -69,7 +69,7 @@ pub fn open(folder: Path, access: Access) -> Pager {
   ]
   claim if access == :reading { Pager.apply_journal never called }
 
-  // No journal is read from or applied until it has been checked against the files.
+  // A journal is checked against the files before it's applied, or left for the caller to read.
   claim if succeeds { Pager.check_journal_belongs returned _ }
   claim before Pager.apply_journal(_) { Pager.check_journal_belongs returned _ }
 
