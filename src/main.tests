@@ -621,6 +621,44 @@ test "a discussion with an edited quotation, misleading authors and Hebrew" with
   })
 }
 
+test "a long argument is indented 20 levels at most, below a text with a byte order mark and CR LF"
+    with scenarios {
+  var batch: List<Text> = [
+    `{"author": "ann", "text": "Ring 555-0199", "reply_to": 1}`,
+    "",
+    `{"author": "bo", "text": "No thanks", "reply_to_line": 1, "quote": true}`,
+  ]
+  var expected = """
+    #1 -h
+    | Rail fares rise
+    | again
+      #2 (reply to #1)
+      (removed)
+        #3 (reply to #2) bo
+        | No thanks
+
+    """
+  for id in 4..=23 {
+    (author, text) = if id % 2 == 0 { ("cy", "Yes") } else { ("di", "No") }
+    batch.push("\{\"author\": \"{author}\", \"text\": \"{text}\", \"reply_to_line\": {id - 1}}")
+    indent = "  ".repeat(min(id - 1, 20))
+    expected.add("{indent}#{id} (reply to #{id - 1}) {author}\n{indent}| {text}\n")
+  }
+
+  with_store(() => {
+    expect output_of("db post -- -h '\u{feff}Rail fares rise\r\nagain\n'") == "1\n"
+    write_file("argument.jsonl", batch.join("\n") + "\n")
+    expect output_of("db load argument.jsonl") == "posted #2 to #23\n"
+    expect run_command("db reply 1 ed -h")
+      == failure(2, "put -- before an author or a text that is -h or --help (see --help)")
+    expect output_of("db remove 2") == "removed 1 comment\n"
+    expect run_command("db init") == failure(1, "db already has a store's files")
+    expect output_of("db show")
+      == expected + "23 comments, 2 pages read (1 of the array, 1 of the index)\n"
+    expect output_of("db map") == "      0 ▃\n1 page, 36% full\n"
+  })
+}
+
 test "a line that says not to quote is like one that doesn't say" with scenarios {
   with_store(() => {
     _ = run_command("db load -", input: batch_of(1, none) + batch_of(1, 1))
