@@ -98,27 +98,11 @@ pub fn Array.touch_first_page(edit self, edit pager: Pager) {
   @changed[0] = @page(edit pager, 0)
 }
 
-// The first page has the store's counts of comments and erasures after its cells. That gives it a
-// new checksum with every change, which no older header expects.
-pub fn Array.encode_changed(self, number: Size, comment_count: u32, erasures: u64) -> List<u8> {
-  claim @is_saved_as(number, pages.padded(result))
+// The page reads back whatever is put after these bytes.
+pub fn Array.encode_changed(self, number: Size) -> List<u8> {
+  claim @is_saved_as(number, result) and @is_saved_as(number, pages.padded(result))
 
-  var contents = encode_page(@changed.get(number) else panic("the page is one of changed_pages"))
-  if number == 0 {
-    contents.put_le32(comment_count)
-    contents.grow_to(pages.erasures_offset, 0)
-    contents.put_le64(erasures)
-  }
-
-  contents
-}
-
-// The highest id that this page shows to have been given out, or 0. Earlier releases left zeros
-// where the first page now has its count.
-pub fn newest_id_in(number: Size, body: [u8]) -> Int {
-  page = decode_page(body) else return 0
-  count = if number == 0 { body.load_le32(1 + page.size * cell_size) } else { 0 }
-  max(count, page.filter_map(cell => cell.head()?.id).max() else 0)
+  encode_page(@changed.get(number) else panic("the page is one of changed_pages"))
 }
 
 // A page has the number of its cells, and then the cells.
@@ -135,6 +119,8 @@ pub proof fn page_reads_back(id: PageId, page: [Cell]) {
   claim decode_page(pages.body_of(pages.seal(id, encode_page(page)))) == page
 }
 
+pub fn encoded_size(page: [Cell]) -> Int { 1 + page.size * cell_size }
+
 fn encode_page(page: [Cell]) -> List<u8> {
   require page.size <= page_capacity
   claim result.size == 1 + page.size * cell_size and spells(result, page)
@@ -144,7 +130,7 @@ fn encode_page(page: [Cell]) -> List<u8> {
   contents
 }
 
-fn decode_page(body: [u8]) -> List<Cell>? {
+pub fn decode_page(body: [u8]) -> List<Cell>? {
   require body.size == pages.body_size
   claim never panics
   claim if result is some(page) { spells(body, page) }

@@ -35,7 +35,7 @@ test "comments that span pages read back from the disk in order" {
   var files = pager.create("db"), array = Array.empty()
   comments = [sample(4, 5), sample(3, 200), sample(2, 1), sample(1, 70)]
   for comment in reverse comments { _ = insert_first(edit array, edit files, comment) }
-  files.commit([], array.changed_pages(), id => array.encode_changed(id.number, 4, 0))
+  files.commit([], array.changed_pages(), id => array.encode_changed(id.number))
 
   saved = Array.of_height(array.height)
   var cursor = saved.find(edit files, 0, 4)

@@ -78,9 +78,9 @@ fn decode_link(page: [u8], id: Id) -> Link {
 }
 
 // The highest id that this page shows to have been given out, or 0. An unused link is all zeros.
-pub fn newest_id_in(number: Size, body: [u8]) -> Int {
+pub fn newest_id_in(number: Size, body: [u8]) -> u32 {
   if number == 0 { return decode_header(body)?.comment_count else 0 }
-  var newest = 0
+  var newest: u32 = 0
   for slot in 1..=links_per_page {
     id = Id.of((number - 1) * links_per_page + slot) else break
     link = decode_link(body, id)

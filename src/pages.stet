@@ -15,10 +15,7 @@ pub type PageNumber = Int where 0 <= it < 1 << 33
 pub data PageId { region: Region, number: PageNumber }
 
 pub const header_id = PageId { region: :index, number: 0 }
-
-// The array's first page ends with a copy of the header's count of erasures.
 pub const first_page_id = PageId { region: :array, number: 0 }
-pub const erasures_offset = body_size - 8
 
 pub fn PageId.offset(self) -> Size { @number * page_size }
 

@@ -3,6 +3,44 @@
 // is the journal's own, or is torn. So none can show an id or an erasure that the journal lacks.
 part of pager
 
+// How far a store has come. Every post, edit and removal raises one of these, and neither falls.
+pub data Counts { comments: u32, erasures: u64 = 0 }
+
+// The array's first page has the count of comments just after its cells, and ends with the other.
+const erasures_offset = pages.body_size - 8
+
+// Adds the counts to a page's encoded cells, if it's the array's first page.
+pub fn with_counts(id: PageId, take contents: List<u8>, counts: Counts) -> List<u8> {
+  claim (old contents).is_prefix_of(result)
+
+  if id == first_page_id {
+    contents.put_le32(counts.comments)
+    contents.grow_to(erasures_offset, 0)
+    contents.put_le64(counts.erasures)
+  }
+
+  contents
+}
+
+// How far this page shows the store to have come, by its counts or else by the ids that it has.
+fn counts_shown_by(id: PageId, body: [u8]) -> Counts {
+  if id.region == :index {
+    return Counts {
+      comments: index.newest_id_in(id.number, body),
+      erasures: if id == header_id { Ledger.in_header(body)?.erasures else 0 } else { 0 },
+    }
+  }
+
+  var shown = Counts { comments: 0 }
+  if id == first_page_id { shown.erasures = body.load_le64(erasures_offset) }
+  if array.decode_page(body) is some(page) {
+    counted = if id == first_page_id { body.load_le32(array.encoded_size(page)) } else { 0 }
+    shown.comments = max(counted, page.filter_map(cell => cell.head()?.id).max() else 0)
+  }
+
+  shown
+}
+
 fn Pager.check_journal_belongs(self) {
   if @unapplied is not some(unapplied) { return }
   if @checksum_in_place(header_id) is some(header) and not unapplied.goes_with(header) {
@@ -10,14 +48,15 @@ fn Pager.check_journal_belongs(self) {
   }
 
   // That isn't enough if the header is torn or old too, or an earlier release wrote the journal.
-  newest = newest_id_in(header_id, pages.body_of(@read_sealed(header_id)))
+  committed = counts_shown_by(header_id, pages.body_of(@read_sealed(header_id)))
   for id in @pages_to_compare(unapplied) {
     page = @page_in_place(id) else continue
-    if erasures_in(id, pages.body_of(page)) > @ledger.erasures {
+    shown = counts_shown_by(id, pages.body_of(page))
+    if shown.erasures > committed.erasures {
       fail Damaged { what: "the journal is from before a comment was edited or removed" }
     }
 
-    if newest_id_in(id, pages.body_of(page)) > newest {
+    if shown.comments > committed.comments {
       fail Damaged { what: "the journal is from before a comment was posted" }
     }
   }
@@ -28,20 +67,6 @@ fn Pager.check_journal_belongs(self) {
       and @ledger.checksum(first_page_id) != found {
     fail Damaged { what: "the journal wasn't written for this version of the array" }
   }
-}
-
-// The highest id that the page shows to have been given out, or 0.
-fn newest_id_in(id: PageId, body: [u8]) -> Int {
-  match id.region {
-    :index => index.newest_id_in(id.number, body)
-    :array => array.newest_id_in(id.number, body)
-  }
-}
-
-// Only the first page of each file counts them.
-fn erasures_in(id: PageId, body: [u8]) -> u64 {
-  if id == header_id and Ledger.in_header(body) is some(found) { return found.erasures }
-  if id == first_page_id { body.load_le64(pages.erasures_offset) } else { 0 }
 }
 
 // This release's journal replaces the first page of each file, and those count every change. If one

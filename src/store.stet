@@ -9,7 +9,7 @@ import ./inspection
 import ./journal
 import ./layouts { head_at, in_order, inserted, is_comment_at, is_filled, replaced }
 import ./ledger { Extent }
-import ./pager { Access, Pager, holds }
+import ./pager { Access, Counts, Pager, holds }
 import ./pages { Damaged, Image, PageId, header_id }
 import ./permalinks {
   all_lead_home, is_relinked, keeps_heads, lead_home_outside, page_has, some_page_has,
@@ -171,14 +171,14 @@ fn commit(take store: Store) -> Saved {
     }
   }
 
-  erasures = store.pager.ledger.erasures
+  counts = Counts { comments: store.index.comment_count(), erasures: store.pager.ledger.erasures }
   store.pager.end_array_at(store.array.page_count())
   store.pager.commit(
     store.index.encode_header(),
     store.index.changed_pages() + store.array.changed_pages(),
     id => match id.region {
       :index => store.index.encode_changed(id.number)
-      :array => store.array.encode_changed(id.number, store.index.comment_count(), erasures)
+      :array => pager.with_counts(id, store.array.encode_changed(id.number), counts)
     },
   )
 

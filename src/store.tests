@@ -483,7 +483,7 @@ fn Release.post_all(self, bodies: [Body]) -> List<u8> {
   changed = store.index.changed_pages() + store.array.changed_pages()
   store.pager.commit(store.index.encode_header(), changed, id => match id.region {
     :index => store.index.encode_changed(id.number)
-    :array => store.array.encode_changed(id.number, 0, 0)
+    :array => store.array.encode_changed(id.number)
   })
 
   saved = tampering.without_old_header(Fs.files["db/journal"])
