@@ -113,14 +113,10 @@ fn Index.link_page(edit self, edit pager: Pager, id: Id) -> edit List<u8> fails 
   @loaded.get_or_insert_by(number, () => pager.read(PageId { region: :index, number }))
 }
 
-// Fails if the header is an old copy that leaves out some comments, since each post changes the
-// array's first page. One by an earlier release may only have changed the last page of links.
-pub fn Index.check_count(self, edit pager: Pager) {
-  if Id.of(@header.comment_count) is some(last) and not @loaded.has(page_of(last)) {
-    _ = pager.read(PageId { region: :index, number: page_of(last) })
-  }
-
-  _ = pager.read(pages.first_page_id)
+// The page that has the newest comment's link, unless it's in memory already.
+pub fn Index.last_page_if_unread(self) -> PageId? {
+  number = page_of(try Id.of(@header.comment_count))
+  if @loaded.has(number) { none } else { PageId { region: :index, number } }
 }
 
 pub fn Index.link(edit self, edit pager: Pager, id: Id) -> Link {
@@ -134,7 +130,7 @@ pub fn Index.link(edit self, edit pager: Pager, id: Id) -> Link {
 
   count = @header.comment_count
   if id > count {
-    @check_count(edit pager)
+    pager.check_header_is_latest(self)  // An old one would deny a comment that exists.
     fail NoSuchComment { id }
   }
 

@@ -56,7 +56,8 @@ test "an old header is noticed by the links, if posts left the array's first pag
   }
 
   var files = pager.open("db", :reading)
-  expect Index.load(edit files).check_count(edit files) fails Damaged {
+  index = Index.load(edit files)
+  expect files.check_header_is_latest(index) fails Damaged {
     what: "page 1 of the index isn't the version that the header expects",
   }
 }

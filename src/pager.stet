@@ -2,8 +2,9 @@
 part staleness
 
 import io
-import ./array
-import ./index
+import ./array { Array }
+import ./index { Index }
+import ./inspection
 import ./journal { Journal, OldSizes }
 import ./ledger { Extent, Ledger, PageCount }
 import ./pages { Damaged, Image, PageId, Region, first_page_id, header_id }
@@ -86,6 +87,7 @@ pub fn open(folder: Path, access: Access) -> Pager {
   array = open_file("{folder}/array", access)
   var pager = Pager { folder, index, array, unapplied, _turn: if is_reader { none } else { turn } }
   pager.load_ledger()
+  pager.check_file_sizes()
   pager.check_journal_belongs()
 
   // A reader looks in the journal instead, so it works on a full disk or without leave to write.
@@ -114,16 +116,6 @@ fn Pager.read_sealed(self, id: PageId) -> List<u8> {
 fn Pager.load_ledger(edit self) {
   @ledger = Ledger.in_header(pages.body_of(@read_sealed(header_id)))
     else fail header_id.damaged("isn't a header")
-
-  // Nothing has the header's checksum, but a file is only longer than it says until the journal
-  // that shortens it has been applied.
-  if @ledger.is_blank() { return }
-  for region in Region.all {
-    before_commit = @unapplied?.old_sizes.of(region) else 0
-    if @file(region).size() > max(@ledger.extent.file_size(region), before_commit) {
-      fail header_id.damaged("is older than the rest of the store")
-    }
-  }
 }
 
 // The page as its own file has it, or none if a commit has yet to write all of it.
@@ -132,21 +124,6 @@ fn Pager.page_in_place(self, id: PageId) -> List<u8>? {
 }
 
 fn Pager.checksum_in_place(self, id: PageId) -> u32? { pages.checksum_in(try @page_in_place(id)) }
-
-// Gives a ledger to a store that has none, taking every page as it is. The next commit saves it,
-// and reads are counted from here.
-pub fn Pager.start_ledger(edit self, extent: Extent) {
-  var started = Ledger.blank()
-  started.grow_to(extent)
-  for (region, count) in [(Region.index, extent.index), (Region.array, extent.array)] {
-    for number in 0..count {
-      id = PageId { region, number }
-      if id != header_id { started.record(id, pages.checksum_in(@read_sealed(id))) }
-    }
-  }
-
-  (@ledger, @index_reads, @array_reads) = (started, 0, 0)
-}
 
 // Every page that has been read agrees with the image. A claim that's made for every such image is
 // about whatever the files hold, including the pages that weren't read.
@@ -185,10 +162,7 @@ fn Pager.read_latest(edit self, id: PageId) -> List<u8> {
 
   @load_sheet_for(id)
   page = @read_counted(id)
-  if @ledger.checksum(id) != pages.checksum_in(page) {
-    fail id.damaged("isn't the version that the header expects")
-  }
-
+  @check_against_ledger(id, page)
   copy pages.body_of(page)
 }
 

@@ -41,6 +41,56 @@ fn counts_shown_by(id: PageId, body: [u8]) -> Counts {
   shown
 }
 
+// An old copy of a page passes its own checksum, but the ledger has that of the latest version.
+fn Pager.check_against_ledger(self, id: PageId, page: [u8]) {
+  if @ledger.checksum(id) != pages.checksum_in(page) {
+    fail id.damaged("isn't the version that the header expects")
+  }
+}
+
+// A file is only longer than the header says until the journal that shortens it has been applied.
+fn Pager.check_file_sizes(self) {
+  if @ledger.is_blank() { return }
+  for region in Region.all {
+    before_commit = @unapplied?.old_sizes.of(region) else 0
+    if @file(region).size() > max(@ledger.extent.file_size(region), before_commit) {
+      fail header_id.damaged("is older than the rest of the store")
+    }
+  }
+}
+
+// Nothing has the header's checksum, so this tries its ledger on the pages that a later commit
+// would have changed. The counts always change the array's first page. Without them, a post may
+// only have changed the last page of links.
+pub fn Pager.check_header_is_latest(edit self, links: Index) {
+  if links.last_page_if_unread() is some(id) { _ = @read(id) }
+  _ = @read(first_page_id)
+}
+
+// Gives a ledger to a store that has none, for the next commit to save. Only a check of the whole
+// store can show that none of its pages is an old copy. Reads are counted from after that.
+pub fn Pager.adopt(edit self) {
+  _ = inspection.check_files(edit self)
+  links = Index.load(edit self)
+  array_pages = Array.of_height(links.array_height()).page_count()
+  @ledger = @ledger_of_files(Extent { index: links.page_count(), array: array_pages })
+  (@index_reads, @array_reads) = (0, 0)
+}
+
+// Takes every page as it is.
+fn Pager.ledger_of_files(self, extent: Extent) -> Ledger {
+  var started = Ledger.blank()
+  started.grow_to(extent)
+  for (region, count) in [(Region.index, extent.index), (Region.array, extent.array)] {
+    for number in 0..count {
+      id = PageId { region, number }
+      if id != header_id { started.record(id, pages.checksum_in(@read_sealed(id))) }
+    }
+  }
+
+  started
+}
+
 fn Pager.check_journal_belongs(self) {
   if @unapplied is not some(unapplied) { return }
   if @checksum_in_place(header_id) is some(header) and not unapplied.goes_with(header) {

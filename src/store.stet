@@ -5,10 +5,8 @@ import io
 import ./array { Array, Cursor, Rewritten, Stored }
 import ./cells { Body, Cell, Comment, Head, Id }
 import ./index { Index, have_same_replies, is_added, replies_are_newer }
-import ./inspection
 import ./journal
 import ./layouts { head_at, in_order, inserted, is_comment_at, is_filled, replaced }
-import ./ledger { Extent }
 import ./pager { Access, Counts, Pager, holds }
 import ./pages { Damaged, Image, PageId, header_id }
 import ./permalinks {
@@ -50,7 +48,7 @@ fn open(folder: Path, access: Access) -> Store {
   claim if succeeds { not result.pager.ledger.is_blank() }
 
   var files = pager.open(folder, access)
-  if files.ledger.is_blank() { adopt(edit files) }
+  if files.ledger.is_blank() { files.adopt() }
   Store.load(files)
 }
 
@@ -74,15 +72,6 @@ fn Store.load(take files: Pager) -> Store {
   Store { pager: files, index, array }
 }
 
-// A store from before there were ledgers may have an old copy of a page, which only a check of the
-// whole store can find.
-fn adopt(edit files: Pager) {
-  _ = inspection.check_files(edit files)
-  index = Index.load(edit files)
-  array = Array.of_height(index.array_height())
-  files.start_ledger(Extent { index: index.page_count(), array: array.page_count() })
-}
-
 pub fn open_to_read(folder: Path) -> Store { open(folder, :reading) }
 
 // Either way, the change is durable. The next writer applies a journal that was left behind.
@@ -101,7 +90,7 @@ pub fn change<E>(folder: Path, work: fn(edit Store) fails E) -> Saved {
   claim if succeeds and result is :in_place { Pager.apply_journal never failed }
 
   var store = open(folder, :writing)
-  store.index.check_count(edit store.pager)  // Otherwise an id could be given out twice.
+  store.pager.check_header_is_latest(store.index)  // Otherwise an id could be given out twice.
   work(edit store)
   store.touch_first_page()
   commit(store)

@@ -1,6 +1,7 @@
 import random
 import system { FakeDisk }
 import ./index { NoSuchComment }
+import ./inspection
 import ./pages { PageId }
 import ./tampering
 
