@@ -60,6 +60,8 @@ pub fn check_files(edit files: Pager) -> Int {
   while cursor.peek_head(array, edit files) is not none {
     page = cursor.page
     comment = cursor.read_comment(array, edit files)
+
+    // Edits and removals came after the ledger, so a header that has none is an old copy.
     if comment.status != :posted and files.ledger.is_blank() {
       fail broken(comment.id, "has changed since the header was written")
     }

@@ -17,7 +17,7 @@ pub fn OldSizes.of(self, region: Region) -> Size {
 }
 
 // `old_header` is the checksum of the header that the commit replaces, or 0 for a new store.
-// Earlier releases didn't save it.
+// It's none in the earlier formats, which staleness.stet lists.
 data Directory { old_sizes: OldSizes, ids: List<PageId>, old_header: u32? }
 Directory is Bytes { is_saved = true }
 
@@ -26,7 +26,7 @@ const prefix_size = 12
 pub type Journal {
   file: io.File,
   pub readonly old_sizes: OldSizes,
-  old_header: u32?,
+  pub readonly old_header: u32?,
   pub readonly offsets: Map<PageId, Int>,
 }
 
@@ -102,13 +102,7 @@ pub fn Journal.page(self, id: PageId) -> List<u8>? {
   pages.read_sealed(@file, try @offsets.get(id), id)
 }
 
-pub fn Journal.is_from_earlier_release(self) -> Bool { @old_header is none }
-
-// Whether the header with this checksum is from just before the commit, or just after it.
-pub fn Journal.goes_with(self, header: u32) -> Bool {
-  old_header = @old_header else return true
-  header == old_header or (@page(header_id) is some(page) and header == pages.checksum_in(page))
-}
+pub fn Journal.checksum(self, id: PageId) -> u32? { pages.checksum_in(try @page(id)) }
 
 pub fn Journal.check_pages(self) {
   @each_page((_, _) => {}) catch Damaged(e) { fail Damaged { what: "in the journal, {e.what}" } }

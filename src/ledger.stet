@@ -5,6 +5,7 @@
 // is in the header's page, so a small store has no more pages to read. The others follow the array
 // in its file.
 import ./pages { PageId, Region, body_size, header_id, page_size }
+import ./windows { Height, max_height }
 
 const array_slots = 512
 const index_slots = 240
@@ -77,6 +78,20 @@ pub fn Extent.sheet_in(self, id: PageId) -> Size? {
   if id.region == :array and id.number >= @array { id.number - @array + 1 } else { none }
 }
 
+// A run of pages in the array's file.
+pub data PageRun { first: Size, end: Size }
+
+pub fn PageRun.has(self, id: PageId) -> Bool { id.region == :array and @first <= id.number < @end }
+
+// Where the sheets are in an array's file of this size, for when its header isn't at hand. There
+// are fewer of them than the array has pages, so they follow the largest array that fits.
+pub fn sheets_in_array_file(size: Size) -> PageRun {
+  end = size / page_size
+  var height: Height = max_height
+  while height > 0 and windows.page_count(height) > end { height -= 1 }
+  PageRun { first: windows.page_count(height), end }
+}
+
 // Where a page's checksum is kept.
 data Slot { sheet: Size, at: Size }
 
@@ -114,6 +129,10 @@ pub fn Ledger.blank() -> Ledger {
 
 // A store from before there were ledgers has zeros after its header, which read as a blank one.
 pub fn Ledger.is_blank(self) -> Bool { @extent == Extent {} }
+
+pub fn Ledger.is_sheet(self, id: PageId) -> Bool {
+  not @is_blank() and @extent.sheet_in(id) is not none
+}
 
 pub fn Ledger.in_header(body: [u8]) -> Ledger? {
   require body.size == body_size

@@ -27,6 +27,15 @@ test sheets_above {
   1 << 32, (1 << 32) - 1 => [8_388_606, 34_951, 144]
 }
 
+test "the sheets are found from the size of the array's file, with a ledger or without" {
+  extent = Extent { index: 1, array: windows.page_count(each(0..=max_height)) }
+  expect sheets_in_array_file(extent.file_size(:array))
+    == PageRun { first: extent.array, end: extent.array + extent.sheet_count() - 1 }
+  expect sheets_in_array_file(extent.array * page_size)
+    == PageRun { first: extent.array, end: extent.array }
+  expect not sheets_in_array_file(0).has(array_page(0))
+}
+
 test "each sheet is saved before the one that has its checksum" {
   ledger = ledger_of(Extent { index: 2000, array: 131_072 })
   saved = ledger.pages_to_save()

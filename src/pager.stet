@@ -118,13 +118,6 @@ fn Pager.load_ledger(edit self) {
     else fail header_id.damaged("isn't a header")
 }
 
-// The page as its own file has it, or none if a commit has yet to write all of it.
-fn Pager.page_in_place(self, id: PageId) -> List<u8>? {
-  pages.read_sealed(@file(id.region), id.offset(), id) catch Damaged(_) { return none }
-}
-
-fn Pager.checksum_in_place(self, id: PageId) -> u32? { pages.checksum_in(try @page_in_place(id)) }
-
 // Every page that has been read agrees with the image. A claim that's made for every such image is
 // about whatever the files hold, including the pages that weren't read.
 pub spec fn holds(image: Image) -> Bool {

@@ -1,7 +1,25 @@
-// Telling the latest journal from one of another time, which would undo the later commits, or skip
-// the ones in between. After a kill or a power cut, each page in place is from before the commit,
-// is the journal's own, or is torn. So none can show an id or an erasure that the journal lacks.
+// Telling old copies of a store's files from the current ones.
+//
+//   An old copy of            is caught by              which runs
+//   any page but the header   check_against_ledger      whenever that page is read
+//   the header or the index   check_file_sizes          on opening
+//                             check_header_is_latest    before a change, or calling an id unknown
+//   anything, with no ledger  adopt                     before comments are shown or changed
+//   the journal               check_journal_belongs     on opening
+//
+// README.md says what they can miss.
 part of pager
+
+// The formats that releases have written, oldest first. Each can be read, and a commit always
+// writes the current one. Where a format lacks the ledger or the first page's `Counts`, it has
+// zeros. The last column says whether its journal has the checksum of the header that it replaces.
+// A release from before edits or quotations may write the current format, but can't read the marks
+// that those leave in a comment's cells.
+pub table Format | has_ledger: Bool | has_counts: Bool | names_old_header: Bool {
+  before_ledger  | false            | false            | false
+  before_counts  | true             | false            | false
+  current        | true             | true             | true
+}
 
 // How far a store has come. Every post, edit and removal raises one of these, and neither falls.
 pub data Counts { comments: u32, erasures: u64 = 0 }
@@ -91,15 +109,35 @@ fn Pager.ledger_of_files(self, extent: Extent) -> Ledger {
   started
 }
 
+// A journal from another time would undo the later commits, or skip the ones in between. After a
+// kill or a power cut, each page in place is from just before the commit, is the journal's own, or
+// is torn. So the journal is refused if a whole page can be shown to be neither of the first two.
 fn Pager.check_journal_belongs(self) {
   if @unapplied is not some(unapplied) { return }
-  if @checksum_in_place(header_id) is some(header) and not unapplied.goes_with(header) {
+  format = @format_of(unapplied)
+  if format.names_old_header { @check_header_in_place(unapplied) }
+  @check_none_is_later(@pages_to_compare(unapplied, format))
+  if format.has_ledger { @check_first_page_in_place(unapplied) }
+}
+
+// While a journal is waiting, the ledger is the one in its header.
+fn Pager.format_of(self, unapplied: Journal) -> Format {
+  if unapplied.old_header is not none { return :current }
+  if @ledger.is_blank() { :before_ledger } else { :before_counts }
+}
+
+// Catches a journal of any other commit, unless the header is torn, or is as old as the journal.
+fn Pager.check_header_in_place(self, unapplied: Journal) {
+  found = @checksum_in_place(header_id) else return
+  if unapplied.old_header != found and unapplied.checksum(header_id) != found {
     fail Damaged { what: "the journal wasn't written for this version of the index" }
   }
+}
 
-  // That isn't enough if the header is torn or old too, or an earlier release wrote the journal.
+// Catches a journal in any format, if one of these pages shows a later post, edit or removal.
+fn Pager.check_none_is_later(self, ids: [PageId]) {
   committed = counts_shown_by(header_id, pages.body_of(@read_sealed(header_id)))
-  for id in @pages_to_compare(unapplied) {
+  for id in ids {
     page = @page_in_place(id) else continue
     shown = counts_shown_by(id, pages.body_of(page))
     if shown.erasures > committed.erasures {
@@ -110,34 +148,39 @@ fn Pager.check_journal_belongs(self) {
       fail Damaged { what: "the journal is from before a comment was posted" }
     }
   }
+}
 
-  // An earlier release's journal may not have the first page, which even an empty `load` changes.
-  if not (@ledger.is_blank() or unapplied.offsets.has(first_page_id))
-      and @checksum_in_place(first_page_id) is some(found)
-      and @ledger.checksum(first_page_id) != found {
+// Catches a journal from before the counts that left the array's first page alone, if that page has
+// been given its counts since. An empty `load` does that without raising them.
+fn Pager.check_first_page_in_place(self, unapplied: Journal) {
+  if unapplied.offsets.has(first_page_id) { return }
+  found = @checksum_in_place(first_page_id) else return
+  if @ledger.checksum(first_page_id) != found {
     fail Damaged { what: "the journal wasn't written for this version of the array" }
   }
 }
 
-// This release's journal replaces the first page of each file, and those count every change. If one
-// is torn, or an earlier release was at work, any page may be the only sign of a later post.
-fn Pager.pages_to_compare(self, unapplied: Journal) -> List<PageId> {
-  var ids = unapplied.offsets.keys()
-  if unapplied.is_from_earlier_release()
-      or [header_id, first_page_id].any(id => @page_in_place(id) is none) {
-    ids = Region.all.flat_map(region => {
-      List.filled_by(@file(region).size() / pages.page_size, number => PageId { region, number })
-    })
-  }
+// With counts, the journal has the first page of each file, and those show every change. Without
+// them, or if one of the two is torn, any page may be the only sign of a later post.
+fn Pager.pages_to_compare(self, unapplied: Journal, format: Format) -> List<PageId> {
+  has_both_counts =
+    format.has_counts and [header_id, first_page_id].all(id => @page_in_place(id) is not none)
+  ids = if has_both_counts { unapplied.offsets.keys() } else { @all_pages_in_place() }
 
-  ids.filter(id => not @may_be_sheet(id, unapplied.old_sizes))
+  // A sheet's checksums could pass for comments, and the commit may be moving the sheets.
+  old_sheets = ledger.sheets_in_array_file(unapplied.old_sizes.array)
+  ids.filter(id => not old_sheets.has(id) and not @ledger.is_sheet(id))
 }
 
-// Whether one of the ledger's sheets is here, before the commit or after it.
-fn Pager.may_be_sheet(self, id: PageId, old_sizes: OldSizes) -> Bool {
-  // The array's own pages are a power of two in number, and fewer sheets than that follow them.
-  old_pages = old_sizes.array / pages.page_size
-  was_sheet =
-    id.region == :array and id.number < old_pages and id.number >= 1 << (old_pages.bit_width() - 1)
-  was_sheet or (not @ledger.is_blank() and @ledger.extent.sheet_in(id) is not none)
+fn Pager.all_pages_in_place(self) -> List<PageId> {
+  Region.all.flat_map(region => {
+    List.filled_by(@file(region).size() / pages.page_size, number => PageId { region, number })
+  })
 }
+
+// The page as its own file has it, or none if a commit has yet to write all of it.
+fn Pager.page_in_place(self, id: PageId) -> List<u8>? {
+  pages.read_sealed(@file(id.region), id.offset(), id) catch Damaged(_) { return none }
+}
+
+fn Pager.checksum_in_place(self, id: PageId) -> u32? { pages.checksum_in(try @page_in_place(id)) }
