@@ -73,22 +73,21 @@ data WarningLost {}
 
 const still_on_disk = "the old words are still on disk until the next change"
 
-fn warn_if_unapplied(saved: Saved) {
-  if saved is :in_journal(cause) {
-    io.print_error("comments: saved, but only in the journal so far: {cause}")
-  }
-}
+// What a change does to comments' words.
+type Change = adding | erasing
 
-// With no warning, exiting with 0 says that the words are off the disk.
-fn confirm_erasure(saved: Saved, receipt: Str) {
+// Prints any receipt, after a warning if the change is only in the journal. An erasure can't do
+// without that warning, since exiting with 0 would then say that the words are off the disk.
+fn confirm(change: Change, saved: Saved, receipt: Str?) {
   var is_warning_lost = false
   if saved is :in_journal(cause) {
-    warning = "comments: saved, but only in the journal so far, so {still_on_disk}: {cause}\n"
+    consequence = if change == :erasing { ", so {still_on_disk}" } else { "" }
+    warning = "comments: saved, but only in the journal so far{consequence}: {cause}\n"
     is_warning_lost = Stderr.write(warning) is not :done
   }
 
-  print_receipt(receipt)
-  if is_warning_lost { fail WarningLost {} }
+  if receipt is some(text) { print_receipt(text) }
+  if is_warning_lost and change == :erasing { fail WarningLost {} }
 }
 
 fn print_receipt(receipt: Str) {
@@ -100,10 +99,8 @@ fn post(folder: Path, parent: Id?, author: cli.AnyText, text: cli.AnyText, quote
 
   body = Body { parent, author: author.text(), text: text.text() }
   var receipt = ""
-  warn_if_unapplied(
-    store.change(folder, (edit comments) => receipt = "{comments.post(body, quotes)}")
-  )
-  print_receipt(receipt)
+  saved = store.change(folder, (edit comments) => receipt = "{comments.post(body, quotes)}")
+  confirm(:adding, saved, receipt)
 }
 
 fn load(folder: Path, file: Path?) {
@@ -111,28 +108,18 @@ fn load(folder: Path, file: Path?) {
 
   batch = io.reader_or_stdin(file).read_all()  // A slow pipe mustn't hold the lock.
   var ids = List<Id>()
-  warn_if_unapplied(
-    store.change(folder, (edit comments) => ids = batches.post_all(edit comments, batch))
-  )
-  print_receipt(display.batch_receipt(ids))
+  saved = store.change(folder, (edit comments) => ids = batches.post_all(edit comments, batch))
+  confirm(:adding, saved, display.batch_receipt(ids))
 }
 
 fn edit_text(folder: Path, id: Id, text: cli.AnyText) {
-  claim if succeeds {
-    pager.Pager.apply_journal never failed or Stderr.write returned :done
-  }
-
   claim never uses Stdout except [print_receipt]
 
   saved = store.change(folder, (edit comments) => comments.edit_text(id, text.text()))
-  confirm_erasure(saved, "edited #{id}")
+  confirm(:erasing, saved, "edited #{id}")
 }
 
 fn remove(folder: Path, ids: [Id], removal: Removal) {
-  claim if succeeds {
-    pager.Pager.apply_journal never failed or Stderr.write returned :done
-  }
-
   claim never uses Stdout except [print_receipt]
 
   var count = 0
@@ -140,7 +127,7 @@ fn remove(folder: Path, ids: [Id], removal: Removal) {
     count = comments.remove(if removal.thread { comments.with_replies(ids) } else { copy ids })
   })
 
-  confirm_erasure(saved, "removed {count.with_noun("comment", "comments")}")
+  confirm(:erasing, saved, "removed {count.with_noun("comment", "comments")}")
 }
 
 // This returns the text instead of printing it, so that a slow reader doesn't hold the lock.
@@ -151,14 +138,21 @@ fn thread_text(folder: Path, root: Id?) -> Text {
   listing.into_text() + footer
 }
 
+spec fn has_erased() -> Bool { pager.Pager.count_erasure called }
+
+spec fn is_in_place_or_warned() -> Bool {
+  pager.Pager.apply_journal never failed or Stderr.write returned :done
+}
+
 fn run(folder: Path, command: Command) {
+  // An edit, a removal or any other erasure only succeeds once its change is in both files, or its
+  // warning has been written.
   claim fails
-    or pager.Pager.count_erasure never called
-    or pager.Pager.apply_journal never failed
-    or Stderr.write returned :done
+    or not (command is :edit_text(_, _) | :remove(_, _) or has_erased())
+    or is_in_place_or_warned()
 
   match command {
-    :init => warn_if_unapplied(store.create(folder))
+    :init => confirm(:adding, store.create(folder), receipt: none)
     :post(author, text) => post(folder, none, author, text)
     :reply(parent, author, text) => post(folder, parent, author, text)
     :quote(parent, author, text) => post(folder, parent, author, text, quotes: true)
@@ -196,11 +190,8 @@ fn read_options() -> Options {
 }
 
 fn main() -> u8 {
-  // An erasure that didn't get into both files only exits with 0 once its warning has been written.
-  claim result != 0
-    or pager.Pager.count_erasure never called
-    or pager.Pager.apply_journal never failed
-    or Stderr.write returned :done
+  // No failure of `run` is reported with exit code 0, so its promise holds for the whole program.
+  claim result != 0 or not has_erased() or is_in_place_or_warned()
 
   options = read_options() catch e { return cli.report(e) }
   run(options.folder.path(), options.command) catch failure {
