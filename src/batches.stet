@@ -1,6 +1,7 @@
 // Many comments at once, as JSON with one comment on each line.
 import json { Json }
 import ./cells { Body, Id }
+import ./display
 import ./index { NoSuchComment }
 import ./store { Store, WasRemoved }
 
@@ -17,8 +18,8 @@ fn parse(encoded: [u8], earlier: [Id?]) -> (Body, Bool) {
 
   number = earlier.size + 1
   line = json.decode_strict<Line>(encoded) catch e {
-    if e.path == "reply_to" and "{e.reason}".contains(cells.u32_range) {
-      fail BadLine { number, problem: "\"reply_to\": must be from {cells.id_range}" }
+    if e.path == "reply_to" and display.id_range_problem("{e.reason}") is some(problem) {
+      fail BadLine { number, problem: "\"reply_to\": {problem}" }
     }
 
     // The decoder sees one line at a time, so it calls each of them line 1.
@@ -54,8 +55,8 @@ pub fn post_all(edit comments: Store, batch: [u8]) -> List<Id> {
     (body, quotes) = parse(encoded, ids)
     id = comments.post(body, quotes) catch failure {
       match failure {
-        NoSuchComment(e) => fail BadLine { number, problem: "there's no comment #{e.id}" }
-        WasRemoved(e) => fail BadLine { number, problem: "comment #{e.id} was removed" }
+        NoSuchComment(e) => fail BadLine { number, problem: "{e}" }
+        WasRemoved(e) => fail BadLine { number, problem: "{e}" }
         else => fail failure
       }
     }

@@ -5,10 +5,6 @@ import bytes { Bytes }
 // A comment's permanent link. Comments are numbered in the order that they're posted.
 pub type Id = u32 where it >= 1
 
-// The parsers of arguments and of JSON give a u32's range for an id that doesn't fit in one.
-pub const u32_range = "0 to 4294967295"
-pub const id_range = "1 to 4294967295"
-
 // A reply that quotes its parent has no copy of the words, which would outlive their erasure.
 pub data Comment { id: Id, depth: u32, body: Body, status: Status = :posted, quotes: Bool = false }
 

@@ -169,6 +169,13 @@ pub fn clean_bill(comments: Int) -> Text {
   "ok: {comments.with_noun("comment", "comments")} in reading order, and every link is good\n"
 }
 
+// The parsers of arguments and of JSON give a u32's range for an id that doesn't fit in one. This
+// returns what to say in place of such a complaint, or none if it's about something else.
+pub fn id_range_problem(complaint: Str) -> Text? {
+  last = u32.max_value()
+  if complaint.contains("0 to {last}") { "must be from 1 to {last}" } else { none }
+}
+
 const bars: List<Text> = ["▁", "▂", "▃", "▄", "▅", "▆", "▇", "█"]
 const pages_per_row = 64
 

@@ -17,6 +17,11 @@ const link_size = 8
 const links_per_page = body_size / link_size
 
 pub data NoSuchComment { id: Id }
+
+pub NoSuchComment is Shown {
+  fn text(self) -> Text { "there's no comment #{@id}" }
+}
+
 pub data OutOfIds {}
 
 pub type Index {

@@ -171,18 +171,29 @@ fn report(exit: Exit, message: Str) -> u8 {
   io.report(exit.code, "comments: {system.unquoted_line(message)}")
 }
 
-// An author or a text can look like a request for help, and exiting with 0 would say it was posted.
+// The operands of each command that takes a commenter's words.
+table operands_with_words(command: Str) -> List<Text>? {
+  "post"             => ["AUTHOR", "TEXT"]
+  "edit"             => ["ID", "TEXT"]
+  "reply" or "quote" => ["ID", "AUTHOR", "TEXT"]
+  else               => none
+}
+
+// Whether there are enough arguments for a whole command that has a commenter's words.
+fn may_have_words(command: Str, argument_count: Size) -> Bool {
+  operands = operands_with_words(command) else return false
+  argument_count >= ["STORE", "COMMAND"].size + operands.size
+}
+
 fn read_options() -> Options {
   cli.read<Options>("comments", prints_help: false) catch e {
-    count = Env.args().size
-    has_comment = (e.command is "post" | "edit" and count >= 4)
-      or (e.command is "reply" | "quote" and count >= 5)
-    if e.reason == :help and has_comment {
+    // Words can look like a request for help, and exiting with 0 would say that they were posted.
+    if e.reason == :help and may_have_words(e.command, Env.args().size) {
       fail cli.invalid("comments", "put -- before an author or a text that is -h or --help")
     }
 
-    if e.reason == :invalid and "{e}".contains(cells.u32_range) {
-      fail cli.invalid("comments", "{e.name} must be from {system.unquoted_line(cells.id_range)}")
+    if e.reason == :invalid and display.id_range_problem("{e}") is some(problem) {
+      fail cli.invalid("comments", "{e.name} {system.unquoted_line(problem)}")
     }
 
     fail e
@@ -199,8 +210,8 @@ fn main() -> u8 {
     return match failure {
       FolderError(:not_a_store) => report(:refused, "{name} isn't a store; `init` makes one")
       FolderError(:already_a_store) => report(:refused, "{name} already has a store's files")
-      NoSuchComment(e) => report(:refused, "there's no comment #{e.id}")
-      WasRemoved(e) => report(:refused, "comment #{e.id} was removed")
+      NoSuchComment(e) => report(:refused, "{e}")
+      WasRemoved(e) => report(:refused, "{e}")
       BadLine(e) => report(:refused, "line {e.number}: {e.problem}")
       OutOfIds(_) | ArrayIsFull(_) => report(:refused, "the store is full")
       Damaged(e) => report(:file_error, "{e}")

@@ -17,6 +17,10 @@ import ./threads { has_each_once, is_depth_for, is_place_for, replies_are_in_thr
 
 pub data WasRemoved { id: Id }
 
+pub WasRemoved is Shown {
+  fn text(self) -> Text { "comment #{@id} was removed" }
+}
+
 // It holds the store's lock until it's dropped.
 pub type Store { pub readonly pager: Pager, index: Index, array: Array }
 
