@@ -1,6 +1,6 @@
 // Many comments at once, as JSON with one comment on each line.
 import json { Json }
-import ./cells { Body, Id }
+import ./cells { Body, Draft, Id }
 import ./display
 import ./index { NoSuchComment }
 import ./store { Store, WasRemoved }
@@ -11,10 +11,9 @@ Line is Json
 
 pub data BadLine { number: Int, problem: Text }
 
-// Returns a line's comment, and whether it quotes. `earlier` has the id that each earlier line was
-// given, or none if it was blank.
-fn parse(encoded: [u8], earlier: [Id?]) -> (Body, Bool) {
-  claim if succeeds and result.1 { result.0.parent is not none }
+// `earlier` has the id that each earlier line was given, or none if it was blank.
+fn parse(encoded: [u8], earlier: [Id?]) -> Draft {
+  claim if succeeds and result.quotes { result.body.parent is not none }
 
   number = earlier.size + 1
   line = json.decode_strict<Line>(encoded) catch e {
@@ -39,7 +38,7 @@ fn parse(encoded: [u8], earlier: [Id?]) -> (Body, Bool) {
     fail BadLine { number, problem: "it quotes, but answers nothing" }
   }
 
-  (Body { parent, author: line.author, text: line.text }, line.quote)
+  Draft { body: Body { parent, author: line.author, text: line.text }, quotes: line.quote }
 }
 
 // Posts each line's comment in turn, and returns their ids, which are consecutive.
@@ -52,8 +51,8 @@ pub fn post_all(edit comments: Store, batch: [u8]) -> List<Id> {
     }
 
     number = ids.size + 1
-    (body, quotes) = parse(encoded, ids)
-    id = comments.post(body, quotes) catch failure {
+    draft = parse(encoded, ids)
+    id = comments.post(draft) catch failure {
       match failure {
         NoSuchComment(e) => fail BadLine { number, problem: "{e}" }
         WasRemoved(e) => fail BadLine { number, problem: "{e}" }

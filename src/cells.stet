@@ -54,6 +54,16 @@ fn read_mark(mark: [u8]) -> (Status, Bool)? {
 pub data Body { parent: Id?, author: Text, text: Text }
 Body is Bytes { is_saved = true }
 
+// A comment that has yet to be posted, and so has no id or depth.
+pub data Draft { body: Body, quotes: Bool = false }
+
+pub fn Draft.posted(take self, id: Id, depth: u32) -> Comment {
+  claim result.id == id and result.depth == depth and result.status == :posted
+  claim result.body == @body and result.quotes == @quotes
+
+  Comment { id, depth, body: @body, quotes: @quotes }
+}
+
 pub const cell_size = 64
 
 // The first byte has two flags and the size of the payload that follows it. Together, a comment's

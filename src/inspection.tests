@@ -1,5 +1,5 @@
 import system { FakeDisk }
-import ./cells { Body }
+import ./cells { Body, Draft }
 import ./store
 import ./tampering
 
@@ -28,7 +28,7 @@ test "each way to break the reading order is found" {
 
 fn post(parent: Id?, size: Int) {
   body = Body { parent, author: "", text: "x".repeat(size) }
-  _ = store.change("db", (edit comments) => _ = comments.post(body))
+  _ = store.change("db", (edit comments) => _ = comments.post(Draft { body }))
 }
 
 // Gives the store a third comment, and then puts back one of the files from before that. Without

@@ -4,7 +4,7 @@ import io
 import system
 import unix { Stderr }
 import ./batches { BadLine }
-import ./cells { Body, Id }
+import ./cells { Body, Draft, Id }
 import ./display
 import ./index { NoSuchComment, OutOfIds }
 import ./inspection
@@ -94,12 +94,15 @@ fn print_receipt(receipt: Str) {
   io.write_stdout("{receipt}\n") catch _ { fail ReceiptLost { receipt } }
 }
 
-fn post(folder: Path, parent: Id?, author: cli.AnyText, text: cli.AnyText, quotes: Bool = false) {
+fn draft_of(parent: Id?, author: cli.AnyText, text: cli.AnyText) -> Draft {
+  Draft { body: Body { parent, author: author.text(), text: text.text() } }
+}
+
+fn post(folder: Path, draft: Draft) {
   claim never uses Stdout except [print_receipt]
 
-  body = Body { parent, author: author.text(), text: text.text() }
   var receipt = ""
-  saved = store.change(folder, (edit comments) => receipt = "{comments.post(body, quotes)}")
+  saved = store.change(folder, (edit comments) => receipt = "{comments.post(draft)}")
   confirm(:adding, saved, receipt)
 }
 
@@ -153,9 +156,9 @@ fn run(folder: Path, command: Command) {
 
   match command {
     :init => confirm(:adding, store.create(folder), receipt: none)
-    :post(author, text) => post(folder, none, author, text)
-    :reply(parent, author, text) => post(folder, parent, author, text)
-    :quote(parent, author, text) => post(folder, parent, author, text, quotes: true)
+    :post(author, text) => post(folder, draft_of(none, author, text))
+    :reply(id, author, text) => post(folder, draft_of(id, author, text))
+    :quote(id, author, text) => post(folder, Draft { ..draft_of(id, author, text), quotes: true })
     :load(file) => load(folder, file.path())
     :edit_text(id, text) => edit_text(folder, id, text)
     :remove(ids, removal) => remove(folder, ids, removal)

@@ -914,9 +914,8 @@ fn forge(id: PageId, at: Int, flipped_bits: u8) {
 }
 
 fn reply_with(size: Int, parent: Id?, quotes: Bool = false) {
-  _ = store.change("db", (edit comments) => {
-    _ = comments.post(Body { parent, author: "ann", text: "x".repeat(size) }, quotes)
-  })
+  draft = Draft { body: Body { parent, author: "ann", text: "x".repeat(size) }, quotes }
+  _ = store.change("db", (edit comments) => _ = comments.post(draft))
 }
 
 test "nonsense under a good checksum causes no panic"

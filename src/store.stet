@@ -3,7 +3,7 @@ part moderation
 
 import io
 import ./array { Array, Cursor, Rewritten, Stored }
-import ./cells { Body, Cell, Comment, Head, Id }
+import ./cells { Cell, Comment, Draft, Head, Id }
 import ./index { Index, have_same_replies, is_added, replies_are_newer }
 import ./journal
 import ./layouts { head_at, in_order, inserted, is_comment_at, is_filled, replaced }
@@ -260,7 +260,7 @@ fn Store.end_of_thread(edit self, parent: Id?, depth: u32) -> Cursor {
 }
 
 // Adds a comment, and returns its permanent link.
-pub fn Store.post(edit self, take body: Body, quotes: Bool = false) -> Id {
+pub fn Store.post(edit self, take draft: Draft) -> Id {
   // The comment goes after all of its parent's thread, nothing else in the reading order changes,
   // and every link still leads to its comment.
   claim every image: Image {
@@ -268,9 +268,8 @@ pub fn Store.post(edit self, take body: Body, quotes: Bool = false) -> Id {
     if succeeds and holds(image) and (old self).is_sound(image) {
       @is_sound(image) and any depth: u32 {
         any position in 0..=before.size {
-          is_place_for(before, body.parent, position, depth)
-            and @cells(image)
-              == inserted(before, position, cells.cut(Comment { id: result, depth, body, quotes }))
+          is_place_for(before, draft.body.parent, position, depth)
+            and @cells(image) == inserted(before, position, cells.cut(draft.posted(result, depth)))
         }
       }
     }
@@ -281,7 +280,7 @@ pub fn Store.post(edit self, take body: Body, quotes: Bool = false) -> Id {
   claim never uses files except [Pager.read]
 
   var depth: u32 = 0
-  if body.parent is some(parent) {
+  if draft.body.parent is some(parent) {
     (start, head) = @find(parent)
     if start.is_at_removed() { fail WasRemoved { id: parent } }
     if head.depth >= parent {
@@ -291,8 +290,8 @@ pub fn Store.post(edit self, take body: Body, quotes: Bool = false) -> Id {
     depth = head.depth + 1
   }
 
-  spot = @end_of_thread(body.parent, depth)
-  @add_at(spot, depth, body, quotes)
+  spot = @end_of_thread(draft.body.parent, depth)
+  @add_at(spot, depth, draft)
 }
 
 spec fn Store.is_ready_for(self, image: Image, spot: Cursor, parent: Id?, depth: Int) -> Bool {
@@ -302,21 +301,23 @@ spec fn Store.is_ready_for(self, image: Image, spot: Cursor, parent: Id?, depth:
     and is_place_for(@cells(image), parent, spot.position(layout), depth)
 }
 
-fn Store.add_at(edit self, spot: Cursor, depth: u32, take body: Body, quotes: Bool) -> Id {
+fn Store.add_at(edit self, spot: Cursor, depth: u32, take draft: Draft) -> Id {
   claim every image: Image {
-    if succeeds and holds(image) and (old self).is_ready_for(image, spot, body.parent, depth) {
+    if succeeds
+        and holds(image)
+        and (old self).is_ready_for(image, spot, draft.body.parent, depth) {
       @is_sound(image)
         and @cells(image) == inserted(
           (old self).cells(image),
           spot.position((old @array).layout(image)),
-          cells.cut(Comment { id: result, depth, body, quotes }),
+          cells.cut(draft.posted(result, depth)),
         )
     }
   }
 
-  parent = body.parent
+  parent = draft.body.parent
   id = @index.add(edit @pager, parent)
-  added = cells.cut(Comment { id, depth, body, quotes })
+  added = cells.cut(draft.posted(id, depth))
   rewritten = @array.insert(edit @pager, spot, added, id)
   @index.set_array_height(@array.height)
   spec (first, end) = (rewritten.first_page, rewritten.end())

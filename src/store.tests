@@ -1,5 +1,6 @@
 import random
 import system { FakeDisk }
+import ./cells { Body }
 import ./index { NoSuchComment }
 import ./inspection
 import ./pages { PageId }
@@ -87,7 +88,8 @@ fn Post.body(self, posted: Int) -> Body {
 }
 
 fn post_all(bodies: [Body]) {
-  expect change("db", (edit store) => for body in bodies { _ = store.post(body) }) == :in_place
+  expect change("db", (edit store) => for body in bodies { _ = store.post(Draft { body }) })
+    == :in_place
 }
 
 fn run_against_model(script: [Post]) {
@@ -132,7 +134,7 @@ fn Step.apply(self, edit model: List<Comment>, number: Int) {
     :post(post) => {
       body = Body { ..post.body(model.size), text: words(number, post.length) }
       if body.parent is some(parent) and model[parent - 1].status == :removed {
-        expect change("db", (edit store) => _ = store.post(body)) fails WasRemoved { .. }
+        expect change("db", (edit store) => _ = store.post(Draft { body })) fails WasRemoved { .. }
         return
       }
 
@@ -142,15 +144,13 @@ fn Step.apply(self, edit model: List<Comment>, number: Int) {
     :quote(pick, length) => {
       parent = picked(model, pick)
       body = Body { parent, author: "quoter", text: words(number, length) }
+      quoting = Draft { body, quotes: true }
       if model[parent - 1].status == :removed {
-        expect change("db", (edit store) => _ = store.post(body, quotes: true)) fails WasRemoved {
-          ..,
-        }
-
+        expect change("db", (edit store) => _ = store.post(quoting)) fails WasRemoved { .. }
         return
       }
 
-      expect change("db", (edit store) => _ = store.post(body, quotes: true)) == :in_place
+      expect change("db", (edit store) => _ = store.post(quoting)) == :in_place
       add_to(edit model, body)
       model[model.size - 1].quotes = true
     }
@@ -260,8 +260,8 @@ fn reply_to(parent: Id?) -> Body { Body { parent, author: "ann", text: "hello" }
 test "a change that fails saves none of its posts, and uses up no ids" {
   _ = create("db")
   expect change("db", (edit store) => {
-    _ = store.post(reply_to(none))
-    _ = store.post(reply_to(2))
+    _ = store.post(Draft { body: reply_to(none) })
+    _ = store.post(Draft { body: reply_to(2) })
   }) fails NoSuchComment { id: 2 }
 
   expect_same_as_model([])
@@ -275,17 +275,19 @@ test "a reply is refused if the links and the array disagree about where it goes
   stale_links = copy Fs.files["db/index"]
   post_all([reply_to(1)])
   Fs.files["db/index"] = stale_links
-  expect change("db", (edit store) => _ = store.post(reply_to(1))) fails Damaged { .. }
+  expect change("db", (edit store) => _ = store.post(Draft { body: reply_to(1) })) fails Damaged {
+    ..,
+  }
 }
 
 test "a reply is refused if the links are wrong, though every page is the latest" {
   _ = create("db")
   var store = open("db", :writing)
-  _ = store.post(reply_to(none))
+  _ = store.post(Draft { body: reply_to(none) })
   stale_links = copy store.index
-  _ = store.post(reply_to(1))
+  _ = store.post(Draft { body: reply_to(1) })
   store.index = stale_links
-  expect store.post(reply_to(1)) fails Damaged {
+  expect store.post(Draft { body: reply_to(1) }) fails Damaged {
     what: "the links say that a thread ends at #1, but it goes on",
   }
 }
@@ -306,7 +308,7 @@ data Abandoned {}
 fn next_id() -> Id? {
   var given: Id? = none
   _ = change("db", (edit store) => {
-    given = store.post(reply_to(none))
+    given = store.post(Draft { body: reply_to(none) })
     fail Abandoned {}
   }) catch Abandoned(_) {}
 
@@ -416,7 +418,7 @@ test "nothing is added to an old index, though the edit since was far from the f
   stale = copy Fs.files["db/index"]
   _ = change("db", (edit store) => store.edit_text(8, "y".repeat(890)))
   Fs.files["db/index"] = stale
-  expect change("db", (edit store) => _ = store.post(reply_to(1))) fails Damaged {
+  expect change("db", (edit store) => _ = store.post(Draft { body: reply_to(1) })) fails Damaged {
     what: "page 0 of the array isn't the version that the header expects",
   }
 }
@@ -476,11 +478,11 @@ type Release = current | before_counts | before_ledger
 // Posts as this release did, and returns the journal that it had.
 fn Release.post_all(self, bodies: [Body]) -> List<u8> {
   if self == :current {
-    return journal_of((edit store) => for body in bodies { _ = store.post(body) })
+    return journal_of((edit store) => for body in bodies { _ = store.post(Draft { body }) })
   }
 
   var store = open("db", :writing)
-  for body in bodies { _ = store.post(body) }
+  for body in bodies { _ = store.post(Draft { body }) }
   changed = store.index.changed_pages() + store.array.changed_pages()
   store.pager.commit(store.index.encode_header(), changed, id => match id.region {
     :index => store.index.encode_changed(id.number)
@@ -654,7 +656,8 @@ test "an old header is noticed when the new link is all zeros" {
 
   tampering.put_page(pages.header_id, stale[pages.header_id])
   expect thread_unless_damaged(Id(count + 1)) is none
-  expect change("db", (edit store) => _ = store.post(reply_to(none))) fails Damaged { .. }
+  expect change("db", (edit store) => _ =
+    store.post(Draft { body: reply_to(none) })) fails Damaged { .. }
 }
 
 test "old copies are noticed in a store whose ledger has outgrown the header, and has moved" {
