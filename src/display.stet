@@ -65,10 +65,9 @@ fn quotation(text: Str) -> Text {
   if kept.size < line.size { "{kept}..." } else { kept }
 }
 
-// Takes a thread's comments in reading order, after any comment that its root quotes. A removed one
-// is only printed if it's the one that was asked for, or something beneath it is printed.
+// Takes comments in reading order. A removed one is only printed if it's the one that was asked
+// for, or something beneath it is printed.
 pub type Listing {
-  root: Id?,
   root_depth: u32 = 0,
   held_back: List<Comment> = [],  // These are removed, and each is the parent of the next.
   ancestry: Ancestry = Ancestry {},
@@ -76,16 +75,21 @@ pub type Listing {
   pub readonly headings: Int = 0,
 }
 
-pub fn Listing.new(root: Id?) -> Listing { Listing { root } }
+pub fn Listing.of_discussions() -> Listing { Listing {} }
+
+// Starts with the comment that was asked for. Its replies can only quote comments in the thread,
+// but the one that it quotes itself is outside, and isn't printed.
+pub fn Listing.of_thread(root: Comment, quoted: Comment?) -> Listing {
+  var listing = Listing { root_depth: root.depth }
+  if quoted is some(parent) { _ = listing.ancestry.add(parent) }
+  listing.print(root, listing.ancestry.add(root))
+  listing
+}
 
 pub fn Listing.add(edit self, comment: Comment) {
   quoted = @ancestry.add(comment)
   while @held_back.last() is some(ended) and ended.depth >= comment.depth { _ = @held_back.pop() }
-  if comment.id == @root {
-    @root_depth = comment.depth
-  } else if @root is not none and @headings == 0 {
-    return  // It comes before the root, so it's only here to be quoted.
-  } else if comment.status == :removed {
+  if comment.status == :removed {
     @held_back.push(comment)
     return
   }

@@ -63,9 +63,10 @@ test "a removed comment is printed only if it's asked for, or something beneath 
   comments = discussions(rows)
   for number in 0..=comments.size {
     root = comments.get(number - 1)
-    var listing = Listing(root?.id), expected = "", headings = 0
+    var listing = root.map(first => Listing.of_thread(first, none)) else Listing.of_discussions()
+    var expected = "", headings = 0
     for comment in if root is some(first) { thread_in(comments, first) } else { comments } {
-      listing.add(comment)
+      if comment != root { listing.add(comment) }
       if comment == root or thread_in(comments, comment).any(each => each.status != :removed) {
         add_comment(edit expected, comment, Int(comment.depth - (root?.depth else 0)))
         headings += 1
@@ -77,7 +78,7 @@ test "a removed comment is printed only if it's asked for, or something beneath 
 }
 
 fn listed(comments: [Comment]) -> Text {
-  var listing = Listing(none)
+  var listing = Listing.of_discussions()
   for comment in comments { listing.add(comment) }
   listing.into_text()
 }

@@ -5,7 +5,7 @@ import system
 import unix { Stderr }
 import ./batches { BadLine }
 import ./cells { Body, Draft, Id }
-import ./display
+import ./display { Listing }
 import ./index { NoSuchComment, OutOfIds }
 import ./inspection
 import ./journal
@@ -135,8 +135,15 @@ fn remove(folder: Path, ids: [Id], removal: Removal) {
 
 // This returns the text instead of printing it, so that a slow reader doesn't hold the lock.
 fn thread_text(folder: Path, root: Id?) -> Text {
-  var comments = store.open_to_read(folder), listing = display.Listing(root)
-  comments.read_thread(root, comment => listing.add(comment), with_quoted: true)
+  var comments = store.open_to_read(folder), listing = Listing.of_discussions()
+  if root is some(id) {
+    thread = comments.open_thread(id)
+    listing = Listing.of_thread(thread.root, comments.quoted_by(thread.root))
+    comments.read_replies(thread, reply => listing.add(reply))
+  } else {
+    comments.read_discussions(comment => listing.add(comment))
+  }
+
   footer = display.footer(listing.headings, comments.pager.array_reads, comments.pager.index_reads)
   listing.into_text() + footer
 }

@@ -100,37 +100,12 @@ pub fn Store.with_replies(edit self, roots: [Id]) -> List<Id> {
 
   // A reply is newer than its parent, so in this order no comment is read twice.
   for root in roots.sorted() {
-    if not found.has(root) { @read_thread(root, comment => found.add(comment.id)) }
+    if found.has(root) { continue }
+    found.add(root)
+    @read_replies(@open_thread(root), reply => found.add(reply.id))
   }
 
   found.keys()
-}
-
-// Returns the place before a comment, and the whole comment.
-fn Store.fetch(edit self, id: Id) -> (Cursor, Stored) {
-  claim @only_touched_links(old self)
-  claim every image: Image {
-    if succeeds and holds(image) {
-      @index.links(image) == (old @index).links(image)
-        and result.1.comment.id == id
-        and @has_at(image, result.0, result.1.cell_count, result.1.comment)
-    }
-  }
-
-  start = @find(id).0
-  var cursor = copy start
-  (start, cursor.read_stored(@array, edit @pager))
-}
-
-spec fn Store.has_at(self, image: Image, start: Cursor, cell_count: Int, comment: Comment) -> Bool {
-  layout = @array.layout(image)
-  start.is_in(layout)
-    and is_comment_at(
-      @cells(image),
-      start.position(layout),
-      start.position(layout) + cell_count,
-      comment,
-    )
 }
 
 // Puts a comment's new version in the place of its old cells. That may leave pages short.

@@ -1,5 +1,6 @@
-// The engine's face: posting comments, and reading threads. Its other part edits and removes them.
-part moderation
+// The engine's face: opening a store, posting comments and saving the change. Its other parts read
+// threads, and edit and remove comments.
+part moderation, reading
 
 import io
 import ./array { Array, Cursor, Rewritten, Stored }
@@ -184,32 +185,6 @@ spec fn Store.only_touched_links(self, before: Store) -> Bool {
   identical(@array, before.array) and @index.header == before.index.header and every image: Image {
     if holds(image) and before.index.tracks_changes(image) { @index.tracks_changes(image) }
   }
-}
-
-// Returns the place before a comment, and what its first cell says.
-fn Store.find(edit self, id: Id) -> (Cursor, Head) {
-  claim @only_touched_links(old self)
-  claim every image: Image {
-    layout = @array.layout(image)
-    if succeeds and holds(image) {
-      @index.links(image) == (old @index).links(image)
-        and result.0.is_in(layout)
-        and result.1.id == id
-        and head_at(@cells(image), result.0.position(layout)) == result.1
-    }
-  }
-
-  // Every id that has been given out is found, unless a page can't be read.
-  claim every image: Image {
-    if holds(image) and (old self).is_sound(image) and Pager.read never failed {
-      succeeds == (id <= (old @index).comment_count())
-    }
-  }
-
-  link = @index.link(edit @pager, id)
-  var cursor = @array.find(edit @pager, link.page, id)
-  head = cursor.peek_head(@array, edit @pager) else panic("find stops at a first cell")
-  (cursor, head)
 }
 
 // Returns the place for a new reply at this depth, which is after all of its parent's thread.
@@ -421,33 +396,5 @@ fn Store.relink_page(edit self, page: Size) {
 
     proof permalinks.one_more_cell(page_cells, at)
     if cell.head() is some(head) { @index.relink(edit @pager, head.id, u32(page)) }
-  }
-}
-
-// Passes on a comment and then all of its replies, in reading order. With no root, it passes on
-// every discussion. `with_quoted` starts with the comment that the root quotes, if it does, which
-// is the only one outside the thread that a reply in it can quote.
-pub fn Store.read_thread<E>(
-  edit self,
-  root: Id?,
-  visit: fn(Comment) fails E,
-  with_quoted: Bool = false,
-) {
-  claim never uses files except [Pager.read, visit]
-
-  var cursor = if root is some(id) { @find(id).0 } else { @array.start(edit @pager) }
-  var reply_depth = 0
-  if root is not none {
-    first = cursor.read_comment(@array, edit @pager)
-    reply_depth = Int(first.depth) + 1
-    if with_quoted and first.quotes and first.body.parent is some(parent) {
-      visit(@fetch(parent).1.comment)
-    }
-
-    visit(first)
-  }
-
-  while cursor.peek_head(@array, edit @pager) is some(next) and next.depth >= reply_depth {
-    visit(cursor.read_comment(@array, edit @pager))
   }
 }

@@ -32,9 +32,16 @@ fn model_thread(model: [Comment], root: Id?) -> List<Comment> {
 }
 
 fn thread_of(edit store: Store, root: Id?) -> List<Comment> {
-  var thread = List<Comment>()
-  store.read_thread(root, comment => thread.push(comment))
-  thread
+  var found = List<Comment>()
+  if root is some(id) {
+    thread = store.open_thread(id)
+    found.push(thread.root)
+    store.read_replies(thread, reply => found.push(reply))
+  } else {
+    store.read_discussions(comment => found.push(comment))
+  }
+
+  found
 }
 
 fn expect_same_as_model(posts: [Body]) { expect_store_is(model_of(posts)) }
@@ -53,11 +60,8 @@ fn expect_store_is(model: [Comment]) {
     expect store.pager.array_reads - reads_before
       <= thread.sum(each => cells.cut(each).size) / 16 + 3
 
-    if comment.quotes and comment.body.parent is some(parent) {
-      var found = List<Comment>()
-      store.read_thread(comment.id, each => found.push(each), with_quoted: true)
-      expect found == [model[parent - 1]] + thread
-    }
+    parent = comment.body.parent.map(id => model[id - 1])
+    expect store.quoted_by(thread[0]) == if comment.quotes { parent } else { none }
   }
 }
 
