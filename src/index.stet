@@ -201,8 +201,8 @@ pub spec fn is_added(before: [Link], after: [Link], parent: Id?) -> Bool {
     }
 }
 
-// Gives out the next id, as the parent's last reply. The caller has to `relink` it.
-pub fn Index.add(edit self, edit pager: Pager, parent: Id?) -> Id {
+// Gives out the next id, as the parent's last reply. Its link leads to this page of the array.
+pub fn Index.add(edit self, edit pager: Pager, parent: Id?, page: u32) -> Id {
   claim if succeeds {
     result == (old self).comment_count() + 1 and @comment_count() == result
   }
@@ -214,7 +214,9 @@ pub fn Index.add(edit self, edit pager: Pager, parent: Id?) -> Id {
   claim every image: Image {
     (before, after) = ((old self).links(image), @links(image))
     if succeeds and holds(image) {
-      is_added(before, after, parent) and every at, link in before { after[at].page == link.page }
+      is_added(before, after, parent)
+        and after[before.size].page == page
+        and every at, link in before { after[at].page == link.page }
     }
   }
 
@@ -227,7 +229,7 @@ pub fn Index.add(edit self, edit pager: Pager, parent: Id?) -> Id {
   }
 
   @grow_to(id)
-  @set_link(edit pager, id, Link { page: 0, last_reply: none })
+  @set_link(edit pager, id, Link { page, last_reply: none })
   id
 }
 

@@ -18,7 +18,7 @@ fn save_and_load(index: Index, edit files: Pager) -> Index {
 test "links read back on both sides of a page's edge, and only changed pages are saved" {
   var files = pager.create("db"), index = Index.empty()
   for page in 0..2 * links_per_page + 1 {
-    id = index.add(edit files, none)
+    id = index.add(edit files, none, page: 0)
     index.relink(edit files, id, u32(page))
   }
 
@@ -37,7 +37,7 @@ test "a thread ends with its last reply's thread" {
   var files = pager.create("db"), index = Index.empty()
   expect index.last_in_thread(edit files, none) is none
   parents: List<Id?> = [none, 1, 1, 3, 2, none]
-  for parent in parents { _ = index.add(edit files, parent) }
+  for parent in parents { _ = index.add(edit files, parent, page: 0) }
 
   index = save_and_load(index, edit files)
   roots: List<Id?> = [1, 2, 3, 5, none]
@@ -47,10 +47,10 @@ test "a thread ends with its last reply's thread" {
 test "an old header is noticed by the links, if posts left the array's first page alone" {
   {
     var files = pager.create("db"), index = Index.empty()
-    _ = index.add(edit files, none)
+    _ = index.add(edit files, none, page: 0)
     index = save_and_load(index, edit files)
     stale = tampering.all_pages()[header_id]
-    _ = index.add(edit files, 1)
+    _ = index.add(edit files, 1, page: 0)
     _ = save_and_load(index, edit files)
     tampering.put_page(header_id, stale)
   }
@@ -64,7 +64,7 @@ test "an old header is noticed by the links, if posts left the array's first pag
 
 test "a link that would loop is damage" {
   var files = pager.create("db"), index = Index.empty()
-  id = index.add(edit files, none)
+  id = index.add(edit files, none, page: 0)
   index.set_link(edit files, id, Link { page: 0, last_reply: id })
   expect index.last_in_thread(edit files, id) fails Damaged { .. }
 }
@@ -72,5 +72,5 @@ test "a link that would loop is damage" {
 test "ids run out instead of wrapping around" {
   var files = pager.create("db"), index = Index.empty()
   index.header.comment_count = u32.max_value()
-  expect index.add(edit files, none) fails OutOfIds {}
+  expect index.add(edit files, none, page: 0) fails OutOfIds {}
 }

@@ -2,6 +2,9 @@
 import ./cells { Cell, Comment, Head, is_one_comment, join }
 import ./windows { min_fill, page_capacity }
 
+// For a claim about every layout, even one that's too large for a List.
+pub spec data AnyLayout { pages: List<List<Cell>> }
+
 // The cells in reading order, without the gaps.
 pub spec fn in_order(layout: [List<Cell>]) -> [Cell] { layout.flat_map(page => page) }
 

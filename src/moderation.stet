@@ -163,65 +163,11 @@ fn Store.replace_cells(edit self, start: Cursor, count: Size, fresh: [Cell]) {
     }
   }
 
-  if fresh.size > count { @lengthen(end, fresh[count..]) }
+  if fresh.size > count { @insert(end, fresh[count..]) }  // The old cells had no room for these.
 }
 
 spec fn Store.is_ready_to_rewrite(self, image: Image, start: Cursor, stored: Stored) -> Bool {
   @is_sound_but_for_short_pages(image) and @has_at(image, start, stored.cell_count, stored.comment)
-}
-
-// The index has only changed to follow comments that moved, and every link leads to its comment.
-spec fn Store.follows_moves(self, earlier: Store, image: Image) -> Bool {
-  all_lead_home(@array.layout(image), @index.links(image))
-    and have_same_replies(earlier.index.links(image), @index.links(image))
-    and @index.header == index.Header { ..earlier.index.header, array_height: @array.height }
-    and (@index.tracks_changes(image) or not earlier.index.tracks_changes(image))
-}
-
-// Inserts the cells that a comment's old ones had no room for.
-fn Store.lengthen(edit self, end: Cursor, rest: [Cell]) {
-  claim every image: Image {
-    layout = (old @array).layout(image)
-    if succeeds
-        and holds(image)
-        and end.is_in(layout)
-        and all_lead_home(layout, (old @index).links(image)) {
-      @cells(image) == inserted((old self).cells(image), end.position(layout), rest)
-        and @follows_moves(old self, image)
-    }
-  }
-
-  claim every image: Image {
-    if succeeds and (old @array).tracks_short_pages(image) { @array.tracks_short_pages(image) }
-  }
-
-  rewritten = @array.insert(edit @pager, end, rest, @newest())
-  @index.set_array_height(@array.height)
-  prove every image: Image {
-    (before, after, links) =
-      ((old @array).layout(image), @array.layout(image), (old @index).links(image))
-    if holds(image) and end.is_in(before) and all_lead_home(before, links) {
-      lead_home_outside(after, links, rewritten.first_page, rewritten.end())
-        and (rewritten.page_count > 1 or all_lead_home(after, links))
-    }
-  } by {
-    permalinks.insertion_only_strands_its_window(
-      (old @array).layout(image),
-      @array.layout(image),
-      (old @index).links(image),
-      end.page,
-      end.at,
-      rest,
-      rewritten.first_page,
-      rewritten.end(),
-    )
-  }
-
-  if rewritten.page_count > 1 { @relink_all(rewritten) }
-}
-
-fn Store.newest(self) -> Id {
-  Id.of(@index.comment_count()) else panic("a comment has been found")
 }
 
 fn Store.refill_short_pages(edit self) {
@@ -261,25 +207,5 @@ fn Store.refill(edit self, page: Size) {
   }
 
   rewritten = @array.refill(edit @pager, page, @newest())
-  @index.set_array_height(@array.height)
-  prove every image: Image {
-    if holds(image) and (old self).is_in_order(image) {
-      lead_home_outside(
-        @array.layout(image),
-        @index.links(image),
-        rewritten.first_page,
-        rewritten.end(),
-      )
-    }
-  } by {
-    permalinks.refilling_only_strands_its_window(
-      (old @array).layout(image),
-      @array.layout(image),
-      (old @index).links(image),
-      rewritten.first_page,
-      rewritten.end(),
-    )
-  }
-
-  @relink_all(rewritten)
+  @follow_move(rewritten)
 }

@@ -1,7 +1,7 @@
 // Terms for claims about links, and why only those of a window's comments need to change.
 import ./cells { Cell }
 import ./index { Link, have_same_replies }
-import ./layouts { crowded, head_at, in_order, is_respread, is_spliced, replaced }
+import ./layouts { AnyLayout, crowded, head_at, in_order, is_respread, is_spliced, replaced }
 import ./threads { has_comment, is_comment_with, starts_at }
 
 pub spec fn page_has(layout: [List<Cell>], page: Int, id: Int) -> Bool {
@@ -60,6 +60,31 @@ proof fn crowding_keeps(layout: [List<Cell>], page: Int, at: Int, added: [Cell],
     == (page_has(layout, page, id) or has_comment(added, id))
 }
 
+// Each link will lead to its comment once these cells have been added to the page.
+pub spec fn lead_home_with(layout: [List<Cell>], links: [Link], page: Int, added: [Cell]) -> Bool {
+  every at, link in links {
+    page_has(layout, link.page, at + 1) or (link.page == page and starts_at(added, 0, at + 1))
+  }
+}
+
+pub proof fn crowding_keeps_links(
+  layout: [List<Cell>],
+  links: [Link],
+  page: Int,
+  at: Int,
+  added: [Cell],
+) {
+  require 0 <= page < layout.size, 0 <= at <= layout[page].size
+  require lead_home_with(layout, links, page, added)
+  claim all_lead_home(crowded(layout, page, at, added), links)
+
+  prove every number, link in links {
+    page_has(crowded(layout, page, at, added), link.page, number + 1)
+  } by {
+    crowding_keeps(layout, page, at, added, number + 1)
+  }
+}
+
 // A comment either stays in its page, or moves within the window.
 proof fn spreading_keeps(
   before: [List<Cell>],
@@ -79,37 +104,41 @@ proof fn spreading_keeps(
   run_has(before, first, min(end, before.size), id)
 }
 
-pub proof fn insertion_only_strands_its_window(
-  before: [List<Cell>],
+// The links were good before a move that kept the reading order. Its window is either respread, or
+// is all that's left of the array.
+pub spec fn led_home_before_move(
+  before: AnyLayout,
   after: [List<Cell>],
   links: [Link],
-  page: Int,
-  at: Int,
-  added: [Cell],
+  first: Int,
+  end: Int,
+) -> Bool {
+  opaque
+
+  all_lead_home(before.pages, links)
+    and in_order(after) == in_order(before.pages)
+    and (is_respread(before.pages, after, first, end) or (first == 0 and end == after.size))
+}
+
+pub proof fn moving_only_strands_its_window(
+  before: AnyLayout,
+  after: [List<Cell>],
+  links: [Link],
   first: Int,
   end: Int,
 ) {
-  require 0 <= page < before.size, 0 <= at <= before[page].size, first <= page < end
-  require all_lead_home(before, links)
-  require is_respread(crowded(before, page, at, added), after, first, end)
+  require led_home_before_move(before, after, links, first, end)
   claim lead_home_outside(after, links, first, end)
-  claim if starts_at(added, 0, links.size + 1) { some_page_has(after, first, end, links.size + 1) }
-  claim if end == first + 1 { all_lead_home(after, links) }
-
-  wanted = crowded(before, page, at, added)
-  if starts_at(added, 0, links.size + 1) {
-    spreading_keeps(wanted, after, first, end, page, links.size + 1)
-  }
 
   prove every number, link in links {
-    if first <= link.page < end {
-      some_page_has(after, first, end, number + 1)
-    } else {
-      page_has(after, link.page, number + 1)
-    }
+    page_has(after, link.page, number + 1) or some_page_has(after, first, end, number + 1)
   } by {
-    crowding_keeps(before, page, at, added, number + 1)
-    spreading_keeps(wanted, after, first, end, link.page, number + 1)
+    if is_respread(before.pages, after, first, end) {
+      spreading_keeps(before.pages, after, first, end, link.page, number + 1)
+    } else {
+      run_has(before.pages, 0, before.pages.size, number + 1)
+      run_has(after, 0, after.size, number + 1)  // It's still somewhere in the array.
+    }
   }
 }
 
@@ -148,28 +177,4 @@ pub proof fn splicing_keeps_starts(
 ) {
   require is_spliced(before, after, page, at, count, fresh)
   claim if keeps_heads(before[page][at..at + count], fresh) { keeps_starts(before, after) }
-}
-
-// The window is either respread, or is all that's left of the array.
-pub proof fn refilling_only_strands_its_window(
-  before: [List<Cell>],
-  after: [List<Cell>],
-  links: [Link],
-  first: Int,
-  end: Int,
-) {
-  require all_lead_home(before, links), in_order(after) == in_order(before)
-  require is_respread(before, after, first, end) or (first == 0 and end == after.size)
-  claim lead_home_outside(after, links, first, end)
-
-  prove every number, link in links {
-    page_has(after, link.page, number + 1) or some_page_has(after, first, end, number + 1)
-  } by {
-    if is_respread(before, after, first, end) {
-      spreading_keeps(before, after, first, end, link.page, number + 1)
-    } else {
-      run_has(before, 0, before.size, number + 1)
-      run_has(after, 0, after.size, number + 1)  // It's still somewhere in the array.
-    }
-  }
 }

@@ -1,17 +1,20 @@
 // The engine's face: opening a store, posting comments and saving the change. Its other parts read
-// threads, and edit and remove comments.
-part moderation, reading
+// threads, edit and remove comments, and keep the links good.
+part moderation, reading, relinking
 
 import io
 import ./array { Array, Cursor, Rewritten, Stored }
 import ./cells { Cell, Comment, Draft, Head, Id }
 import ./index { Index, have_same_replies, is_added, replies_are_newer }
 import ./journal
-import ./layouts { head_at, in_order, inserted, is_comment_at, is_filled, replaced }
+import ./layouts {
+  AnyLayout, crowded, head_at, in_order, inserted, is_comment_at, is_filled, replaced,
+}
 import ./pager { Access, Counts, Pager, holds }
 import ./pages { Damaged, Image, PageId, header_id }
 import ./permalinks {
-  all_lead_home, is_relinked, keeps_heads, lead_home_outside, page_has, some_page_has,
+  all_lead_home, is_relinked, keeps_heads, lead_home_outside, lead_home_with, led_home_before_move,
+  some_page_has,
 }
 import ./revisions { are_removed, has_version, is_revised, is_revision }
 import ./threads { has_each_once, is_depth_for, is_place_for, replies_are_in_threads, starts_at }
@@ -291,36 +294,9 @@ fn Store.add_at(edit self, spot: Cursor, depth: u32, take draft: Draft) -> Id {
   }
 
   parent = draft.body.parent
-  id = @index.add(edit @pager, parent)
+  id = @index.add(edit @pager, parent, u32(spot.page))
   added = cells.cut(draft.posted(id, depth))
-  rewritten = @array.insert(edit @pager, spot, added, id)
-  @index.set_array_height(@array.height)
-  spec (first, end) = (rewritten.first_page, rewritten.end())
-  prove every image: Image {
-    (layout, links) = (@array.layout(image), (old @index).links(image))
-    if holds(image) and (old self).is_ready_for(image, spot, parent, depth) {
-      lead_home_outside(layout, @index.links(image), first, end)
-        and if end == first + 1 { all_lead_home(layout, links) and page_has(layout, first, id) }
-    }
-  } by {
-    permalinks.insertion_only_strands_its_window(
-      (old @array).layout(image),
-      @array.layout(image),
-      (old @index).links(image),
-      spot.page,
-      spot.at,
-      added,
-      first,
-      end,
-    )
-  }
-
-  if rewritten.page_count == 1 {
-    @index.relink(edit @pager, id, u32(rewritten.first_page))  // No other comment changed pages.
-  } else {
-    @relink_all(rewritten)
-  }
-
+  @insert(spot, added)
   prove every image: Image {
     if holds(image) and (old self).is_ready_for(image, spot, parent, depth) {
       has_each_once(@cells(image), id)
@@ -342,59 +318,4 @@ fn Store.add_at(edit self, spot: Cursor, depth: u32, take draft: Draft) -> Id {
   }
 
   id
-}
-
-fn Store.relink_all(edit self, rewritten: Rewritten) {
-  claim @only_touched_links(old self)
-  claim every image: Image {
-    (layout, before, after) = (@array.layout(image), (old @index).links(image), @index.links(image))
-    if succeeds
-        and holds(image)
-        and lead_home_outside(layout, before, rewritten.first_page, rewritten.end()) {
-      all_lead_home(layout, after) and have_same_replies(before, after)
-    }
-  }
-
-  for page in rewritten.first_page..rewritten.end() {
-    invariant @only_touched_links(old self)
-    invariant every image: Image {
-      (layout, before, now) = (@array.layout(image), (old @index).links(image), @index.links(image))
-      if holds(image) and lead_home_outside(layout, before, rewritten.first_page, rewritten.end()) {
-        lead_home_outside(layout, now, page, rewritten.end()) and have_same_replies(before, now)
-      }
-    }
-
-    spec earlier = @index
-    @relink_page(page)
-
-    // This page's comments no longer count among those whose links may be wrong.
-    prove every image: Image {
-      (layout, end) = (@array.layout(image), rewritten.end())
-      if holds(image) and lead_home_outside(layout, earlier.links(image), page, end) {
-        lead_home_outside(layout, @index.links(image), page + 1, end)
-      }
-    }
-  }
-}
-
-fn Store.relink_page(edit self, page: Size) {
-  claim @only_touched_links(old self)
-  claim every image: Image {
-    if succeeds and holds(image) {
-      is_relinked((old @index).links(image), @index.links(image), @array.layout(image)[page], page)
-    }
-  }
-
-  page_cells = @array.page(edit @pager, page)
-  for at, cell in page_cells {
-    invariant @only_touched_links(old self)
-    invariant every image: Image {
-      if holds(image) {
-        is_relinked((old @index).links(image), @index.links(image), page_cells[..at], page)
-      }
-    }
-
-    proof permalinks.one_more_cell(page_cells, at)
-    if cell.head() is some(head) { @index.relink(edit @pager, head.id, u32(page)) }
-  }
 }
