@@ -28,6 +28,8 @@ pub fn Comment.removed(self) -> Comment {
 }
 
 // A plain comment that's as it was posted has no mark, which is how the first releases wrote them.
+// No command writes mark 5, since a removal drops the quotation. It's here so that every Comment
+// has cells of its own, and `comment_reads_back` needs no exception.
 table mark_of(status: Status, quotes: Bool) -> List<u8> {
   :posted  | false => []
   :edited  | false => [1]

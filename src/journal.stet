@@ -7,7 +7,7 @@ import bytes { Bytes }
 import crc
 import file_trees
 import io
-import ./pages { Damaged, PageId, Region, header_id, page_size }
+import ./pages { Damaged, PageId, Region, page_size }
 
 // The files' sizes before the commit. Every page beyond them is in the journal.
 pub data OldSizes { index: Size, array: Size }

@@ -2,6 +2,10 @@
 import ./cells { Cell, Comment, Head, is_one_comment, join }
 import ./windows { min_fill, page_capacity }
 
+// The most items that a List can have. A claim's lists have no limit, so it has to say that one is
+// within this before it passes that to ordinary code, such as `join`.
+pub const max_list_size = 1 << 48
+
 // For a claim about every layout, even one that's too large for a List.
 pub spec data AnyLayout { pages: List<List<Cell>> }
 
@@ -26,7 +30,7 @@ pub spec fn head_at(cells: [Cell], position: Int) -> Head? { (try cells.get(posi
 // The cells from `start` to `end` are this comment.
 pub spec fn is_comment_at(cells: [Cell], start: Int, end: Int, comment: Comment) -> Bool {
   0 <= start < end <= cells.size
-    and end - start <= 1 << 48
+    and end - start <= max_list_size
     and is_one_comment(cells[start..end])
     and join(cells[start..end]) == comment
 }

@@ -135,6 +135,10 @@ pub fn Pager.read(edit self, id: PageId) -> List<u8> {
   // The ledger is never made to fit the page.
   claim @ledger.keeps(old @ledger)
 
+  // It changes no file. So a caller that only reaches the files through this can't skip the ledger,
+  // and one image agrees with all that it reads.
+  claim never uses files except [files.read]
+
   if id == header_id or @ledger.is_blank() { return copy pages.body_of(@read_counted(id)) }
   @read_latest(id)
 }

@@ -1,8 +1,8 @@
 // Terms for claims about links, and why only those of a window's comments need to change.
 import ./cells { Cell }
 import ./index { Link, have_same_replies }
-import ./layouts { AnyLayout, crowded, head_at, in_order, is_respread, is_spliced, replaced }
-import ./threads { has_comment, is_comment_with, starts_at }
+import ./layouts { AnyLayout, crowded, head_at, in_order, is_respread, is_spliced }
+import ./threads { has_comment, starts_at }
 
 pub spec fn page_has(layout: [List<Cell>], page: Int, id: Int) -> Bool {
   0 <= page < layout.size and has_comment(layout[page], id)

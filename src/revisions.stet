@@ -2,7 +2,7 @@
 // `cells` is always the whole array in reading order.
 import ./cells { Cell, Comment, Head, Id, is_one_comment, join, spells }
 import ./index { Link }
-import ./layouts { head_at, is_comment_at, replaced }
+import ./layouts { head_at, is_comment_at, max_list_size, replaced }
 import ./threads { has_each_once, is_comment_with, replies_are_in_threads, starts_at }
 
 // Every comment's id and depth, in order. That's all that decides which threads it's in.
@@ -18,7 +18,7 @@ pub spec fn reads_as(run: [Cell], comment: Comment) -> Bool {
 
   claim if result { is_comment_with(run, comment.id, comment.depth) }
 
-  spells(run, comment) or (run.size <= 1 << 48 and join(run) == comment)
+  spells(run, comment) or (run.size <= max_list_size and join(run) == comment)
 }
 
 pub spec fn has_run_at(cells: [Cell], start: Int, run: [Cell]) -> Bool {

@@ -5,7 +5,7 @@ part moderation, reading, relinking
 import io
 import ./array { Array, Cursor, Rewritten, Stored }
 import ./cells { Cell, Comment, Draft, Head, Id }
-import ./index { Index, have_same_replies, is_added, replies_are_newer }
+import ./index { Index, have_same_replies, replies_are_newer }
 import ./journal
 import ./layouts {
   AnyLayout, crowded, head_at, in_order, inserted, is_comment_at, is_filled, replaced,
@@ -14,10 +14,9 @@ import ./pager { Access, Counts, Pager, holds }
 import ./pages { Damaged, Image, PageId, header_id }
 import ./permalinks {
   all_lead_home, is_relinked, keeps_heads, lead_home_outside, lead_home_with, led_home_before_move,
-  some_page_has,
 }
 import ./revisions { are_removed, has_version, is_revised, is_revision }
-import ./threads { has_each_once, is_depth_for, is_place_for, replies_are_in_threads, starts_at }
+import ./threads { has_each_once, is_depth_for, is_place_for, replies_are_in_threads }
 
 pub data WasRemoved { id: Id }
 
@@ -253,8 +252,6 @@ pub fn Store.post(edit self, take draft: Draft) -> Id {
     }
   }
 
-  // It changes no file, so one image agrees with all that it reads.
-  claim never uses files except [files.read]
   claim never uses files except [Pager.read]
 
   var depth: u32 = 0

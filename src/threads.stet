@@ -1,6 +1,6 @@
 // Terms for claims about threads. `cells` is always the whole array in reading order, where a
 // comment's thread is that comment and the deeper ones that directly follow it.
-import ./cells { Cell, Head, Id, is_one_comment }
+import ./cells { Cell, Id, is_one_comment }
 import ./index { Link, is_added, last_descendant }
 import ./layouts { head_at, inserted }
 
