@@ -718,7 +718,7 @@ fn with_failing_disk(change: fn()) {
   main_host().edit_disk(disk => disk.syncs_before_failure = none)
 }
 
-type Disguise = damaged_header | old_index | earlier_release
+type Disguise = damaged_header | old_index | earlier_format
 
 test "an old journal is reported by every command, though the header can't rule it out"
     with scenarios {
@@ -730,11 +730,10 @@ test "an old journal is reported by every command, though the header can't rule 
     expect output_of("db post ann two") == "2\n" and output_of("db post bo three") == "3\n"
 
     write_file("db/journal", stale)
-    index = contents_of("db/index")
     match disguise {
-      :damaged_header => write_file("db/index", concat([index[..100], "X", index[101..]]))
+      :damaged_header => write_file("db/index", tampering.torn(contents_of("db/index")))
       :old_index => write_file("db/index", old_index)
-      :earlier_release => write_file("db/journal", tampering.without_old_header(stale))
+      :earlier_format => write_file("db/journal", tampering.journal_in(:before_counts, stale))
     }
 
     before = store_files()

@@ -2,7 +2,7 @@ import system { FakeDisk }
 import ./cells { Body, Comment }
 import ./index { Index }
 import ./pages { Damaged, page_size }
-import ./tampering
+import ./tampering { Snapshot, expect_refused, put_back, snapshot_with, torn }
 
 with Fs, Disk, FileInfo, FileControl = FakeDisk.new()
 
@@ -76,23 +76,31 @@ test "a reader sees a commit that's only in the journal, and the next writer app
   expect versions() == [2, 2, 2]
 }
 
-test "a power cut leaves all of a commit or none of it" {
-  make_store()
+// Commits version 2 and applies it, but cuts the power after each operation in turn, and tries this
+// many choices of what the disk loses. Returns the version that the header then has.
+fn version_after_power_cut<E>(loss_choices: Int, commit: fn(edit Pager) fails E) -> u8 {
   Disk.power_loss_after = each(0..16)
   var is_committed = false
   {
     var pager = open("db", :writing)
-    write_version(edit pager, 2)
+    commit(edit pager)
     is_committed = true
     pager.apply_journal()
   } catch _ {}
 
-  Disk.restart(each(0..10))
+  Disk.restart(each(0..loss_choices))
 
-  seen = versions()
-  expect seen == [2, 2, 2] or (seen == [1, 1, 1] and not is_committed)
+  version = read_page(header_id)[0]
+  expect version == 2 or (version == 1 and not is_committed)
+  version
+}
+
+test "a power cut leaves all of a commit or none of it" {
+  make_store()
+  version = version_after_power_cut(10, (edit pager) => write_version(edit pager, 2))
+  expect versions() == [version, version, version]
   _ = open("db", :writing)
-  expect versions() == seen
+  expect versions() == [version, version, version]
 }
 
 test "a damaged journal is reported, and is never dropped" (at: u16, is_cut: Bool) {
@@ -155,19 +163,7 @@ test "a power cut leaves all of a commit or none of it, when the ledger's sheets
 
   // This page takes the place of the sheet that has the other's checksum.
   next_page = PageId { ..far_page, number: 513 }
-  Disk.power_loss_after = each(0..16)
-  var is_committed = false
-  {
-    var pager = open("db", :writing)
-    pager.commit([2], [next_page], _ => [2])
-    is_committed = true
-    pager.apply_journal()
-  } catch _ {}
-
-  Disk.restart(each(0..4))
-
-  version = read_page(header_id)[0]
-  expect version == 2 or (version == 1 and not is_committed)
+  version = version_after_power_cut(4, (edit pager) => pager.commit([2], [next_page], _ => [2]))
   for access in Access.all {
     var pager = open("db", access)
     expect pager.read(header_id)[0] == version and pager.read(far_page)[0] == 1
@@ -185,20 +181,11 @@ test "a power cut leaves all of a commit or none of it, when the array gets shor
 
   // The sheet that has the far page's checksum either moves up, or is dropped.
   (page_count, file_pages) = each((513, 514), (2, 2))
-  Disk.power_loss_after = each(0..16)
-  var is_committed = false
-  {
-    var pager = open("db", :writing)
+  version = version_after_power_cut(4, (edit pager) => {
     pager.end_array_at(page_count)
     pager.commit([2], [ids[1]], _ => [2])
-    is_committed = true
-    pager.apply_journal()
-  } catch _ {}
+  })
 
-  Disk.restart(each(0..4))
-
-  version = read_page(header_id)[0]
-  expect version == 2 or (version == 1 and not is_committed)
   for access in Access.all {
     var pager = open("db", access)
     expect ids.map(id => pager.read(id)[0]) == [version, version, 1]
@@ -226,7 +213,7 @@ test "a sheet of the ledger isn't taken for later comments, wherever the journal
     tampering.put_page(id, pages.seal(id, concat([[1], cells.cut(later)[0].bytes])))
   }
 
-  Fs.files["db/index"][100] ^= 1  // This is how a torn header looks.
+  Fs.files["db/index"] = torn(Fs.files["db/index"])
   _ = open("db", :writing)
   expect read_page(PageId { ..far_page, number: page_count - 1 })[0] == 2
 }
@@ -241,14 +228,7 @@ test "an old journal isn't applied to files that have grown since" {
     pager.apply_journal()
   }
 
-  io.sync("db")
-  Fs.files["db/journal"] = stale
-  files = copy Fs.files
-  expect open("db", each(Access.all)) fails Damaged {
-    what: "page 0 of the index is older than the rest of the store",
-  }
-
-  expect Fs.files == files
+  expect_refused(snapshot_with(stale), "page 0 of the index is older than the rest of the store")
 }
 
 test "an old journal doesn't undo a later commit" {
@@ -258,12 +238,7 @@ test "an old journal doesn't undo a later commit" {
   leave_journal(3)
   _ = open("db", :writing)
 
-  io.sync("db")
-  Fs.files["db/journal"] = stale
-  expect open("db", each(Access.all)) fails Damaged {
-    what: "the journal wasn't written for this version of the index",
-  }
-
+  expect_refused(snapshot_with(stale), "the journal wasn't written for this version of the index")
   io.remove("db/journal")
   expect versions() == [3, 3, 3]
 }
@@ -272,9 +247,7 @@ test "an old journal doesn't undo a later commit" {
 type Commits = List<FewPages> where it.size <= 5
 type FewPages = Int where 1 <= it <= 3
 
-// The files once a commit is in place, and the journal that it had.
-data Snapshot { index: List<u8>, array: List<u8>, journal: List<u8> }
-
+// The files once each commit is in place, with the journal that it had.
 fn make_history(commits: Commits) -> List<Snapshot> {
   var pager = create("db"), history = List<Snapshot>()
   for version, count in commits {
@@ -283,26 +256,10 @@ fn make_history(commits: Commits) -> List<Snapshot> {
     pager.commit([u8(version)], written, _ => [u8(version)])
     saved = io.read("db/journal")
     pager.apply_journal()
-    history.push(Snapshot {
-      index: io.read("db/index"),
-      array: io.read("db/array"),
-      journal: saved,
-    })
+    history.push(snapshot_with(saved))
   }
 
   history
-}
-
-fn Snapshot.put_back(self) {
-  io.save("db/index", @index)
-  io.save("db/array", @array)
-  io.save("db/journal", @journal)
-}
-
-fn expect_refused_untouched() {
-  files = copy Fs.files
-  expect open("db", :writing) fails Damaged { .. }
-  expect Fs.files == files
 }
 
 test "a journal is used with the files from just before or after it, and no others" (
@@ -311,14 +268,14 @@ test "a journal is used with the files from just before or after it, and no othe
   history = make_history(commits)
   for journal_version, wanted in history {
     for files_version, found in history {
-      Snapshot { ..found, journal: wanted.journal }.put_back()
+      mixed = Snapshot { ..found, journal: wanted.journal }
       if journal_version - 1 <= files_version <= journal_version {
+        put_back(mixed)
         expect read_page(header_id)[0] == journal_version
         _ = open("db", :writing)
         expect io.read("db/index") == wanted.index and io.read("db/array") == wanted.array
       } else {
-        expect open("db", :reading) fails Damaged { .. }
-        expect_refused_untouched()
+        expect_refused(mixed)
       }
     }
   }
@@ -344,8 +301,7 @@ test "wherever a journal is damaged, no file changes" (commits: Commits, at: u16
 
     // A power cut can bring back a journal that has been applied.
     for found in history[..version + 1].last_items(2) {
-      Snapshot { ..found, journal: damaged }.put_back()
-      expect_refused_untouched()
+      expect_refused(Snapshot { ..found, journal: damaged }, accesses: [:writing])
     }
   }
 }

@@ -17,7 +17,7 @@ test "a journal that names no old header goes with any that doesn't show a later
 ) {
   make_store()
   leave_journal(2)
-  io.save("db/journal", tampering.without_old_header(io.read("db/journal")))
+  io.save("db/journal", tampering.journal_in(:before_counts, io.read("db/journal")))
   header = concat([List.filled(pages.body_size - 4, u8(0)), ending.le_bytes()])
   tampering.put_page(header_id, pages.seal(header_id, header))
   expect versions() == [2, 2, 2]

@@ -3,8 +3,9 @@ import system { FakeDisk }
 import ./cells { Body }
 import ./index { NoSuchComment }
 import ./inspection
+import ./pager { Format }
 import ./pages { PageId }
-import ./tampering
+import ./tampering { Snapshot, expect_refused, put_back, snapshot_with, torn }
 
 with Fs, Disk, FileInfo, FileControl = FakeDisk.new()
 
@@ -89,6 +90,15 @@ fn Post.body(self, posted: Int) -> Body {
   }
 
   Body { parent, author: "author {posted + 1}", text: "x".repeat(@length.bytes) }
+}
+
+// This many long comments, and then the script's. Eight take several pages, so that a later post
+// leaves most of them alone.
+fn posts_after(long_count: Size, script: [Post]) -> List<Body> {
+  var posts =
+    List.filled(long_count, Post { target: :nobody, length: :long, ends_run: false }.body(0))
+  for post in script { posts.push(post.body(posts.size)) }
+  posts
 }
 
 fn post_all(bodies: [Body]) {
@@ -338,8 +348,7 @@ test "with an old copy of any page, a thread is right or is refused, and no id i
   later: ShortScript,
 ) {
   _ = create("db")
-  var posts = List<Body>()
-  for post in earlier + later { posts.push(post.body(posts.size)) }
+  posts = posts_after(0, earlier + later)
   post_all(posts[..earlier.size])
   stale_pages = tampering.all_pages()
   post_all(posts[earlier.size..])
@@ -353,19 +362,17 @@ test "with an old copy of any page, a thread is right or is refused, and no id i
   }
 }
 
-// Makes a store of several pages, so that a post leaves most of them alone, and then posts each of
-// the script's comments by itself. Returns all the posts, and the files before each of the
-// script's.
+// Makes a store of eight long comments, and then posts each of the script's by itself. Returns all
+// the posts, and the files before each of the script's.
 fn make_history(script: [Post]) -> (List<Body>, List<Map<Text, List<u8>>>) {
   _ = create("db")
-  var posts = List.filled(8, Post { target: :nobody, length: :long, ends_run: false }.body(0))
-  post_all(posts)
+  posts = posts_after(8, script)
+  post_all(posts[..8])
 
   var history = List<Map<Text, List<u8>>>()
-  for post in script {
+  for body in posts[8..] {
     history.push(Fs.files)
-    posts.push(post.body(posts.size))
-    post_all(posts.last_items(1))
+    post_all([body])
   }
 
   (posts, history)
@@ -441,47 +448,33 @@ fn journal_of<E>(work: fn(edit Store) fails E) -> List<u8> {
 
 const from_before_erasure = "the journal is from before a comment was edited or removed"
 
-fn expect_journal_refused(stale: [u8], why: Str) {
-  io.save("db/journal", stale)
-  files = copy Fs.files
-  for access in Access.all {
-    var reported = ""
-    _ = open("db", access) catch Damaged(e) { reported = e.what }
-    expect reported == why
-  }
-
-  expect Fs.files == files
-}
-
 test "an old journal is refused, though a later edit brought back the text from before it" {
   _ = start_model()
   _ = journal_of_edit("fair comment")
   stale = journal_of_edit("a libel")
   _ = journal_of_edit("fair comment")
-  expect_journal_refused(stale, "the journal wasn't written for this version of the index")
-
-  Fs.files["db/index"][100] ^= 1  // This is how a torn header looks.
-  expect_journal_refused(stale, from_before_erasure)
+  found = snapshot_with(stale)
+  expect_refused(found, "the journal wasn't written for this version of the index")
+  expect_refused(Snapshot { ..found, index: torn(found.index) }, from_before_erasure)
 }
 
-test "an earlier release's journal is used until the first erasure, and is refused after it" {
-  var model = start_model()
-  if each(false, true) { tampering.drop_ledger() }
-  stale = tampering.earlier_journal(tampering.all_pages())
+test "a journal in an earlier format is used until the first erasure, and is refused after it" {
+  format = each(Format.before_counts, Format.before_ledger)
+  _ = create("db")
+  var model = model_of([reply_to(none)])
+  stale = tampering.journal_in(format, journal_of_posts(:current, [reply_to(none)]))
+  if not format.has_ledger { tampering.drop_ledger() }
   io.save("db/journal", stale)
   expect_store_is(model)
 
   each(Step.edit_text(0, :short), Step.remove([0])).apply(edit model, 0)
   expect_store_is(model)
-  expect_journal_refused(stale, from_before_erasure)
+  expect_refused(snapshot_with(stale), from_before_erasure)
 }
 
-// The earlier ones didn't name the old header in a journal, or count comments in the first page.
-type Release = current | before_counts | before_ledger
-
-// Posts as this release did, and returns the journal that it had.
-fn Release.post_all(self, bodies: [Body]) -> List<u8> {
-  if self == :current {
+// Posts as a release of this format did, and returns the journal that it had.
+fn journal_of_posts(format: Format, bodies: [Body]) -> List<u8> {
+  if format.has_counts {
     return journal_of((edit store) => for body in bodies { _ = store.post(Draft { body }) })
   }
 
@@ -493,34 +486,20 @@ fn Release.post_all(self, bodies: [Body]) -> List<u8> {
     :array => store.array.encode_changed(id.number)
   })
 
-  saved = tampering.without_old_header(Fs.files["db/journal"])
+  saved = tampering.journal_in(format, Fs.files["db/journal"])
   store.pager.apply_journal()
-  if self == :before_ledger { tampering.drop_ledger() }
-  saved[..saved.size - 4096] + Fs.files["db/index"][..4096]  // The header is its last page.
+  if not format.has_ledger { tampering.drop_ledger() }
+  saved
 }
 
-// The files once a change is in place, the journal that it had, and the comments.
-data Version { index: List<u8>, array: List<u8>, journal: List<u8>, model: List<Comment> }
-
-fn Version.put_back(self) {
-  io.save("db/index", @index)
-  io.save("db/array", @array)
-  io.save("db/journal", @journal)
-}
-
-fn latest_version(saved: [u8], model: [Comment]) -> Version {
-  Version { index: io.read("db/index"), array: io.read("db/array"), journal: saved, model }
-}
-
-// The first version has this many long comments, and each of the others has one more post.
-fn Release.make_versions(self, first_count: Size, script: [Post]) -> List<Version> {
+// The first version has this many long comments, and each of the others has one more post. Each has
+// the journal that brought it about.
+fn make_versions(format: Format, first_count: Size, script: [Post]) -> List<Snapshot> {
   _ = create("db")
-  long = Post { target: :nobody, length: :long, ends_run: false }
-  var posts = List.filled(first_count, long.body(0))
-  var versions: List<Version> = [latest_version(@post_all(posts), model_of(posts))]
-  for post in script {
-    posts.push(post.body(posts.size))
-    versions.push(latest_version(@post_all(posts.last_items(1)), model_of(posts)))
+  posts = posts_after(first_count, script)
+  var versions: List<Snapshot> = [snapshot_with(journal_of_posts(format, posts[..first_count]))]
+  for body in posts[first_count..] {
+    versions.push(snapshot_with(journal_of_posts(format, [body])))
   }
 
   versions
@@ -531,40 +510,31 @@ type Mishap = kept | torn_first_page | old_first_page | old_file
 fn Mishap.befall(self, file: [u8], stale: [u8]) -> List<u8> {
   match self {
     :kept => file
-    :torn_first_page => concat([file[..100], [~file[100]], file[101..]])
+    :torn_first_page => torn(file)
     :old_first_page => stale[..4096] + file[4096..]
     :old_file => stale
   }
 }
 
-fn Version.expect_refused(self) {
-  @put_back()
-  files = copy Fs.files
-  for access in Access.all { expect pager.open("db", access) fails Damaged { .. } }
-  expect Fs.files == files
-}
-
 type FewPosts = List<Post> where it.size <= 3
 
 test "an old journal is refused if either file is as the later changes left it" (
-  release: Release,
+  format: Format,
   is_large: Bool,
   script: FewPosts,
 ) {
-  var versions = release.make_versions(if is_large { 8 } else { 1 }, script)
-  var edited = copy versions[script.size].model
-  edited[0] = edited[0].edited("sorry")
-  versions.push(latest_version(journal_of_edit("sorry"), edited))
+  var versions = make_versions(format, if is_large { 8 } else { 1 }, script)
+  versions.push(snapshot_with(journal_of_edit("sorry")))
 
   for at, latest in versions {
     for age, stale in versions[..at] {
-      found = Version { ..latest, journal: stale.journal }
+      found = Snapshot { ..latest, journal: stale.journal }
 
       // The other file may be put back from just before the journal was applied, or just after.
       for other in versions[..age + 1].last_items(2) {
         for mishap in Mishap.all {
-          Version { ..found, index: mishap.befall(found.index, other.index) }.expect_refused()
-          Version { ..found, array: mishap.befall(found.array, other.array) }.expect_refused()
+          expect_refused(Snapshot { ..found, index: mishap.befall(found.index, other.index) })
+          expect_refused(Snapshot { ..found, array: mishap.befall(found.array, other.array) })
         }
       }
     }
@@ -575,27 +545,26 @@ test "with both first pages torn, any other page that has a later id gives an ol
   // The first shows only in the array's last page, and the second only in a link.
   (first_count, target) = each((8, Target.nobody), (1, Target.first))
   later = Post { target, length: :empty, ends_run: true }
-  versions = each(Release.all).make_versions(first_count, [Post { ..later, target: :first }, later])
+  versions = make_versions(each(Format.all), first_count, [Post { ..later, target: :first }, later])
   index = versions[if target == :nobody { 1 } else { 2 }].index
-  Version {
-    ..versions[1],
-    index: Mishap.torn_first_page.befall(index, []),
-    array: Mishap.torn_first_page.befall(versions[2].array, []),
-  }.expect_refused()
+  expect_refused(Snapshot { ..versions[1], index: torn(index), array: torn(versions[2].array) })
 }
 
 test "an old journal isn't written over a later post, though the index and first page are as old" {
   post = Post { target: :nobody, length: :empty, ends_run: true }
-  versions = each(Release.all).make_versions(8, [post, post])
+  versions = make_versions(each(Format.all), 8, [post, post])
   array = Mishap.old_first_page.befall(versions[2].array, versions[1].array)
-  Version { ..versions[1], array }.expect_refused()
+  expect_refused(Snapshot { ..versions[1], array })
 }
 
-test "an earlier release's journal is refused once the first page has been given its count" {
+test "a journal from before the counts is refused once the first page has been given them" {
   post = Post { target: :nobody, length: :empty, ends_run: true }
-  stale = copy Release.before_counts.make_versions(8, [post])[1]
+  stale = copy make_versions(:before_counts, 8, [post])[1]
   post_all([])
-  latest_version(stale.journal, stale.model).expect_refused()
+  expect_refused(
+    snapshot_with(stale.journal),
+    "the journal wasn't written for this version of the array",
+  )
 }
 
 // Each page that differs is as it was before, as it is after, or half of each.
@@ -610,18 +579,19 @@ fn partly_written(before: [u8], after: [u8], edit rng: random.Rng) -> List<u8> {
 }
 
 test "the latest journal is used, however much of it has been written in place" (
-  release: Release,
+  format: Format,
   is_large: Bool,
   script: FewPosts,
   seed: u16,
 ) {
   var rng = random.new(seed)
-  versions = release.make_versions(if is_large { 8 } else { 1 }, script)
+  first_count = if is_large { 8 } else { 1 }
+  versions = make_versions(format, first_count, script)
   for at, after in versions[1..] {
     index = partly_written(versions[at].index, after.index, edit rng)
     array = partly_written(versions[at].array, after.array, edit rng)
-    Version { ..after, index, array }.put_back()
-    expect_store_is(after.model)
+    put_back(Snapshot { ..after, index, array })
+    expect_store_is(model_of(posts_after(first_count, script[..at + 1])))
     _ = open("db", :writing)
     expect io.read("db/index") == after.index and io.read("db/array") == after.array
   }

@@ -2,9 +2,46 @@
 import bytes { Bytes }
 import crc
 import io
+import system { FakeDisk }
 import ./journal { OldSizes }
 import ./ledger { Ledger, header_room }
-import ./pages { PageId, Region, header_id, page_size }
+import ./pager { Access, Format }
+import ./pages { Damaged, PageId, Region, header_id, page_size }
+
+with Fs, Disk, FileInfo, FileControl = FakeDisk.new()
+
+// The store's two files at some time, and a journal to go with them.
+pub data Snapshot { index: List<u8>, array: List<u8>, journal: List<u8> }
+
+// The files as they are now, with this journal.
+pub fn snapshot_with(saved_journal: [u8]) -> Snapshot {
+  Snapshot { index: io.read("db/index"), array: io.read("db/array"), journal: saved_journal }
+}
+
+pub fn put_back(snapshot: Snapshot) {
+  io.save("db/index", snapshot.index)
+  io.save("db/array", snapshot.array)
+  io.save("db/journal", snapshot.journal)
+}
+
+// With these files put back, opening the store has to report damage and change no file.
+pub fn expect_refused(snapshot: Snapshot, why: Str? = none, accesses: [Access] = Access.all) {
+  put_back(snapshot)
+  files = copy Fs.files
+  for access in accesses {
+    var reported: Text? = none
+    _ = pager.open("db", access) catch Damaged(e) { reported = e.what }
+    expect reported is not none and (why is none or reported == why)
+  }
+
+  expect Fs.files == files
+}
+
+// The file as it looks if a power cut tore its first page, which then fails its checksum.
+pub fn torn(take file: List<u8>) -> List<u8> {
+  file[100] ^= 1
+  file
+}
 
 pub fn all_pages() -> Map<PageId, List<u8>> {
   var found = Map<PageId, List<u8>>()
@@ -22,35 +59,35 @@ pub fn put_page(id: PageId, page: [u8]) {
   io.open_to_write("db/{id.region.name}").write_at(id.offset(), page)
 }
 
-// Makes it a store from before there were ledgers.
+fn without_ledger(header: [u8]) -> List<u8> {
+  pages.seal(header_id, pages.body_of(header)[..header_room])
+}
+
 pub fn drop_ledger() {
-  body = copy pages.body_of(io.read("db/index")[..page_size])
-  extent = (Ledger.in_header(body) else panic("the header is good")).extent
+  header = copy io.read("db/index")[..page_size]
+  extent = (Ledger.in_header(pages.body_of(header)) else panic("the header is good")).extent
   io.open_to_write("db/array").resize(extent.array * page_size)
-  put_page(header_id, pages.seal(header_id, body[..header_room]))
-}
-
-data EarlierDirectory { old_sizes: OldSizes, ids: List<PageId> }
-EarlierDirectory is Bytes
-
-fn EarlierDirectory.journal(self, sealed_pages: [u8]) -> List<u8> {
-  directory = bytes.encode(self)
-  prefix = concat([u64(directory.size).le_bytes(), crc.crc32c(0, directory).le_bytes()])
-  prefix + directory + sealed_pages
-}
-
-// A journal of these pages, as a release that didn't name the old header would have left it.
-pub fn earlier_journal(saved: Map<PageId, List<u8>>) -> List<u8> {
-  old_sizes = OldSizes { index: io.read("db/index").size, array: io.read("db/array").size }
-  EarlierDirectory { old_sizes, ids: saved.keys() }.journal(saved.values().flat_map(page => page))
+  put_page(header_id, without_ledger(header))
 }
 
 data Directory { old_sizes: OldSizes, ids: List<PageId>, old_header: u32? }
 Directory is Bytes
 
-// One of this release's journals, as such a release would have written it.
-pub fn without_old_header(saved: [u8]) -> List<u8> {
-  var at = 12
+data EarlierDirectory { old_sizes: OldSizes, ids: List<PageId> }
+EarlierDirectory is Bytes
+
+// One of this release's journals, without the old header or the ledger if the format lacks them.
+pub fn journal_in(format: Format, saved: [u8]) -> List<u8> {
+  if format.names_old_header { return saved }
+  var at = 12  // The directory comes after its size and its checksum.
   found = bytes.try_decode_at<Directory>(saved, edit at) else panic("the journal is good")
-  EarlierDirectory { old_sizes: found.old_sizes, ids: found.ids }.journal(saved[at..])
+  directory = bytes.encode(EarlierDirectory { old_sizes: found.old_sizes, ids: found.ids })
+  header = saved.last_items(page_size)
+  concat([
+    u64(directory.size).le_bytes(),
+    crc.crc32c(0, directory).le_bytes(),
+    directory,
+    saved[at..saved.size - page_size],
+    if format.has_ledger { header } else { without_ledger(header) },
+  ])
 }
