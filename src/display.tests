@@ -205,7 +205,7 @@ test "just the quotation of an edited comment is marked, whatever anyone writes"
   }
 }
 
-// The model takes a quotation from what's printed for the parent, as the ticket puts it.
+// The model takes a quotation from what's printed for the parent, and not from its text.
 fn model_lines(comment: Comment, comments: [Comment]) -> List<Text> {
   var lines = printed(comment).split('\n').map(line => copy line)
   if comment.quotes and comment.body.parent is some(parent) {
