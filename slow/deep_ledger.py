@@ -7,16 +7,14 @@ and 2 GB of memory.
 """
 import json
 import os
-import subprocess
+import sys
+from pathlib import Path
+
+sys.path.insert(0, str(Path(__file__).resolve().parent.parent / "test"))
+from program import run
 
 PAGE = 4096
 ARRAY_PAGES = 131_072
-
-
-def run(*arguments, input=None, exit_code=0):
-    done = subprocess.run([os.environ["PROGRAM"], "db", *arguments], input=input, capture_output=True, text=True)
-    assert done.returncode == exit_code, done.stderr
-    return done.stdout
 
 
 def last_pages():
@@ -31,27 +29,27 @@ def put_page(offset, page):
         os.pwrite(file.fileno(), page, offset)
 
 
-run("init")
+run("db", "init")
 for _ in range(2):
-    run("load", "-", input=json.dumps({"author": "desk", "text": "x" * 100_000_000}))
-assert f"{ARRAY_PAGES:,} pages" in run("map")
-assert run("post", "desk", "Budget") == "3\n"
+    run("db", "load", "-", input=json.dumps({"author": "desk", "text": "x" * 100_000_000}))
+assert f"{ARRAY_PAGES:,} pages" in run("db", "map")
+assert run("db", "post", "desk", "Budget") == "3\n"
 
 before = last_pages()
-run("reply", "3", "ann", "Too high")
+run("db", "reply", "3", "ann", "Too high")
 after = last_pages()
-assert run("show", "3").endswith("2 comments, 5 pages read (3 of the array, 2 of the index)\n")
+assert run("db", "show", "3").endswith("2 comments, 5 pages read (3 of the array, 2 of the index)\n")
 
 changed = [offset for offset in after if after[offset] != before[offset]]
 assert len(changed) == 3
 for offset in changed:
     put_page(offset, before[offset])
-    assert run("show", "3", exit_code=3) == ""
+    assert run("db", "show", "3", exit_code=3) == ""
     put_page(offset, after[offset])
-run("check")
+run("db", "check")
 
 # Each removal halves the array at least once, which moves the ledger's sheets or drops them.
 for id, array_pages in [("2", 65_536), ("1", 1)]:
-    assert run("remove", id) == "removed 1 comment\n"
+    assert run("db", "remove", id) == "removed 1 comment\n"
     assert os.path.getsize("db/array") == (array_pages + (array_pages - 1) // 512) * PAGE
-    assert run("check").startswith("ok: 4 comments")
+    assert run("db", "check").startswith("ok: 4 comments")

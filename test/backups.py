@@ -3,7 +3,6 @@
 
 It runs in an empty folder.
 """
-import os
 import random
 import re
 import shutil
@@ -13,6 +12,8 @@ import time
 from concurrent.futures import ThreadPoolExecutor
 from pathlib import Path
 
+from program import command, run
+
 README = (Path(__file__).parent.parent / "README.md").read_text(encoding="utf-8")
 RECIPE = re.search(r"^    \$ (.* cp .* backup)$", README, re.MULTILINE)
 assert RECIPE, "README.md gives no command that copies the store talk to backup"
@@ -20,11 +21,6 @@ assert RECIPE, "README.md gives no command that copies the store talk to backup"
 # A line that `show` prints for each change that has been confirmed.
 confirmed = []
 is_over = threading.Event()
-
-
-def run(*arguments, input=""):
-    command = [os.environ["PROGRAM"], *arguments]
-    return subprocess.run(command, input=input, stdout=subprocess.PIPE, check=True, text=True).stdout
 
 
 def write(seed):
@@ -37,7 +33,7 @@ def write(seed):
         confirmed.append(f"| edit of {id}")
 
         # This may leave a journal, which the copy then needs.
-        child = subprocess.Popen([os.environ["PROGRAM"], "talk", "reply", parent, "cy", text], stdout=subprocess.DEVNULL)
+        child = subprocess.Popen(command("talk", "reply", parent, "cy", text), stdout=subprocess.DEVNULL)
         time.sleep(rng.random() * 0.01)
         child.kill()
         child.wait()

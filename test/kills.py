@@ -4,7 +4,6 @@ Then it kills edits and removals.
 
 It runs in an empty folder.
 """
-import os
 import random
 import re
 import subprocess
@@ -12,11 +11,7 @@ import time
 from concurrent.futures import ThreadPoolExecutor
 from pathlib import Path
 
-COMMAND = [os.environ["PROGRAM"], "db"]
-
-
-def run(*arguments):
-    return subprocess.run([*COMMAND, *arguments], stdout=subprocess.PIPE, check=True, text=True).stdout
+from program import command, run
 
 
 def write(writer):
@@ -26,7 +21,7 @@ def write(writer):
         parent = rng.choice([1, *receipts])
         text = f"{writer}-{number} " + "x" * rng.choice([10, 500, 5000])
         began = time.monotonic()
-        child = subprocess.Popen([*COMMAND, "reply", str(parent), "ann", text], stdout=subprocess.PIPE)
+        child = subprocess.Popen(command("db", "reply", parent, "ann", text), stdout=subprocess.PIPE)
         is_killed = number % 2 == 1
         if is_killed:
             time.sleep(rng.random() * lifetime)
@@ -44,24 +39,24 @@ def read_while(writers):
     """Whatever has been shown once is shown again, and in the same order."""
     before = []
     while not all(writer.done() for writer in writers):
-        now = re.findall(r"^ *#(\d+)", run("show"), re.MULTILINE)
+        now = re.findall(r"^ *#(\d+)", run("db", "show"), re.MULTILINE)
         known = set(before)
         assert [id for id in now if id in known] == before
         before = now
-        run("check")
+        run("db", "check")
 
 
-run("init")
-run("post", "desk", "Budget")
+run("db", "init")
+run("db", "post", "desk", "Budget")
 with ThreadPoolExecutor(5) as pool:
     writers = [pool.submit(write, writer) for writer in range(3)]
     for reader in [pool.submit(read_while, writers) for _ in range(2)]:
         reader.result()
 
-run("check")
+run("db", "check")
 for writer in writers:
     for id, (parent, text) in writer.result().items():
-        assert run("show", str(id)).startswith(f"#{id} (reply to #{parent}) ann\n| {text}\n")
+        assert run("db", "show", str(id)).startswith(f"#{id} (reply to #{parent}) ann\n| {text}\n")
 
 
 def is_on_disk(word):
@@ -73,19 +68,19 @@ rng = random.Random(0)
 for number in range(60):
     word = f"<libel {number}>"
     began = time.monotonic()
-    id = run("post", "ann", word * 10_000).strip()
+    id = run("db", "post", "ann", word * 10_000).strip()
     lifetime = time.monotonic() - began
-    before = run("show", id).splitlines()[:-1]
+    before = run("db", "show", id).splitlines()[:-1]
     erasure, after = rng.choice([
         (["edit", id, "sorry"], [f"#{id} ann", "| sorry", "(edited)"]),
         (["remove", id], [f"#{id}", "(removed)"]),
     ])
 
-    child = subprocess.Popen([*COMMAND, *erasure], stdout=subprocess.PIPE)
+    child = subprocess.Popen(command("db", *erasure), stdout=subprocess.PIPE)
     time.sleep(rng.random() * lifetime)
     child.kill()
     printed = child.communicate()[0]
-    assert run("show", id).splitlines()[:-1] in ([after] if printed else [before, after])
-    run("check")
-    run(*erasure)
+    assert run("db", "show", id).splitlines()[:-1] in ([after] if printed else [before, after])
+    run("db", "check")
+    run("db", *erasure)
     assert not is_on_disk(word)

@@ -7,18 +7,14 @@ import json
 import os
 import random
 import re
-import subprocess
 import time
+
+from program import run
 
 COUNT = int(os.environ.get("COMMENTS", 100_000))
 
 # A larger run's ledger is deeper: a thread may read one sheet for its link, and two for its pages.
 SHEETS = 3 if COUNT > 100_000 else 0
-
-
-def run(*arguments, input=None):
-    command = [os.environ["PROGRAM"], *map(str, arguments)]
-    return subprocess.run(command, input=input, stdout=subprocess.PIPE, check=True, text=True).stdout
 
 
 def newspaper(rng):
@@ -154,6 +150,7 @@ def moderate(store, rng, parents, replies, texts):
 
     assert os.path.getsize(f"{store}/array") < size_before * 0.6
     if not any(texts.values()):
+        # An author of three bytes is saved after the byte "C". A bare "ann" could turn up in a checksum.
         with open(f"{store}/array", "rb") as file:
             assert not re.search(rb"x{8}|y{8}|long long|Cann", file.read())
 
