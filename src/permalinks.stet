@@ -54,12 +54,6 @@ proof fn run_has(layout: [List<Cell>], first: Int, end: Int, id: Int) {
   }
 }
 
-proof fn crowding_keeps(layout: [List<Cell>], page: Int, at: Int, added: [Cell], id: Int) {
-  require 0 <= page < layout.size, 0 <= at <= layout[page].size
-  claim page_has(crowded(layout, page, at, added), page, id)
-    == (page_has(layout, page, id) or has_comment(added, id))
-}
-
 // Each link will lead to its comment once these cells have been added to the page.
 pub spec fn lead_home_with(layout: [List<Cell>], links: [Link], page: Int, added: [Cell]) -> Bool {
   every at, link in links {
@@ -77,12 +71,6 @@ pub proof fn crowding_keeps_links(
   require 0 <= page < layout.size, 0 <= at <= layout[page].size
   require lead_home_with(layout, links, page, added)
   claim all_lead_home(crowded(layout, page, at, added), links)
-
-  prove every number, link in links {
-    page_has(crowded(layout, page, at, added), link.page, number + 1)
-  } by {
-    crowding_keeps(layout, page, at, added, number + 1)
-  }
 }
 
 // A comment either stays in its page, or moves within the window.

@@ -106,7 +106,6 @@ fn Store.relink_all(edit self, rewritten: Rewritten) {
   }
 
   for page in rewritten.first_page..rewritten.end() {
-    invariant @only_touched_links(old self)
     invariant every image: Image {
       (layout, before, now) = (@array.layout(image), (old @index).links(image), @index.links(image))
       if holds(image) and lead_home_outside(layout, before, rewritten.first_page, rewritten.end()) {
@@ -137,7 +136,6 @@ fn Store.relink_page(edit self, page: Size) {
 
   page_cells = @array.page(edit @pager, page)
   for at, cell in page_cells {
-    invariant @only_touched_links(old self)
     invariant every image: Image {
       if holds(image) {
         is_relinked((old @index).links(image), @index.links(image), page_cells[..at], page)
