@@ -61,9 +61,8 @@ None.
   evenly with each doubling in between.
 - Lower limits: a page needs 16 of its 63 cells, the whole array needs a third of its cells, and the
   limit rises evenly with each doubling in between. An array of one page has none.
-- The array doubles when a page overflows and even the whole array is over its limit. It halves, as
-  often as needed, when a page falls short and even the whole array is under its limit. It's only
-  judged too empty then, so it can stay between a quarter and a third full.
+- The array only doubles when a page overflows, and only halves, as often as needed, when a page falls
+  short. So it can stay between a quarter and a third full.
 - A thread is busy if it has had comments lately, counted in posts to the whole store and not in time.
   A window that's spread because a page fell short is spread evenly, whatever is busy.
 - A removed comment keeps one cell for good, so `show` still reads the pages of those that it hides.
@@ -73,18 +72,16 @@ None.
 - `init` refuses a folder that already has a store's files with anything in them.
 - A store that has lost one of its two files is reported with exit code 3, and not as no store.
 - Writers take turns and wait for readers, with no time limit. Readers never change a file.
-- If a change is in the journal but can't be copied into place, as on a full disk, it succeeds with a
-  warning. Readers see it, and later changes fail until it can be copied. If the warning can't be
-  written, the receipt is still printed, and only `edit` and `remove` exit with 4.
+- While a change can't be copied from the journal into place, later changes fail. If its warning can't
+  be written, the receipt is still printed, and only `edit` and `remove` exit with 4.
 - An edit or a removal deletes any half-made journals in the store's folder, and fails if it can't.
-- A store that's put back whole isn't noticed, and nor need one be whose index and first page of the
-  array are put back together. It gives the later ids out again.
+- If the index and the array's first page are put back together, that may go unnoticed, and the later
+  ids are then given out again.
 - While a journal is waiting, each command first reads the pages that it would replace. If the header
   or the array's first page is torn, or the journal is in an earlier format, that's both files whole,
   which takes about half a second for a million comments. The next change ends that.
-- A store in either earlier format can be used, and its next change, even a `load` of an empty file,
-  brings it up to date. Until then, one that has no ledger is checked whole before it's shown or
-  changed, which takes about a second for a million comments. In one that has no count of comments in
-  the array's first page, an old copy of the index may go unnoticed, except by `check`.
-- A store can go back to an earlier release only until its first edit, removal or reply that quotes.
-  Before it does, `load` an empty file to apply any journal, which that release may call damaged.
+- A store from an earlier release is brought up to date by its next change, even a `load` of an empty
+  file. Until then, one that has no ledger is checked whole before it's shown or changed, which takes
+  about a second for a million comments. In one that has no count of comments in the array's first
+  page, an old copy of the index may go unnoticed, except by `check`. Before going back to an earlier
+  release, `load` an empty file to apply any journal, which that release may call damaged.

@@ -1,11 +1,16 @@
 # Comments in Reading Order
 
-A storage engine that keeps threaded comments on disk in the order that they're displayed, so a
-thread is read from neighboring pages. It's a packed memory array: when a page fills, the smallest
-window around it that has room is spread out, with extra gaps near busy threads.
+This is a storage engine for a newspaper's comments, with a command that drives it. It serves a site
+whose readers load long discussions from top to bottom while new replies land in the middle, and whose
+moderators have to correct some comments and erase others.
 
-## Running it
-Build it with `stet build -o tmp/comments`, and put that on your PATH. A store is a folder.
+It keeps the comments on disk in the order that they're read, so a thread comes from a few neighboring
+pages, however scattered in time its replies were. To make room for those replies, it leaves gaps in the
+pages, and more of them near busy threads.
+
+## Posting and reading a discussion
+Build the program with `stet build -o tmp/comments`, and put the folder tmp on your PATH. Each command
+starts with the name of a store, which is the folder that holds the comments.
 
     $ comments talk init
     $ comments talk post desk 'The budget is out'
@@ -29,16 +34,40 @@ Build it with `stet build -o tmp/comments`, and put that on your PATH. A store i
     $ comments talk check
     ok: 4 comments in reading order, and every link is good
 
-A comment's id is its permanent link. `show` with no id prints every discussion. A script should
-put `--` first, as in `post -- "$author" "$text"` or `edit -- "$id" "$text"`, or `-h`,
-`--help` and `--` are refused.
-
-An author that contains `#` is printed between double quotes, with nothing escaped, so that
-`#3 "(reply to #1) ann"` isn't taken for a reply. Look-alikes of `#`, such as `＃`, aren't caught.
+A post prints the new comment's id, which is its permanent link. `show` with no id prints every
+discussion, and `check` reads the whole store to see that it's sound.
 
 `load FILE` posts one comment for each line of JSON, all of them or none. A line has `author` and
 `text`. A reply also has `reply_to`, an id, or `reply_to_line`, the number of an earlier line.
 
+An author or a text that is `-h`, `--help` or `--` is refused unless `--` comes first. So a script should
+always write `post -- "$author" "$text"` or `edit -- "$id" "$text"`.
+
+An author that contains `#` is printed between double quotes, with nothing escaped, so that
+`#3 "(reply to #1) ann"` isn't taken for a reply. Look-alikes of `#`, such as `＃`, aren't caught.
+
+## What's in a store
+A store has two files, which are made of pages of 4,096 bytes, and sometimes a third.
+
+- **The array** has the comments in reading order. Each of its pages has up to 63 cells, and a comment
+  takes as many cells as it needs. It's a packed memory array: when a page gets too full or too empty,
+  the cells are spread out over the smallest run of pages around it that is neither. That run is called
+  a **window**. If not even the whole array will do, it doubles or halves.
+- **The index** has each comment's link, which gives the page where it starts and its last reply. The
+  index's first page is the **header**, which says how large the store is.
+- **The journal** is only there while a change is being saved. The new version of every changed page
+  goes there first, and is then copied into place. If a kill, a power cut or a full disk stops that
+  copying, readers use the journal, and the next change finishes the job.
+
+Every page has a checksum. The **ledger** is a list of what those checksums should be, so that an old
+copy of a page can be told from the latest. It fits in the header while the array has up to 512 pages.
+Beyond that, the rest of it follows the array, and a thread or a post usually costs one to three more
+pages.
+
+Stores in two **earlier formats** can still be used. The first has no ledger. Neither has a count of
+comments in the array's first page, or says in its journal which header that replaces.
+
+## Quoting
 `quote ID AUTHOR TEXT` is a reply that opens with a quotation, and so is a reply in `load` that has
 `"quote": true`. The quotation is the first line of the parent's text, cut to 60 characters and `...`
 if it's longer. It's looked up each time, so it follows the parent's edits, and there's none if that
@@ -53,6 +82,7 @@ it, the quotation is followed by `(quoted comment was edited)`.
     | For whom?
     1 comment, 4 pages read (2 of the array, 2 of the index)
 
+## Editing and removing
 `edit ID TEXT` replaces a comment's text. `remove ID...` erases authors and texts, and with `--thread`
 everything beneath them too. A removed comment can't be edited or answered. Its link still works, but
 in a longer thread it's only shown if something beneath it survives.
@@ -77,12 +107,15 @@ in a longer thread it's only shown if something beneath it survives.
         | For whom?
     5 comments, 3 pages read (1 of the array, 2 of the index)
 
-Once either exits with 0 and no warning, the erased words are in none of the store's files. That's only
-sure of a store that passes `check`, since an old copy of another page may have them too. After a
-warning, they're on disk until the next change, for which `load` of an empty file will do. If that
-warning can't be written, the change stands and the exit code is 4. The file system may still have the
-words in blocks that it has freed.
+Once either command exits with 0 and no warning, the erased words are in none of the store's files.
+That's only sure of a store that passes `check`, since an old copy of another page may have them too.
+The file system may also still have the words in blocks that it has freed.
 
+A warning says that the change is only in the journal so far. The words then stay on disk until the next
+change, for which `load` of an empty file will do. If that warning can't be written, the change stands
+and the exit code is 4.
+
+## Seeing the gaps
 `map` draws how full each page is. After a run of new discussions, the gaps are at the end:
 
     $ yes '{"author": "ann", "text": "Hear, hear"}' | head -n 700 | comments talk load -
@@ -91,12 +124,15 @@ words in blocks that it has freed.
           0 ▇▇▇▇▇▆▆▆▇▇▇▆▆▅▄▃
     16 pages, 69% full
 
+## Exit codes
 | Exit code | Meaning |
 |-|-|
+| 0 | The command was carried out |
 | 1 | It was refused, as for an unknown id, a removed comment or a bad line. Nothing was changed |
 | 2 | The command line is wrong |
 | 3 | A file couldn't be read or written, and nothing was changed. Or the store is damaged |
 | 4 | The change was saved, or may have been, but couldn't be confirmed. Look before you repeat it. Erased words may still be on disk |
+| 141 | The reader of the output went away before it was all written, as can happen with `show \| head`. A command that changed the store exits with 4 instead |
 
 ## Backups
 **A plain copy of a store that's in use, as by `cp -r`, is often damaged,** and `cp` seldom says so.
@@ -111,53 +147,61 @@ always into a new one, so that no earlier copy's journal is left there. Restore 
 **Restoring a backup brings removed words back,** along with the old text of edited comments, and
 nothing notices. Repeat the edits and removals that were made since.
 
+## Old copies of pages and files
+A bad restore or a faulty disk can bring back part of a store as it once was. The program checks for
+that as it runs, and reports it as damage.
+
+Every page that's read has to match its own checksum and, apart from the header, the ledger's. So an old
+copy of a page is reported, unless its 32-bit checksum matches. A commenter can choose words that make
+it match, and an old page can then bring those words back unnoticed, even by `check`.
+
+Every post, edit and removal changes the array's first page. So an old header, or an old copy of either
+file, is noticed before a change, before an id is called unknown, and when a page that has changed since
+is read. A whole store that's put back is simply the earlier store, and gives the later ids out again.
+
 ## Old journals
-A journal that a kill or a power cut left is applied by the next change. One from before a later change
-is damage: every command that reads or changes the store exits with 3, and changes no file. If nothing
-else is wrong, moving that journal out of the folder mends the store. Leave any other journal alone.
+A journal that was left behind is only used if the index has the header from just before or just after
+its change, or a damaged one, and no page that it would replace shows a later post, edit or removal.
+One in an earlier format can't be tested against the header in that way. A journal that was left behind
+is also checked whole before either file is changed.
+
+A journal from before a later change is damage: every command that reads or changes the store exits
+with 3, and changes no file. If nothing else is wrong, moving that journal out of the folder mends the
+store. Leave any other journal alone.
 
 **The limit:** an old journal is only sure to be noticed if the index's header or the array's first
-page is whole, and shows a later change. Every change shows in both, though a post by one of the first
-releases may show only in the header. If both are damaged or old, the files can look just as they would
+page is whole, and shows a later change. Every change shows in both, though a post in one of the earlier
+formats may show only in the header. If both are damaged or old, the files can look just as they would
 after a power cut. The journal may then be used, which can undo later changes and give their ids out
 again. It's still refused if a page that it would replace shows a later id, or if any whole page does
 while one of those two is damaged. A change that's only in its journal so far, as after a warning, may
 show in neither, so it can also be lost unnoticed if an old journal is copied over that one.
 
-## How it works
-| File | What it holds |
-|-|-|
-| array | Pages of 4,096 bytes, each with up to 63 cells. A comment takes as many cells as it needs. The rest of the ledger follows them |
-| index | A header with the top of the ledger, and each comment's link: the page where it starts, and its last reply |
-| journal | The new version of each page that a command changes, until they're all in place |
+## Other limits
+- Don't move a store's files while it's in use. A file that's moved aside during a change loses that
+  change, though its receipt is printed.
+- No command repairs a store. One bad byte in the array's first page stops every change, so a comment
+  in another page may still be shown, but can't be removed.
+- Don't go back to an earlier release after a store's first edit, removal or reply that quotes. Nothing
+  stops you, but after an edit or a removal, one post by an earlier release can leave the store
+  unreadable.
+- The journal doesn't take the modes of the store's files, though it has whole pages of comments and
+  stays after a kill. To keep a store private, restrict its folder.
+- A store's name can't end in `/.`, so write `talk` or `talk/`.
 
-src/store.stet is the place to start reading, and src/moderation.stet is its part that edits and
-removes. src/windows.stet chooses a window, src/spreading.stet places the gaps, and src/pager.stet
-commits and recovers. src/layouts.stet, src/threads.stet, src/permalinks.stet and src/revisions.stet
-have no code, only the terms and lemmas that claims use.
-
-An edit or a removal writes over the comment's cells, and gives up those that it doesn't need. If that
-leaves a page with fewer than 16, the smallest window that has enough is spread evenly. The lower limit
-rises from a quarter for one page to a third for the whole array, which halves if even it falls short.
-
-A reply that quotes only has a mark that says so. src/display.stet keeps the start of each ancestor's
-text as a thread goes by, so a quotation costs no page unless its reply is the id that was asked for.
-
-The ledger, in src/ledger.stet, is a tree with the checksum of each page's latest version. It fits in
-the header's page while the array has up to 512 pages. Beyond that, a thread or a post usually costs
-one to three more pages.
-
+## Speed
 A million comments of about 200 bytes take 520 MB, and load in 10 to 20 seconds. In that store a
 reply, an edit or a removal usually takes a few milliseconds, removing a thread of 100,000 takes about
 a second, and a thread of 2,000 comments reads 320 pages. A window is spread in memory, so the rare
 change that doubles or halves such a store takes seconds and about 1 GB, and readers wait for it.
 `load` and `show` also hold their input or output in memory.
 
+A reply costs more if the comment just before its place is long, since all of that comment is read.
+
 ## What's proved
 The rules for posts, edits and removals are proved of the change that a command makes in memory, if it
 succeeds. They suppose that the store met them beforehand, as a new one does, and that nothing else
-changes or moves its files meanwhile. It's only tested that a valid command is accepted, that it passes
-on the right id, words and request to quote, and that it prints the right id or count.
+changes or moves its files meanwhile. The next section says what each group of proofs leaves to tests.
 
 **Posts** (`Store.post`)
 - A reply goes just after the whole of its parent's thread, one level deeper, and a discussion goes
@@ -179,10 +223,7 @@ on the right id, words and request to quote, and that it prints the right id or 
   limits. The array halves only if no window around that page has enough, and just as often as it has
   to (`Array.refill`).
 - If the change can't be copied from the journal to both files, the program only exits with 0 after a
-  write to standard error has succeeded (`main`). What that warning says is only tested.
-
-That erased words leave the files is only tested. So are finding the comments beneath one for
-`--thread`, and refusing a reply to a removed comment.
+  write to standard error has succeeded (`main`).
 
 **Quotations**
 - A reply that quotes is stored with a mark, and no words but its own. An edit keeps the mark, and a
@@ -190,9 +231,6 @@ That erased words leave the files is only tested. So are finding the comments be
 - A quotation can only come from the start of the parent's text, and a comment that doesn't quote gets
   none. It counts as edited just if the parent has been (`Ancestry.add`).
 - It's a single line, and one of more than 60 characters is cut to 60 and `...` (`quotation`).
-
-It's only tested that a reply gets its quotation at all, that this has as much of the parent's first
-line as it should, and that it's printed properly, with the line that says it was edited.
 
 **Saving a change**
 - Comments, pages of cells, links, the header and the ledger's pages each read back from their bytes.
@@ -204,43 +242,62 @@ line as it should, and that it's printed properly, with the line that says it wa
 - If the files then have those pages, the others are as they were, and the store opens, it has the same
   comments and still meets the rules above (`store_reads_back`).
 
-It's only tested that the files do end up so, and that the store opens again. So surviving a kill or a
-power cut is tested, and not proved. So is telling the latest journal from an old one, though it's
-proved that opening a store can't skip that check.
-
-## What's checked at run time
-- Every page that's read has to match its own checksum and, apart from the header, the ledger's. It's
-  proved that reading a thread, posting, editing and removing can't skip this, and that a read never
-  changes a checksum in the ledger. So an old copy of a page is reported as damage, unless its 32-bit
-  checksum matches. A commenter can choose words that make it match, and an old page can then bring
-  those words back unnoticed, even by `check`. That the ledger is kept up to date is only tested.
-- Every post, edit and removal changes the array's first page. So an old header, or an old copy of
-  either file, is noticed before a change, before an id is called unknown, and when a page that has
-  changed since is read. A whole store that's put back is simply the earlier store.
-- A journal is only used if the index has the header from just before or just after its commit, or a
-  torn one, and no page that it would replace shows a later id or counts a later edit or removal
-  (src/staleness.stet). One that was left behind is checked whole before either file is changed.
+**Damage and old copies**
+- Reading a thread, posting, editing and removing can't skip the check of a page against the ledger,
+  and a read never changes a checksum in the ledger (`Pager.read`).
+- Opening a store can't skip the check for an old journal (`pager.open`).
 
 ## What's only tested
+**Commands**
+- A valid command is accepted, passes on the right id, words and request to quote, and prints the right
+  id or count.
 - `show` prints the whole of a thread and no more, and `load` gives each line the right parent. Both
   are compared with plain models, on stores of 100,000 comments, and threads on generated posts too.
-- `show` hides just the removed comments that it should, and the store matches a plain model after
-  generated posts, edits and removals.
-- No author or text can pass for a quotation, or for the line that marks one as edited. A quotation
-  follows its parent's edits and removal, and a whole discussion reads each of its pages once.
-- A post, an edit or a removal is all done or not at all after a kill, a power cut or a disk error at
-  any file operation, on a simulated disk. The built program is also killed at random.
-- Erased words leave the files, including the gaps and any journal that a killed writer left half made,
-  and a power cut doesn't bring them back. Nor does an old copy of a page, of a file or of a journal,
-  within the limits above.
-- A removed comment takes one cell, and the array's file gets shorter when the array halves.
+- Busy threads get more gaps, and a thread reads few pages.
 - Commands that run at the same time act as if they took turns, and the command under Backups makes a
   good copy beside them.
-- A checksum notices a changed byte or a misplaced page. With an old copy of any one page or of either
-  file, a thread is either right or refused, and no id is given out twice. slow/deep_ledger.py, which
-  the gate doesn't run, tries old pages in a store of 540 MB.
+
+**Edits and removals**
+- `--thread` finds all the comments beneath one, and a reply to a removed comment is refused.
+- `show` hides just the removed comments that it should, and the store matches a plain model after
+  generated posts, edits and removals.
+- Erased words leave the files, including the gaps and any journal that a killed writer left half made,
+  and a power cut doesn't bring them back. Nor does an old copy of a page, of a file or of a journal,
+  within the limits above. If they're still on disk, the warning says so.
+- A removed comment takes one cell, and the array's file gets shorter when the array halves.
+
+**Quotations**
+- A reply that quotes gets its quotation, with as much of the parent's first line as it should have. It's
+  printed properly, with the line that says if it was edited.
+- No author or text can pass for a quotation, or for the line that marks one as edited. A quotation
+  follows its parent's edits and removal, and a whole discussion reads each of its pages once.
+
+**Saving a change**
+- The files do end up with the journal's pages, and the store opens again.
+- A post, an edit or a removal is all done or not at all after a kill, a power cut or a disk error at
+  any file operation, on a simulated disk. The built program is also killed at random.
+- The format on disk stays as it is, and a store in an earlier format can still be used.
+
+**Damage and old copies**
+- A checksum notices a changed byte or a misplaced page, and the ledger is kept up to date.
+- With an old copy of any one page or of either file, a thread is either right or refused, and no id is
+  given out twice.
 - A journal that's damaged, or is from another time, changes no file, and the latest is recovered from
-  any mix of old, new and torn pages. Earlier releases' journals are tried too.
-- The format on disk stays as it is until a store's first edit, removal or reply that quotes, and a
-  store from an earlier release can still be used. Don't go back to an earlier release after that.
-- Busy threads get more gaps, and a thread reads few pages.
+  any mix of old, new and half-written pages. Journals in the earlier formats are tried too.
+
+## Reading the code
+Start with src/store.stet, which posts a comment and saves the change.
+
+| For | Read, in src/ |
+|-|-|
+| The command and what it prints | main.stet, batches.stet, display.stet and inspection.stet |
+| Reading threads, editing and removing, and keeping links good | reading.stet, moderation.stet and relinking.stet, which are parts of the store |
+| The array, its windows and its gaps | array.stet and its parts in array/, windows.stet and spreading.stet |
+| Comments, links and pages as bytes | cells.stet, index.stet and pages.stet |
+| Saving and recovering | pager.stet, journal.stet and ledger.stet |
+| What each earlier format lacks, and which check catches which old copy | staleness.stet |
+| The terms and lemmas that claims use | layouts.stet, threads.stet, permalinks.stet and revisions.stet |
+
+`stet prove --thorough` checks the proofs, and `stet test --thorough --scripts` runs the tests. Those in
+src/commands/ run whole commands on a simulated machine, and the scripts in test/ run the built program.
+slow/deep_ledger.py tries old pages in a store of 540 MB, and has to be run by hand.
